@@ -1,0 +1,57 @@
+// What the contractor sketches: blocks of trees, tracks, gates and houses.
+import json { Json }
+import ./geometry { Meters, Point, Segment }
+
+// Tracks and gates that come this close are joined. Their drawings overlap at this distance.
+pub const joining_distance = 6
+
+pub type Order = Int where 0 <= it <= 999, "An order is from 0 to 999 hives."
+pub type Buffer = Int where 20 <= it <= 300, "A buffer is from 20 to 300 m."
+
+pub type Surface = gravel | dirt
+pub type Weather = dry | rain
+
+pub data Block { name: Text, corners: List<Point>, order: Order }
+pub data Track { name: Text, surface: Surface, points: List<Point> }
+pub data Gate { name: Text, at: Point }
+pub data House { name: Text, at: Point, buffer: Buffer }
+
+pub data Orchard is Json {
+  name: Text = "",
+  blocks: List<Block> = [],
+  tracks: List<Track> = [],
+  gates: List<Gate> = [],
+  houses: List<House> = [],
+}
+
+pub fn Track.segments(self) -> List<Segment> { geometry.segments(@points) }
+
+pub fn Track.is_open(self, weather: Weather) -> Bool { weather == :dry or @surface == :gravel }
+
+pub fn Track.is_within(self, reach: Meters, point: Point) -> Bool {
+  for i in 1..@points.size {
+    if Segment(@points[i - 1], @points[i]).is_within(reach, point) { return true }
+  }
+
+  false
+}
+
+pub fn Track.meets(self, other: Track) -> Bool {
+  for i in 1..@points.size {
+    segment = Segment(@points[i - 1], @points[i])
+    for j in 1..other.points.size {
+      if segment.meets(Segment(other.points[j - 1], other.points[j]), joining_distance) {
+        return true
+      }
+    }
+  }
+
+  false
+}
+
+pub fn Track.has_gate(self, gates: [Gate]) -> Bool {
+  gates.any(gate => @is_within(joining_distance, gate.at))
+}
+
+// The buffer's edge counts as inside it.
+pub fn House.forbids(self, point: Point) -> Bool { @at.is_within(@buffer, point) }

@@ -1,0 +1,151 @@
+// Where a truck can drive, and so where a pallet may be set down.
+import ./geometry { Point }
+import ./orchard { Orchard, Weather }
+
+// How far from the middle of a track the truck's forklift will carry a pallet.
+pub const roadside = 20
+
+pub type Obstacle = in_buffer | no_track | no_gate
+
+pub spec data Turns { count: Int }
+
+// A truck can get onto an open track through a gate, or from another track that it can get onto.
+pub spec fn is_reached(orchard: Orchard, weather: Weather, track: Int, turns: Int) -> Bool {
+  if not (0 <= track < orchard.tracks.size) { return false }
+  if not orchard.tracks[track].is_open(weather) { return false }
+  if turns <= 0 { return orchard.tracks[track].has_gate(orchard.gates) }
+  any last in 0..orchard.tracks.size {
+    is_reached(orchard, weather, last, turns - 1)
+      and orchard.tracks[last].meets(orchard.tracks[track])
+  }
+}
+
+pub spec fn is_connected(orchard: Orchard, weather: Weather, track: Int) -> Bool {
+  any turns: Turns { is_reached(orchard, weather, track, turns.count) }
+}
+
+pub spec fn is_served(orchard: Orchard, weather: Weather, point: Point) -> Bool {
+  any track in 0..orchard.tracks.size {
+    is_connected(orchard, weather, track) and orchard.tracks[track].is_within(roadside, point)
+  }
+}
+
+// The rule for a drop. Hives are delivered in the dry, so a dirt track will do.
+pub spec fn is_allowed(orchard: Orchard, point: Point) -> Bool {
+  is_served(orchard, :dry, point) and every house in orchard.houses {
+    house.at.squared_distance(point) > house.buffer * house.buffer
+  }
+}
+
+// Says of each track whether a truck can get onto it from a gate.
+pub fn connections(orchard: Orchard, weather: Weather) -> List<Bool> {
+  claim result.size == orchard.tracks.size
+  claim every track in 0..result.size { result[track] == is_connected(orchard, weather, track) }
+
+  var reached = List.filled(orchard.tracks.size, false)
+  loop {
+    invariant reached.size == orchard.tracks.size
+    invariant every track in 0..reached.size {
+      if reached[track] { is_connected(orchard, weather, track) }
+    }
+
+    next = next_track(orchard, weather, reached) else break
+    proof entering_connects(orchard, weather, reached, next)
+    reached[next] = true
+  }
+
+  prove every track in 0..reached.size {
+    every turns: Turns {
+      if is_reached(orchard, weather, track, turns.count) { reached[track] }
+    }
+  } by {
+    none_is_missed(orchard, weather, reached, turns.count)
+  }
+
+  reached
+}
+
+fn can_enter(orchard: Orchard, weather: Weather, reached: [Bool], index: Int) -> Bool {
+  require reached.size == orchard.tracks.size and 0 <= index < reached.size
+
+  track = orchard.tracks[index]
+  if not track.is_open(weather) { return false }
+  if track.has_gate(orchard.gates) { return true }
+  for last in 0..reached.size {
+    if reached[last] and orchard.tracks[last].meets(track) { return true }
+  }
+
+  false
+}
+
+fn next_track(orchard: Orchard, weather: Weather, reached: [Bool]) -> Int? {
+  require reached.size == orchard.tracks.size
+
+  for index in 0..reached.size {
+    if not reached[index] and can_enter(orchard, weather, reached, index) { return index }
+  }
+
+  none
+}
+
+proof fn entering_connects(orchard: Orchard, weather: Weather, reached: [Bool], next: Int) {
+  require reached.size == orchard.tracks.size and 0 <= next < reached.size
+  require every track in 0..reached.size {
+    if reached[track] { is_connected(orchard, weather, track) }
+  }
+
+  require can_enter(orchard, weather, reached, next)
+  claim is_connected(orchard, weather, next)
+
+  connects(orchard, weather, next, Turns { count: 0 })
+  prove every last in 0..reached.size {
+    every turns: Turns {
+      if is_reached(orchard, weather, last, turns.count)
+          and orchard.tracks[last].meets(orchard.tracks[next]) {
+        is_connected(orchard, weather, next)
+      }
+    }
+  } by {
+    connects(orchard, weather, next, Turns { count: max(turns.count, 0) + 1 })
+  }
+}
+
+proof fn connects(orchard: Orchard, weather: Weather, track: Int, turns: Turns) {
+  claim if is_reached(orchard, weather, track, turns.count) {
+    is_connected(orchard, weather, track)
+  }
+}
+
+proof fn none_is_missed(orchard: Orchard, weather: Weather, reached: [Bool], turns: Int) {
+  require reached.size == orchard.tracks.size
+  require every track in 0..reached.size {
+    reached[track] or not can_enter(orchard, weather, reached, track)
+  }
+
+  claim every track in 0..reached.size {
+    if is_reached(orchard, weather, track, turns) { reached[track] }
+  }
+
+  if turns > 0 { none_is_missed(orchard, weather, reached, turns - 1) }
+}
+
+// Whether a truck can pull up beside this point.
+pub fn can_reach(orchard: Orchard, weather: Weather, point: Point) -> Bool {
+  claim result == is_served(orchard, weather, point)
+
+  connected = connections(orchard, weather)
+  for index, track in orchard.tracks {
+    if connected[index] and track.is_within(roadside, point) { return true }
+  }
+
+  false
+}
+
+// Why a pallet can't go here, if it can't.
+pub fn obstacle(orchard: Orchard, point: Point) -> Obstacle? {
+  claim (result is none) == is_allowed(orchard, point)
+
+  if orchard.houses.any(house => house.forbids(point)) { return :in_buffer }
+  if can_reach(orchard, :dry, point) { return none }
+  if orchard.tracks.any(track => track.is_within(roadside, point)) { :no_gate } else { :no_track }
+}

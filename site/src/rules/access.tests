@@ -1,0 +1,32 @@
+import ./fixtures { small_orchard, straight }
+import ./orchard { Gate }
+
+test "rain closes the dirt, and cuts off the gravel beyond it" {
+  expect connections(small_orchard(), :dry) == [true, true, true]
+  expect connections(small_orchard(), :rain) == [true, false, false]
+}
+
+test "a second gate opens the far gravel" {
+  var orchard = small_orchard()
+  orchard.gates.push(Gate { name: "East gate", at: Point(700, 306) })
+  expect connections(orchard, :rain) == [true, false, true]
+}
+
+test "tracks join where they cross, in whichever order they were drawn" {
+  var orchard = small_orchard()
+  orchard.tracks.push(straight("Crossing", :gravel, Point(250, 100), Point(250, 500)))
+  orchard.tracks.push(straight("Short", :gravel, Point(50, 100), Point(50, 293)))
+  orchard.tracks.reverse()
+  expect connections(orchard, :rain) == [false, true, false, false, true]
+}
+
+test "each obstacle is named, right up to its edge" {
+  var orchard = small_orchard()
+  expect obstacle(orchard, Point(200, 320)) is none
+  expect obstacle(orchard, Point(200, 321)) == :no_track
+  expect obstacle(orchard, Point(80, 300)) == :in_buffer
+  expect obstacle(orchard, Point(80, 299)) is none
+  orchard.gates.clear()
+  expect obstacle(orchard, Point(200, 320)) == :no_gate
+  expect obstacle(Orchard {}, Point(0, 0)) == :no_track
+}

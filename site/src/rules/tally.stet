@@ -1,0 +1,60 @@
+// Each block's hives, against the grower's order.
+import ./coverage { Tree }
+import ./geometry { Point }
+import ./orchard { Block }
+import ./outline
+import ./plan { Plan }
+
+// A drop that's further than this from every block counts toward no order.
+pub const block_margin = 50
+
+pub data Tally { name: Text, hives: Int, order: Int, trees: Size, covered: Size }
+
+pub fn Tally.shortfall(self) -> Int { max(@order - @hives, 0) }
+
+// The block whose order a drop counts toward: the nearest, or the later of two that are as near.
+pub fn block_served(blocks: [Block], at: Point) -> Size? {
+  claim if result is some(index) { index < blocks.size }
+
+  distances = blocks.map(block => outline.squared_distance(block.corners, at))
+  least = try distances.min()
+  if least > block_margin * block_margin { return none }
+  distances.find_last_where(distance => distance == least)
+}
+
+pub fn name_of_block_served(blocks: [Block], at: Point) -> Text {
+  if block_served(blocks, at) is some(index) { blocks[index].name } else { "No block" }
+}
+
+pub data Shares { by_block: List<Int>, elsewhere: Int }
+
+// Shares the placed pallets out among the blocks.
+pub fn share_out(plan: Plan) -> Shares {
+  // No pallet is left out, and none is counted toward two orders.
+  claim result.by_block.sum() + result.elsewhere == plan.drops.values().sum()
+  claim result.by_block.size == plan.orchard.blocks.size
+
+  var by_block = List.filled(plan.orchard.blocks.size, 0), elsewhere = 0
+  for at, pallets in plan.drops {
+    match block_served(plan.orchard.blocks, at) {
+      some(index) => by_block[index] += pallets
+      none => elsewhere += pallets
+    }
+  }
+
+  Shares { by_block, elsewhere }
+}
+
+pub fn tallies(trees: [Tree], plan: Plan) -> List<Tally> {
+  shares = share_out(plan)
+  List.filled_by(plan.orchard.blocks.size, index => {
+    own_trees = trees.filter(tree => tree.block == index)
+    Tally {
+      name: plan.orchard.blocks[index].name,
+      hives: shares.by_block[index] * plan.hives_per_pallet,
+      order: plan.orchard.blocks[index].order,
+      trees: own_trees.size,
+      covered: coverage.count_covered(own_trees, plan),
+    }
+  })
+}

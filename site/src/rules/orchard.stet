@@ -55,3 +55,8 @@ pub fn Track.has_gate(self, gates: [Gate]) -> Bool {
 
 // The buffer's edge counts as inside it.
 pub fn House.forbids(self, point: Point) -> Bool { @at.is_within(@buffer, point) }
+
+// The piece of any track that comes closest to a point.
+pub fn Orchard.closest_segment(self, point: Point) -> Segment? {
+  @tracks.flat_map(track => track.segments()).min_by(segment => segment.squared_distance(point))
+}

@@ -1,0 +1,87 @@
+// What rain at pickup would do to a plan. The plan itself is only read, and the moves are made in a
+// copy.
+import ./access { is_served }
+import ./geometry { Point }
+import ./plan { Plan }
+import ./tally
+import ./verge
+
+// `to` is none if there's no gravel to move to.
+pub data Move { from: Point, to: Point? }
+
+// The moves that would make a plan safe from rain, and the plan as it would be after them.
+pub data Rescue { moves: List<Move>, after: Plan }
+
+// The drops that a truck couldn't get to with the dirt tracks closed.
+pub fn stranded(plan: Plan) -> List<Point> {
+  claim every at: Point {
+    result.has(at) == (plan.drops.has(at) and not is_served(plan.orchard, :rain, at))
+  }
+
+  plan.drops.keys().filter(at => not access.can_reach(plan.orchard, :rain, at))
+}
+
+pub fn rescue(plan: Plan) -> Rescue {
+  // No pallet is taken off the truck, or put back on it.
+  claim result.after.aboard == plan.aboard and result.after.load == plan.load
+
+  // A drop that wasn't stranded loses nothing.
+  claim every at, pallets in plan.drops {
+    if is_served(plan.orchard, :rain, at) { result.after.pallets_at(at) >= pallets }
+  }
+
+  // Nothing is left stranded without saying so.
+  claim every at, _ in result.after.drops {
+    is_served(plan.orchard, :rain, at) or result.moves.has(Move { from: at, to: none })
+  }
+
+  gravel = verge.spots(plan.orchard, :rain)
+  var after = plan, moves = List<Move>()
+  for from, _ in plan.drops {
+    invariant identical(after.orchard, plan.orchard)
+    invariant after.aboard == plan.aboard and after.load == plan.load
+    invariant every at, pallets in plan.drops {
+      if is_served(plan.orchard, :rain, at) { after.pallets_at(at) >= pallets }
+    }
+
+    invariant every at, _ in after.drops {
+      is_served(plan.orchard, :rain, at) or moves.has(Move { from: at, to: none }) or _rest.has(at)
+    }
+
+    if access.can_reach(plan.orchard, :rain, from) { continue }
+    moves.push(Move { from, to: move_to_gravel(edit after, from, gravel) })
+  }
+
+  Rescue { moves, after }
+}
+
+// Returns where the drop went, if there was anywhere for it to go.
+fn move_to_gravel(edit plan: Plan, from: Point, gravel: [Point]) -> Point? {
+  proved require every spot in gravel { is_served(plan.orchard, :rain, spot) }
+  claim identical(plan.orchard, old plan.orchard)
+  claim plan.aboard == old plan.aboard and plan.load == old plan.load
+  claim every at, pallets in old plan.drops { at == from or plan.pallets_at(at) >= pallets }
+  claim every at, _ in plan.drops {
+    is_served(plan.orchard, :rain, at)
+      or ((old plan.drops).has(at) and (at != from or result is none))
+  }
+
+  safe_drops = plan.drops.keys().filter(at => access.can_reach(plan.orchard, :rain, at))
+  to = try refuge(plan, from, gravel, safe_drops)
+  plan.move_drop(from, to) catch _ { panic("a refuge is a place where a drop is allowed") }
+  to
+}
+
+// The nearest place on gravel for a stranded drop, which may be another drop. A place that counts
+// toward the same block's order comes before any that doesn't.
+fn refuge(plan: Plan, from: Point, gravel: [Point], safe_drops: [Point]) -> Point? {
+  claim if result is some(spot) { gravel.has(spot) or safe_drops.has(spot) }
+
+  blocks = plan.orchard.blocks
+  own_block = tally.block_served(blocks, from)
+  var places = gravel.filter(spot => verge.drop_near(safe_drops, spot) is none)
+  places.extend(safe_drops)
+  places.sort_by(place => place.squared_distance(from))
+  if own_block is none { return places.first() }
+  places.first_where(place => tally.block_served(blocks, place) == own_block) else places.first()
+}

@@ -1,0 +1,23 @@
+// The map that the contractor works on.
+import extra/zoomable { Zoomable }
+import ../rules/geometry { map_height, map_width }
+import ../state/survey
+import ./drops
+import ./scenery
+
+pub view Board() {
+  <div class="board">
+    <Zoomable label="Orchard map" most={4.0} fills={true}>
+      <svg id="map" viewBox="0 0 {map_width} {map_height}" role="group" aria-label="Orchard">
+        <scenery.Blocks orchard={survey.orchard}/>
+        <drops.Ranges plan={survey.plan}/>
+        <scenery.Trees trees={survey.trees} bare={survey.bare_trees}/>
+        <scenery.Tracks orchard={survey.orchard}/>
+        <scenery.Landmarks orchard={survey.orchard}/>
+        <scenery.ScaleAndCompass/>
+        <scenery.Plaques orchard={survey.orchard} trees={survey.trees} tallies={survey.tallies}/>
+        <drops.Drops plan={survey.plan}/>
+      </svg>
+    </Zoomable>
+  </div>
+}

@@ -1,0 +1,126 @@
+// The orchard's drawing. Its colors are variables, so that the driver's sheet can draw it in ink.
+import ../rules/access
+import ../rules/coverage { Tree }
+import ../rules/geometry { map_height, map_width }
+import ../rules/orchard { Gate, House, Orchard, Surface }
+import ../rules/tally { Tally }
+import ./labels
+import ./paths
+
+pub view Blocks(orchard: Orchard) {
+  for i, block in orchard.blocks key i {
+    <path class="block" d={paths.ring(block.corners)}/>
+  }
+}
+
+// The trees that have bees are in blossom, and the rest are hatched.
+pub view Trees(trees: List<Tree>, bare: List<Tree>) {
+  live bare_rows = paths.rows(bare)
+
+  <defs>
+    <pattern
+      id="hatch"
+      width="5"
+      height="5"
+      patternUnits="userSpaceOnUse"
+      patternTransform="rotate(45)"
+    >
+      <path class="hatch-line" d="M2.5 0V5"/>
+    </pattern>
+  </defs>
+  <path class="trees" d={paths.rows(trees)}/>
+  <path class="trees blossom" d={paths.rows(trees)}/>
+  <path class="trees bare" d={@bare_rows}/>
+  <path class="hatching" stroke="url(#hatch)" d={@bare_rows}/>
+}
+
+// All the edges are drawn before any of the surfaces, so that tracks merge where they join.
+pub view Tracks(orchard: Orchard) {
+  live connected = access.connections(orchard, :dry)
+
+  for i, track in orchard.tracks key i {
+    <path
+      class="track-edge {track.surface.name}"
+      class.unconnected={not @connected[i]}
+      d={paths.line(track.points)}
+    />
+  }
+  for surface in [Surface.dirt, Surface.gravel] {
+    for i, track in orchard.tracks key i {
+      if track.surface == surface {
+        <path class="track {surface.name}" d={paths.line(track.points)}/>
+      }
+    }
+  }
+  for i, track in orchard.tracks key i {
+    longest = track.segments().max_by(it => it.from.squared_distance(it.to)) else continue
+    upright = paths.heading(longest) + if longest.to.x < longest.from.x { 180.0 } else { 0.0 }
+    <text class="track-name" transform="{paths.move_to(longest.point_at(0.5))} rotate({upright})">
+      if @connected[i] { {track.name} } else { "{track.name} (no gate)" }
+    </text>
+  }
+}
+
+pub view Landmarks(orchard: Orchard) {
+  for i, house in orchard.houses key i { <HouseMark house={house}/> }
+  for i, gate in orchard.gates key i {
+    <GateMark
+      gate={gate}
+      heading={orchard.closest_segment(gate.at).map(it => paths.heading(it)) else 0.0}
+    />
+  }
+}
+
+view HouseMark(house: House) {
+  <g class="house" transform={paths.move_to(house.at)}>
+    <circle class="buffer" r={house.buffer}/>
+    <path class="walls" d="M-9 -1V10H9V-1M-2.5 10V3H2.5V10"/>
+    <path class="roof" d="M-13 -1L0 -12L13 -1Z"/>
+    <text class="caption" y="25">{house.name}</text>
+    <text class="caption buffer-size" y="38">"{house.buffer} m"</text>
+  </g>
+}
+
+view GateMark(gate: Gate, heading: F64) {
+  // The name is kept on the map, though gates tend to be at its edges.
+  live name_x = Int(gate.at.x).clamp(34, map_width - 34) - gate.at.x
+  live name_y = if gate.at.y > map_height - 26 { -18 } else { 22 }
+
+  <g class="gate" transform={paths.move_to(gate.at)}>
+    <g transform="rotate({heading})">
+      <path class="walls" d="M-3 -9H3V9H-3ZL3 9M3 -9L-3 9"/>
+      <path class="posts" d="M0 -10v.01M0 10v.01"/>
+    </g>
+    <text class="caption" x={@name_x} y={@name_y}>{gate.name}</text>
+  </g>
+}
+
+// A block's name, and how its hives compare with the order.
+pub view Plaques(orchard: Orchard, trees: List<Tree>, tallies: List<Tally>) {
+  live places = labels.plaque_places(orchard, trees)
+
+  for i, tally in tallies key i {
+    place = @places[i] else continue
+    detail = "{tally.hives} of {tally.order} hives"
+    width = max(tally.name.char_count() * 8, detail.char_count() * 5) + 14
+    <g class="plaque" transform={paths.move_to(place)}>
+      <rect x={-width / 2} y="-18" width={width} height="36"/>
+      <text class="plaque-name" y="-3">{tally.name}</text>
+      <text class="plaque-detail" class.short={tally.shortfall() > 0} y="11">{detail}</text>
+    </g>
+  }
+}
+
+pub view ScaleAndCompass() {
+  <g transform="translate(42 {map_height - 18})">
+    <path class="walls" d="M0 0h100v4h-100Z"/>
+    <path class="solid" d="M0 0h25v4h-25ZM50 0h25v4h-25Z"/>
+    <text class="caption" y="-5">"0"</text>
+    <text class="caption" x="100" y="-5">"100 m"</text>
+  </g>
+  <g transform="translate({map_width - 22} 36)">
+    <path class="walls" d="M0 -14L6 10L0 5L-6 10Z"/>
+    <path class="solid" d="M0 -14L6 10L0 5Z"/>
+    <text class="caption" y="-18">"N"</text>
+  </g>
+}

@@ -22,10 +22,26 @@
   --timber: #3a2c14;
   --range-edge: light-dark(#c58a0c, #b8891f);
   --alarm: light-dark(#b3351f, #ff937c);
+  --good: light-dark(#3c6b25, #9ccc80);
   --buffer: light-dark(#b3351f14, #ff937c14);
   --roof: #b9573c;
   --tree-size: 7px;
 }
 
-.app { display: grid; grid-template-rows: auto minmax(0, 1fr); height: 100dvh; }
-.workspace { display: grid; }
+.desk { display: grid; gap: 8px; min-width: 0; padding: 10px 16px; }
+
+.panel { font-variant-numeric: tabular-nums; }
+.panel section { display: grid; gap: 8px; padding: 12px 16px; border-bottom: 1px solid var(--border); }
+.panel section:last-child { border-bottom: none; }
+.panel header { display: flex; align-items: baseline; justify-content: space-between; gap: 8px; }
+.panel h2 { margin: 0; font-size: 17px; }
+.panel p { margin: 0; font-size: 13px; }
+.panel .note { color: var(--muted-foreground); font-size: 12px; line-height: 1.4; }
+
+/* On a wide screen the planner fills the window, and only its panel scrolls. */
+@media screen and (min-width: 900px) {
+  .app { display: grid; grid-template-rows: auto minmax(0, 1fr); height: 100dvh; }
+  .planner { display: grid; grid-template: minmax(0, 1fr) / minmax(0, 1fr) 336px; height: 100%; }
+  .desk { grid-template: minmax(0, 1fr) / minmax(0, 1fr); }
+  .panel { overflow-y: auto; border-inline-start: 1px solid var(--border); }
+}

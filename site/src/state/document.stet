@@ -1,4 +1,52 @@
-// The plan that's being worked on.
+// The plan that's being worked on, and its history. Every change to it goes through here.
+import extra/undo
+import widgets/toasts
+import ../rules/plan { Plan, Refusal }
 import ../rules/sample
+import ../rules/words
 
-pub var plan = sample.sample_plan()
+pub var current = sample.sample_plan()
+
+var history = undo.History<Plan>.new(max_steps: 200)
+
+// Whether a slider or a text field is partway through a change, all of which is one step to undo.
+var is_adjusting = false
+
+pub live can_undo = @history.can_undo()
+pub live can_redo = @history.can_redo()
+
+// Makes a change as one step. If the plan refuses it, this says why and returns false.
+pub fn change(make_change: fn(edit Plan) fails Refusal) -> ignorable Bool {
+  var next = @current
+  make_change(edit next) catch refusal {
+    toasts.show(words.reason(refusal))
+    return false
+  }
+
+  @is_adjusting = false
+  if next != @current {
+    @history.record(@current)
+    @current = next
+  }
+
+  true
+}
+
+// Makes one of a run of small changes, which lasts until `finish_adjusting`.
+pub fn adjust(make_change: fn(edit Plan)) {
+  if not @is_adjusting { @history.record(@current) }
+  @is_adjusting = true
+  make_change(edit @current)
+}
+
+pub fn finish_adjusting() { @is_adjusting = false }
+
+pub fn step_back() {
+  finish_adjusting()
+  @history.undo(edit @current)
+}
+
+pub fn step_forward() {
+  finish_adjusting()
+  @history.redo(edit @current)
+}

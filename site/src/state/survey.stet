@@ -3,7 +3,7 @@ import ../rules/coverage
 import ../rules/tally
 import ./document
 
-pub live plan = document.plan
+pub live plan = document.current
 pub live orchard = @plan.orchard
 pub live trees = coverage.plant(@orchard)
 pub live bare_trees = coverage.bare_trees(@trees, @plan)

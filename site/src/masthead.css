@@ -1,0 +1,16 @@
+.masthead {
+  display: flex;
+  flex-wrap: wrap;
+  align-items: center;
+  gap: 4px 16px;
+  padding: 8px 16px;
+  border-bottom: 1px solid var(--border);
+}
+
+h1 { display: flex; align-items: center; gap: 8px; margin: 0; font-size: 20px; white-space: nowrap; }
+h1 :global(svg) { fill: var(--honey); }
+
+input { flex: 1; width: auto; min-width: 0; max-width: 20em; font: italic 17px var(--font-heading); }
+input:not(:hover, :focus) { border-color: transparent; background: none; box-shadow: none; }
+
+.actions { display: flex; align-items: center; gap: 2px; margin-inline-start: auto; }

@@ -1,0 +1,49 @@
+// The truck, and what's on it.
+import ../map/truck { Berth, Truck }
+import ../rules/words
+import ../state/document
+import ../state/survey
+
+pub view Load() {
+  live plan = survey.plan
+  live berths =
+    List.filled_by(@plan.load, i => if i < @plan.aboard { Berth.hives } else { Berth.vacant })
+
+  <section aria-label="Truck">
+    <header>
+      <h2>"Truck"</h2>
+      <p id="balance">
+        <b>"{@plan.placed()}"</b>
+        " placed + "
+        <b>"{@plan.aboard}"</b>
+        " aboard = "
+        <b>"{@plan.load}"</b>
+      </p>
+    </header>
+    <div id="truck">
+      <Truck berths={@berths} label="A truck with {words.pallets(@plan.aboard)} aboard"/>
+    </div>
+    <div class="fields">
+      <label>
+        "Pallets in the load"
+        <input
+          type="number"
+          min="0"
+          max="200"
+          value={@plan.load}
+          on.change={document.change(it => it.set_load(value))}
+        />
+      </label>
+      <label>
+        "Hives per pallet"
+        <input
+          type="number"
+          min="1"
+          max="8"
+          value={@plan.hives_per_pallet}
+          on.change={document.change(it => it.hives_per_pallet = value)}
+        />
+      </label>
+    </div>
+  </section>
+}

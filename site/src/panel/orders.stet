@@ -1,0 +1,46 @@
+// Each block's hives against the grower's order.
+import ../rules/coverage
+import ../rules/tally { Tally }
+import ../rules/words
+import ../state/survey
+
+pub view Orders() {
+  live ordered = survey.tallies.sum(it => it.order)
+  live loaded = survey.plan.load * survey.plan.hives_per_pallet
+  live elsewhere = tally.share_out(survey.plan).elsewhere * survey.plan.hives_per_pallet
+
+  <section aria-label="Orders">
+    <header>
+      <h2>"Orders"</h2>
+      <p id="ordered">"{words.hives(@ordered)} ordered, {@loaded} loaded"</p>
+    </header>
+    if survey.tallies.is_empty() {
+      <p class="note">"Draw a block of trees, and its order will be here."</p>
+    }
+    <ul>
+      for i, block in survey.tallies key i { <li><Order block={block}/></li> }
+    </ul>
+    if @elsewhere > 0 {
+      <p id="elsewhere" class="note">
+        "Not counted: {words.hives(@elsewhere)} over {tally.block_margin} m from any block."
+      </p>
+    }
+  </section>
+}
+
+view Order(block: Tally) {
+  live filled = if block.shortfall() == 0 { 100 } else { block.hives * 100 / block.order }
+
+  <div class="order" class.short={block.shortfall() > 0}>
+    <b class="name">{block.name}</b>
+    <span class="hives">"{block.hives} of {block.order} hives"</span>
+    <span class="verdict">{verdict(block)}</span>
+    <span class="bar"><span style.width="{@filled}%"></span></span>
+    <small>"{coverage.percent(block.covered, block.trees)}% covered"</small>
+  </div>
+}
+
+fn verdict(block: Tally) -> Text {
+  if block.shortfall() > 0 { return "{block.shortfall()} short" }
+  if block.hives > block.order { "{block.hives - block.order} over" } else { "Filled" }
+}

@@ -1,0 +1,17 @@
+// How the page puts things.
+import ./plan { Refusal }
+
+pub fn pallets(count: Int) -> Text { count.with_noun("pallet", "pallets") }
+pub fn hives(count: Int) -> Text { count.with_noun("hive", "hives") }
+pub fn trees(count: Int) -> Text { count.with_noun("tree", "trees") }
+
+pub fn reason(refusal: Refusal) -> Text {
+  match refusal {
+    :blocked(:in_buffer) => "That's inside a house's buffer."
+    :blocked(:no_track) => "A drop has to be beside a track."
+    :blocked(:no_gate) => "That track doesn't connect to a gate."
+    :too_few_aboard => "The truck is empty."
+    :no_such_drop => "That drop has gone."
+    :already_placed(placed) => "The load can't be less than the {pallets(placed)} on the map."
+  }
+}

@@ -1,7 +1,11 @@
 // The bar along the top of the page.
 import icons { Icon }
+import uploads
+import widgets/dialog
+import widgets/menus
 import ./rules/orchard { Orchard }
 import ./state/document
+import ./state/files
 
 pub view Masthead() {
   <header class="masthead">
@@ -33,6 +37,36 @@ pub view Masthead() {
       >
         <Icon name={icons.redo_2}/>
       </button>
+      <PlanMenu/>
     </div>
   </header>
+}
+
+view PlanMenu() {
+  var is_opening = false
+
+  fn open(chosen: List<File>) {
+    if chosen.first() is some(file) { files.open(file) }
+    @is_opening = false
+  }
+
+  <menus.Menu class="ghost" aria-label="Plan">
+    view label() { "Plan" <Icon name={icons.chevron_down}/> }
+    <menus.MenuItem on.click={files.start_empty()}>"Start an empty map"</menus.MenuItem>
+    <menus.MenuItem on.click={files.start_sample()}>"Open the sample orchard"</menus.MenuItem>
+    <menus.MenuItem on.click={@is_opening = true}>"Open a file…"</menus.MenuItem>
+    <menus.MenuItem on.click={files.download()}>"Save to a file"</menus.MenuItem>
+  </menus.Menu>
+  if @is_opening {
+    <dialog.Dialog aria-label="Open a plan" on.close={@is_opening = false}>
+      <h2>"Open a plan"</h2>
+      <uploads.DropZone class="empty" on.files={open(value)}>
+        <p>"Drop a plan that you saved from this page."</p>
+        <uploads.FileButton accept=".json" multiple={false} on.files={open(value)}>
+          "Choose a file"
+        </uploads.FileButton>
+      </uploads.DropZone>
+      <footer><button on.click={@is_opening = false}>"Cancel"</button></footer>
+    </dialog.Dialog>
+  }
 }

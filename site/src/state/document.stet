@@ -1,11 +1,20 @@
 // The plan that's being worked on, and its history. Every change to it goes through here.
+import storage
 import extra/undo
 import widgets/toasts
 import ../rules/plan { Plan, Refusal }
 import ../rules/sample
+import ../rules/saved { SavedPlan }
 import ../rules/words
 
-pub var current = sample.sample_plan()
+live slot = storage.slot(
+  "plan",
+  SavedPlan(sample.sample_plan()),
+  from_text: saved.parse,
+  on.outside_change: read_again(),
+)
+
+pub var current = stored_plan()
 
 var history = undo.History<Plan>.new(max_steps: 200)
 
@@ -27,6 +36,7 @@ pub fn change(make_change: fn(edit Plan) fails Refusal) -> ignorable Bool {
   if next != @current {
     @history.record(@current)
     @current = next
+    save()
   }
 
   true
@@ -37,16 +47,30 @@ pub fn adjust(make_change: fn(edit Plan)) {
   if not @is_adjusting { @history.record(@current) }
   @is_adjusting = true
   make_change(edit @current)
+  save()
 }
 
 pub fn finish_adjusting() { @is_adjusting = false }
 
 pub fn step_back() {
   finish_adjusting()
-  @history.undo(edit @current)
+  if @history.undo(edit @current) { save() }
 }
 
 pub fn step_forward() {
   finish_adjusting()
-  @history.redo(edit @current)
+  if @history.redo(edit @current) { save() }
+}
+
+fn save() { @slot.set(SavedPlan(@current)) }
+
+fn stored_plan() -> Plan {
+  @slot.value.restore() catch _ { panic("the slot only holds a plan that can be restored") }
+}
+
+// Another tab has saved. The history goes, or Undo would erase that tab's work.
+fn read_again() {
+  finish_adjusting()
+  @history.clear()
+  @current = stored_plan()
 }

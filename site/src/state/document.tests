@@ -1,4 +1,6 @@
 import test_tabs { css, open_tab }
+import ../steps { balance, open_small }
+import ../rules/geometry { Point }
 
 with test_tabs
 
@@ -9,4 +11,40 @@ test "typing a name is one step to undo" {
   expect tab.value("Orchard's name") == "Larkspur Bench" and tab.is_disabled("Undo")
   tab.click("Redo")
   expect tab.value("Orchard's name") == "Quince Hill" and tab.is_disabled("Redo")
+}
+
+test "a change outlasts a reload, and so does undoing one" {
+  tab = open_small([Point(150, 284)])
+  tab.type("Foraging range", "100")
+  tab.type("Pallets in the load", "9")
+  tab.press("enter")
+  tab.click("Undo")
+  tab.reload()
+  expect balance(tab) == "1 placed + 5 aboard = 6" and tab.value("Foraging range") == "100"
+}
+
+test "a change in another tab shows here, and Undo can't erase it" {
+  (first, second) = (open_tab("/"), open_tab("/"))
+  first.type("Foraging range", "100")
+  second.type("Orchard's name", "Quince Hill")
+  expect first.value("Orchard's name") == "Quince Hill" and first.is_disabled("Undo")
+  expect first.value("Foraging range") == "100"
+}
+
+test "a stored plan that breaks a rule gives way to the sample, but isn't destroyed" {
+  tab = open_small([Point(150, 284)])
+  overloaded = (tab.stored(:local, "plan") else "").replace(`"pallets":1`, `"pallets":7`)
+  tab.store(:local, "plan", overloaded)
+  tab.reload()
+  expect tab.value("Orchard's name") == "Larkspur Bench"
+  tab.type("Foraging range", "100")
+  expect tab.stored(:local, "plan.unread") == overloaded
+}
+
+test "planning goes on when the browser can't save" {
+  tab = open_tab("/")
+  tab.set_storage_full(true)
+  tab.type("Pallets in the load", "30")
+  tab.press("enter")
+  expect balance(tab) == "17 placed + 13 aboard = 30"
 }

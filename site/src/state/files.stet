@@ -1,0 +1,39 @@
+// Starting another plan, and moving plans in and out of files.
+import browser
+import json
+import widgets/toasts
+import ../rules/orchard { Orchard }
+import ../rules/plan { Plan }
+import ../rules/sample
+import ../rules/saved { SavedPlan }
+import ./document
+
+pub fn start_empty() {
+  replace_plan(Plan(Orchard {}, document.current.load), "Started an empty map.")
+}
+
+pub fn start_sample() {
+  replace_plan(sample.sample_plan(), "Opened the sample orchard.")
+}
+
+pub fn download() {
+  Files.download(File([json.encode(SavedPlan(document.current))], "hive-drops.json"))
+}
+
+pub action open(file: File) {
+  queue if running
+
+  text = await Files.read_text(file) else ""
+  saved = json.try_decode<SavedPlan>(text) else return toasts.show("That file isn't a saved plan.")
+  opened = saved.restore() catch _ {
+    return toasts.show("That plan has a drop that isn't allowed, so it wasn't opened.")
+  }
+
+  replace_plan(opened, "Opened {Files.name(file)}.")
+}
+
+fn replace_plan(next: Plan, news: Str) {
+  if next == document.current { return toasts.show("That plan is already open.") }
+  document.change(it => it = next)
+  toasts.show("{news} Undo brings back your last plan.")
+}

@@ -1,0 +1,45 @@
+import test_tabs { BrowserTab, css }
+import ../rules/geometry { Point }
+import ../steps { balance, open_small, small_plan }
+
+with test_tabs
+
+fn choose(tab: BrowserTab, item: Str) {
+  tab.click("Plan")
+  tab.click(item)
+}
+
+fn open_text(tab: BrowserTab, text: Str) {
+  tab.add_file("old.json", "application/json", text.bytes)
+  choose(tab, "Open a file…")
+  tab.drop_files(css(".drop-zone"), ["old.json"])
+}
+
+test "a plan comes back from its file" {
+  tab = open_small([Point(150, 284), Point(150, 284), Point(450, 284)])
+  before = tab.stored(:local, "plan")
+  choose(tab, "Save to a file")
+  choose(tab, "Open the sample orchard")
+  expect balance(tab) == "17 placed + 7 aboard = 24"
+  open_text(tab, tab.downloads()[0].text())
+  expect balance(tab) == "3 placed + 3 aboard = 6" and tab.stored(:local, "plan") == before
+}
+
+test "a file is refused if it isn't a plan, or has a drop inside a buffer" {
+  tab = open_small()
+  open_text(tab, "hello")
+  expect tab.is_visible("That file isn't a saved plan.")
+  text = json.encode(SavedPlan(small_plan([Point(150, 284)])))
+  open_text(tab, text.replace(`"buffer":60`, `"buffer":200`))
+  expect tab.is_visible("That plan has a drop that isn't allowed, so it wasn't opened.")
+  expect tab.is_disabled("Undo")
+}
+
+test "an empty map has the whole load aboard, and can be undone" {
+  tab = open_small([Point(150, 284)])
+  choose(tab, "Start an empty map")
+  expect balance(tab) == "0 placed + 6 aboard = 6"
+  expect tab.texts(css("#coverage")) == ["0 of 0 trees · 0%"]
+  tab.click("Undo")
+  expect balance(tab) == "1 placed + 5 aboard = 6"
+}

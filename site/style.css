@@ -23,6 +23,7 @@
   --range-edge: light-dark(#c58a0c, #b8891f);
   --alarm: light-dark(#b3351f, #ff937c);
   --good: light-dark(#3c6b25, #9ccc80);
+  --pencil: light-dark(#1f62c4, #86b8ff);
   --buffer: light-dark(#b3351f14, #ff937c14);
   --roof: #b9573c;
   --tree-size: 7px;
@@ -42,6 +43,6 @@
 @media screen and (min-width: 900px) {
   .app { display: grid; grid-template-rows: auto minmax(0, 1fr); height: 100dvh; }
   .planner { display: grid; grid-template: minmax(0, 1fr) / minmax(0, 1fr) 336px; height: 100%; }
-  .desk { grid-template: minmax(0, 1fr) / minmax(0, 1fr); }
+  .desk { grid-template: auto auto minmax(0, 1fr) / minmax(0, 1fr); }
   .panel { overflow-y: auto; border-inline-start: 1px solid var(--border); }
 }

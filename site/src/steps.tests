@@ -27,3 +27,23 @@ pub fn open_plan(plan: Plan) -> BrowserTab {
 pub fn open_small(drops: [Point] = []) -> BrowserTab { open_plan(small_plan(drops)) }
 
 pub fn balance(tab: BrowserTab) -> Text { tab.texts(css("#balance")).join("") }
+
+pub fn point_at(tab: BrowserTab, at: Point) { tab.point_at(css("#map"), F64(at.x), F64(at.y)) }
+
+pub fn click_at(tab: BrowserTab, at: Point) { drag(tab, at, at) }
+
+// Drags something, and doesn't let go.
+pub fn carry(tab: BrowserTab, from: Point, to: Point) {
+  point_at(tab, from)
+  tab.pointer_down()
+  point_at(tab, to)
+}
+
+pub fn drag(tab: BrowserTab, from: Point, to: Point) {
+  carry(tab, from, to)
+  tab.pointer_up()
+}
+
+pub fn has_drop(tab: BrowserTab, at: Point) -> Bool {
+  tab.count(css(".drop[transform='translate({at.x} {at.y})']")) == 1
+}

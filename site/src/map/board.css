@@ -1,4 +1,4 @@
-.board {
+#board {
   min-height: 0;
   overflow: hidden;
   background: var(--paper);
@@ -6,4 +6,5 @@
   border-radius: var(--radius);
 }
 
-#map { display: block; margin: auto; background: var(--paper); touch-action: none; user-select: none; }
+#map { display: block; margin: auto; overflow: visible; background: var(--paper); touch-action: none; user-select: none; }
+#map.drawing, #map.drawing :global(*) { cursor: crosshair; }

@@ -1,14 +1,28 @@
 // The map that the contractor works on.
 import extra/zoomable { Zoomable }
 import ../rules/geometry { map_height, map_width }
+import ../state/hand
 import ../state/survey
+import ../state/tools
+import ./carried { Landing }
+import ./selection { Selection }
 import ./drops
 import ./scenery
 
 pub view Board() {
-  <div class="board">
+  <div id="board">
     <Zoomable label="Orchard map" most={4.0} fills={true}>
-      <svg id="map" viewBox="0 0 {map_width} {map_height}" role="group" aria-label="Orchard">
+      <svg
+        id="map"
+        viewBox="0 0 {map_width} {map_height}"
+        role="group"
+        aria-label="Orchard"
+        class.drawing={tools.tool != :select}
+        on.pointerdown={hand.press_map(event)}
+        on.pointermove={hand.hover(event)}
+        on.pointerleave={hand.leave()}
+        on.click={tools.click(hand.locate(event.client_x, event.client_y))}
+      >
         <scenery.Blocks orchard={survey.orchard}/>
         <drops.Ranges plan={survey.plan}/>
         <scenery.Trees trees={survey.trees} bare={survey.bare_trees}/>
@@ -17,6 +31,8 @@ pub view Board() {
         <scenery.ScaleAndCompass/>
         <scenery.Plaques orchard={survey.orchard} trees={survey.trees} tallies={survey.tallies}/>
         <drops.Drops plan={survey.plan}/>
+        <Selection/>
+        <Landing/>
       </svg>
     </Zoomable>
   </div>

@@ -6,3 +6,5 @@
 text { font-weight: bold; text-anchor: middle; dominant-baseline: central; }
 
 .range { fill: var(--honey); fill-opacity: 0.05; stroke: var(--range-edge); stroke-width: 0.6; }
+
+.drop { cursor: grab; }

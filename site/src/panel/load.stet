@@ -2,7 +2,9 @@
 import ../map/truck { Berth, Truck }
 import ../rules/words
 import ../state/document
+import ../state/hand
 import ../state/survey
+import ../state/tools
 
 pub view Load() {
   live plan = survey.plan
@@ -20,9 +22,16 @@ pub view Load() {
         <b>"{@plan.load}"</b>
       </p>
     </header>
-    <div id="truck">
+    <button
+      id="truck"
+      class="plain"
+      class.target={hand.is_over_truck}
+      aria-label="Take a pallet from the truck"
+      on.pointerdown={hand.press_truck(event)}
+      on.click={tools.choose(:pallet)}
+    >
       <Truck berths={@berths} label="A truck with {words.pallets(@plan.aboard)} aboard"/>
-    </div>
+    </button>
     <div class="fields">
       <label>
         "Pallets in the load"

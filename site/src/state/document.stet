@@ -21,6 +21,9 @@ var history = undo.History<Plan>.new(max_steps: 200)
 // Whether a slider or a text field is partway through a change, all of which is one step to undo.
 var is_adjusting = false
 
+// How many times the plan has been swapped for another, as by Undo.
+pub var jumps = 0
+
 pub live can_undo = @history.can_undo()
 pub live can_redo = @history.can_redo()
 
@@ -52,14 +55,24 @@ pub fn adjust(make_change: fn(edit Plan)) {
 
 pub fn finish_adjusting() { @is_adjusting = false }
 
+pub fn replace_with(next: Plan) {
+  change(it => it = next)
+  note_jump()
+}
+
 pub fn step_back() {
-  finish_adjusting()
   if @history.undo(edit @current) { save() }
+  note_jump()
 }
 
 pub fn step_forward() {
-  finish_adjusting()
   if @history.redo(edit @current) { save() }
+  note_jump()
+}
+
+fn note_jump() {
+  @is_adjusting = false
+  @jumps += 1
 }
 
 fn save() { @slot.set(SavedPlan(@current)) }
@@ -70,7 +83,7 @@ fn stored_plan() -> Plan {
 
 // Another tab has saved. The history goes, or Undo would erase that tab's work.
 fn read_again() {
-  finish_adjusting()
+  note_jump()
   @history.clear()
   @current = stored_plan()
 }

@@ -34,6 +34,6 @@ pub action open(file: File) {
 
 fn replace_plan(next: Plan, news: Str) {
   if next == document.current { return toasts.show("That plan is already open.") }
-  document.change(it => it = next)
+  document.replace_with(next)
   toasts.show("{news} Undo brings back your last plan.")
 }

@@ -1,9 +1,9 @@
-// The figures that follow from the plan.
+// The figures that follow from the plan. During a drag, they show what letting go would do.
 import ../rules/coverage
 import ../rules/tally
-import ./document
+import ./hand
 
-pub live plan = document.current
+pub live plan = hand.preview
 pub live orchard = @plan.orchard
 pub live trees = coverage.plant(@orchard)
 pub live bare_trees = coverage.bare_trees(@trees, @plan)

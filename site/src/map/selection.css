@@ -1,0 +1,1 @@
+.halo { fill: none; stroke: var(--pencil); stroke-width: 2; stroke-linejoin: round; }

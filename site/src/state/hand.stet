@@ -1,0 +1,116 @@
+// The pointer, and what it's dragging. A drag leaves the plan alone until it's let go, so one
+// that's interrupted has nothing to undo.
+import page
+import extra/sortable/dragging
+import ../rules/geometry { Meters, Point, map_width }
+import ../rules/grips { Grip }
+import ../rules/pieces
+import ../rules/plan { Plan, Refusal }
+import ./document
+import ./tools
+
+// A press can miss a piece by this many meters, or by this many pixels if that's more.
+const least_reach = 14
+const reach_in_pixels = 12.0
+
+// It's none while the pointer is off the map.
+pub var pointer: Point? = none
+pub var grip: Grip? = none
+pub var is_over_truck = false
+
+pub live drag = dragging.drag<Grip>(
+  on.lift: {
+    @grip = value
+    follow()
+  },
+  on.follow: follow(),
+  on.drop: let_go(),
+  on.cancel: release(),
+)
+
+// The plan as it would be if the drag ended here.
+pub live preview = preview_of(document.current, @grip, @pointer)
+
+fn preview_of(plan: Plan, held: Grip?, at: Point?) -> Plan {
+  var trial = plan
+  _ = (held else return plan).let_go(edit trial, at else return plan) catch _ { return plan }
+  trial
+}
+
+// What's held may not exist once something else has changed the plan.
+task end_stale_drag {
+  restart on document.current
+
+  cancel()
+}
+
+pub fn press_truck(event: PointerEvent) {
+  if event.button != 0 or document.current.aboard == 0 { return }
+  @drag.begin(:from_truck, event.handle, on_handle: true)
+}
+
+// A press that isn't used here goes on to pan the map.
+pub fn press_map(event: PointerEvent) {
+  if event.button != 0 or @drag.is_pressed { return }
+  if tools.tool != :select { return event.stop_propagation() }
+  tools.select(pieces.piece_at(document.current, locate(event.client_x, event.client_y), reach()))
+  if tools.selection is some(:drop(at)) {
+    event.stop_propagation()
+    @drag.begin(:drop(at), event.handle, on_handle: true)
+  }
+}
+
+pub fn hover(event: PointerEvent) {
+  if @grip is none and not event.touch { @pointer = locate(event.client_x, event.client_y) }
+}
+
+pub fn leave() {
+  if @grip is none { @pointer = none }
+}
+
+pub fn cancel() {
+  if not @drag.is_pressed { return }
+  @drag.stop()
+  release()
+}
+
+fn follow() {
+  (x, y) = (@drag.pointer.x, @drag.pointer.y)
+  @is_over_truck = is_over("#truck", x, y)
+  @pointer = if is_over("#board", x, y) { locate(x, y) } else { none }
+}
+
+fn let_go() {
+  (held, at, is_on_truck) = (@grip else return, @pointer, @is_over_truck)
+  release()
+  if at is some(point) {
+    var changed = tools.selection
+    document.change(it => changed = held.let_go(edit it, point))
+    tools.select(changed)
+  } else if is_on_truck and held is :drop(_) {
+    tools.remove_selection()
+  }
+}
+
+fn release() { (@grip, @pointer, @is_over_truck) = (none, none, false) }
+
+// The point of the map that's closest to a place in the window.
+pub fn locate(x: F64, y: F64) -> Point {
+  box = map_box()
+  Point.closest_to((x - box.x) * meters_per_pixel(), (y - box.y) * meters_per_pixel())
+}
+
+fn reach() -> Meters {
+  (reach_in_pixels * meters_per_pixel()).to_int_clamped(least_reach, map_width)
+}
+
+fn meters_per_pixel() -> F64 { F64(map_width) / map_box().width }
+
+fn map_box() -> page.Rect {
+  page.rect("#map") else panic("the pointer is only followed while the map is drawn")
+}
+
+fn is_over(selector: Str, x: F64, y: F64) -> Bool {
+  box = page.rect(selector) else return false
+  box.x <= x <= box.x + box.width and box.y <= y <= box.y + box.height
+}

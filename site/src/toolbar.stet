@@ -1,0 +1,21 @@
+// The tools, above the map.
+import icons { Icon }
+import ./state/tools { Tool }
+
+pub view Toolbar() {
+  <div class="tools" role="group" aria-label="Tools">
+    for tool in Tool.all {
+      <button class="ghost" aria-pressed={tools.tool == tool} on.click={tools.choose(tool)}>
+        <ToolIcon tool={tool}/>
+        {tool.label}
+      </button>
+    }
+  </div>
+}
+
+view ToolIcon(tool: Tool) {
+  match tool {
+    :select => <Icon name={icons.mouse_pointer_2}/>
+    :pallet => <Icon name={icons.grid_2x2}/>
+  }
+}

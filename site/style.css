@@ -24,6 +24,7 @@
   --alarm: light-dark(#b3351f, #ff937c);
   --good: light-dark(#3c6b25, #9ccc80);
   --pencil: light-dark(#1f62c4, #86b8ff);
+  --water: light-dark(#3a72b4, #6fa4e0);
   --buffer: light-dark(#b3351f14, #ff937c14);
   --roof: #b9573c;
   --tree-size: 7px;

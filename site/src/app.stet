@@ -1,14 +1,15 @@
 import widgets/toasts
 import widgets/tooltips
-import ./map/board { Board }
 import ./inspector { Inspector }
+import ./map/board { Board }
 import ./map/carried { InHand }
-import ./state/hand
-import ./toolbar { Toolbar }
 import ./masthead { Masthead }
 import ./panel/forage { Forage }
 import ./panel/load { Load }
 import ./panel/orders { Orders }
+import ./panel/pickup { Pickup }
+import ./state/hand
+import ./toolbar { Toolbar }
 
 view Page() {
   <div class="app" on.keydown.escape={hand.cancel()}>
@@ -28,6 +29,7 @@ view Planner() {
     </div>
     <aside class="panel">
       <Load/>
+      <Pickup/>
       <Forage/>
       <Orders/>
     </aside>

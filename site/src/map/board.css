@@ -1,6 +1,7 @@
 #board {
+  position: relative;
   min-height: 0;
-  overflow: hidden;
+  overflow: clip;
   background: var(--paper);
   border: 1px solid var(--border);
   border-radius: var(--radius);

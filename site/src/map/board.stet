@@ -4,10 +4,12 @@ import ../rules/geometry { map_height, map_width }
 import ../state/hand
 import ../state/survey
 import ../state/tools
+import ../state/weather
 import ./carried { Landing }
-import ./selection { Selection }
 import ./drops
 import ./scenery
+import ./selection { Selection }
+import ./wet
 
 pub view Board() {
   <div id="board">
@@ -26,14 +28,17 @@ pub view Board() {
         <scenery.Blocks orchard={survey.orchard}/>
         <drops.Ranges plan={survey.plan}/>
         <scenery.Trees trees={survey.trees} bare={survey.bare_trees}/>
-        <scenery.Tracks orchard={survey.orchard}/>
+        <wet.LostTrees/>
+        <scenery.Tracks orchard={survey.orchard} weather={weather.sky}/>
         <scenery.Landmarks orchard={survey.orchard}/>
         <scenery.ScaleAndCompass/>
         <scenery.Plaques orchard={survey.orchard} trees={survey.trees} tallies={survey.tallies}/>
         <drops.Drops plan={survey.plan}/>
+        <wet.Strandings/>
         <Selection/>
         <Landing/>
       </svg>
     </Zoomable>
+    if weather.sky == :rain { <wet.Shower/> }
   </div>
 }

@@ -21,7 +21,9 @@ text { fill: var(--ink); text-anchor: middle; }
 .track-edge.dirt { stroke-dasharray: 5 4; stroke-linecap: butt; }
 .track { stroke: var(--gravel); stroke-width: 12; }
 .track.dirt { stroke: var(--dirt); }
-.track-edge.unconnected { stroke: var(--alarm); }
+.track.closed { stroke: #6a6d73; }
+.track.closed.dirt { stroke: light-dark(#5d4630, #35261a); }
+.track-name.reversed { fill: #fff; }
 .track-name { font-size: 9px; letter-spacing: 0.04em; dominant-baseline: central; }
 
 .buffer { fill: var(--buffer); stroke: var(--alarm); stroke-width: 0.9; stroke-dasharray: 9 3 1.5 3; }

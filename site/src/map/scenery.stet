@@ -2,7 +2,7 @@
 import ../rules/access
 import ../rules/coverage { Tree }
 import ../rules/geometry { map_height, map_width }
-import ../rules/orchard { Gate, House, Orchard, Surface }
+import ../rules/orchard { Gate, House, Orchard, Surface, Track, Weather }
 import ../rules/tally { Tally }
 import ./labels
 import ./paths
@@ -35,30 +35,45 @@ pub view Trees(trees: List<Tree>, bare: List<Tree>) {
 }
 
 // All the edges are drawn before any of the surfaces, so that tracks merge where they join.
-pub view Tracks(orchard: Orchard) {
-  live connected = access.connections(orchard, :dry)
+pub view Tracks(orchard: Orchard, weather: Weather) {
+  live connected = access.connections(orchard, weather)
 
   for i, track in orchard.tracks key i {
-    <path
-      class="track-edge {track.surface.name}"
-      class.unconnected={not @connected[i]}
-      d={paths.line(track.points)}
-    />
+    <path class="track-edge {track.surface.name}" d={paths.line(track.points)}/>
   }
   for surface in [Surface.dirt, Surface.gravel] {
     for i, track in orchard.tracks key i {
       if track.surface == surface {
-        <path class="track {surface.name}" d={paths.line(track.points)}/>
+        <path
+          class="track {surface.name}"
+          class.closed={not @connected[i]}
+          d={paths.line(track.points)}
+        />
       }
     }
   }
   for i, track in orchard.tracks key i {
-    longest = track.segments().max_by(it => it.from.squared_distance(it.to)) else continue
-    upright = paths.heading(longest) + if longest.to.x < longest.from.x { 180.0 } else { 0.0 }
-    <text class="track-name" transform="{paths.move_to(longest.point_at(0.5))} rotate({upright})">
-      if @connected[i] { {track.name} } else { "{track.name} (no gate)" }
-    </text>
+    <TrackName track={track} weather={weather} is_connected={@connected[i]}/>
   }
+}
+
+view TrackName(track: Track, weather: Weather, is_connected: Bool) {
+  longest = track.segments().max_by(it => it.from.squared_distance(it.to)) else return
+  upright = paths.heading(longest) + if longest.to.x < longest.from.x { 180.0 } else { 0.0 }
+
+  <text
+    class="track-name"
+    class.reversed={not is_connected}
+    transform="{paths.move_to(longest.point_at(0.5))} rotate({upright})"
+  >
+    if is_connected { {track.name} } else { "{track.name} · {why_closed(weather, track.surface)}" }
+  </text>
+}
+
+table why_closed(weather: Weather, surface: Surface) -> Str {
+  :dry  | _       => "no gate"
+  :rain | :dirt   => "closed"
+  :rain | :gravel => "cut off"
 }
 
 pub view Landmarks(orchard: Orchard) {

@@ -15,3 +15,11 @@ pub fn reason(refusal: Refusal) -> Text {
     :already_placed(placed) => "The load can't be less than the {pallets(placed)} on the map."
   }
 }
+
+// A, B and so on to Z, and then AA.
+pub fn letter(index: Int) -> Text {
+  last = "{Char(u8(65 + index % 26))}"
+  if index < 26 { last } else { letter(index / 26 - 1) + last }
+}
+
+expect [0, 25, 26, 52].map(index => letter(index)) == ["A", "Z", "AA", "BA"]

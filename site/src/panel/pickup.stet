@@ -1,0 +1,106 @@
+// The rain switch, the drops that it strands, and what moving them would cost.
+import icons { Icon }
+import ../rules/coverage
+import ../rules/rain { Move }
+import ../rules/tally
+import ../rules/tradeoff
+import ../rules/words
+import ../state/document
+import ../state/survey
+import ../state/tools
+import ../state/weather
+
+pub view Pickup() {
+  live is_raining = weather.sky == :rain
+
+  <section aria-label="Pickup" class.raining={@is_raining} tabindex="-1">
+    <header>
+      <h2><Icon name={icons.cloud_rain}/><label for="rain">"Rain at pickup"</label></h2>
+      <input
+        id="rain"
+        type="checkbox"
+        role="switch"
+        checked={@is_raining}
+        on.change={weather.toggle()}
+      />
+    </header>
+    if not @is_raining {
+      <p class="note">"Close the dirt tracks, and see what would be stranded."</p>
+    } else if weather.rescue.moves.is_empty() {
+      <p id="stranded" class="safe">"Nothing would be stranded."</p>
+    } else {
+      <Stranded/>
+    }
+  </section>
+}
+
+view Stranded() {
+  live moves = weather.rescue.moves
+  live pallets = @moves.sum(move => Int(survey.plan.pallets_at(move.from)))
+
+  <p id="stranded">
+    "{words.pallets(@pallets)} at {@moves.size.with_noun("drop", "drops")} would be stranded."
+  </p>
+  <ul>
+    for i, move in @moves key move.from { <StrandedDrop letter={words.letter(i)} move={move}/> }
+  </ul>
+  if @moves.all(move => move.to is none) {
+    <p id="cost">
+      "There's no room beside gravel that leads to a gate, so there's nowhere to move them."
+    </p>
+  } else {
+    <Cost/>
+    <button on.click={document.replace_with(rain.rescue(document.current).after)}>
+      "Move all to gravel"
+    </button>
+  }
+}
+
+view StrandedDrop(letter: Str, move: Move) {
+  live plan = survey.plan
+
+  <li>
+    <span class="letter">{letter}</span>
+    <div>
+      <b>
+        "{words.pallets(@plan.pallets_at(move.from))} · {tally.name_of_block_served(@plan.orchard.blocks, move.from)}"
+      </b>
+      if move.to is not none {
+        <small>{effect(tradeoff.gain_from(move, survey.trees, @plan))}</small>
+      }
+    </div>
+    if move.to is some(to) {
+      <button
+        class="small"
+        aria-label="Move {letter} to gravel"
+        on.click={if document.change(it => it.move_drop(move.from, to)) { tools.select(:drop(to)) }}
+      >
+        "Move"
+      </button>
+    }
+  </li>
+}
+
+fn effect(gain: Int) -> Text {
+  if gain == 0 { return "This move alone costs no coverage" }
+  "This move alone {if gain < 0 { "costs" } else { "gains" }} {words.trees(gain.abs())}"
+}
+
+view Cost() {
+  live cost = weather.cost
+  live before = coverage.percent(survey.covered, survey.trees.size)
+  live after = coverage.percent(@cost.covered_after, survey.trees.size)
+
+  <p id="cost">
+    "With every pallet on gravel, coverage goes from "
+    <b>"{@before}% to {@after}%"</b>
+    ". Bees leave "
+    <span class="lost">{words.trees(@cost.lost.size)}</span>
+    " and reach {@cost.gained.with_commas()} more."
+  </p>
+  for i, change in @cost.orders key i {
+    <p class="note order-change">
+      "{change.block} goes from {change.before} to {change.after} of its {words.hives(change.order)}."
+    </p>
+  }
+}

@@ -1,0 +1,62 @@
+import test_tabs { css }
+import ../rules/geometry { Point }
+import ../steps { balance, has_drop, open_small }
+
+with test_tabs
+
+// One drop is on the front gravel, one on the dirt, and one of two pallets on the gravel beyond it.
+const drops = [Point(150, 286), Point(450, 286), Point(700, 286), Point(700, 286)]
+
+test "rain shows what's stranded, and what moving it would cost" {
+  tab = open_small(drops)
+  tab.click("Rain at pickup")
+  expect tab.texts(css("#stranded")) == ["3 pallets at 2 drops would be stranded."]
+  expect tab.texts(css(".raining li b")) == ["1 pallet · Pears", "2 pallets · No block"]
+  expect tab.texts(css(".raining li small"))
+    == ["This move alone costs 10 trees", "This move alone costs no coverage"]
+  expect tab.has_text(css("#cost"), "from 10% to 5%. Bees leave 10 trees and reach 0 more.")
+  expect tab.texts(css(".order-change")) == ["Pears goes from 4 to 0 of its 4 hives."]
+}
+
+test "the map marks the closed tracks, the stranded drops and the trees at stake" {
+  tab = open_small(drops)
+  tab.click("Rain at pickup")
+  expect tab.attribute(css(".closed.dirt"), "d") == "M300 300L600 300"
+  expect tab.attribute(css(".closed.gravel"), "d") == "M600 300L800 300"
+  expect tab.attribute(css(".stranded", text: "B"), "transform") == "translate(700 286)"
+  expect tab.count(css(".refuge[transform='translate(300 284)']")) == 2
+  expect tab.attribute(css(".lost-trees"), "d") == "M430 265h40M420 275h60"
+}
+
+test "switching the rain on and off moves nothing" {
+  tab = open_small(drops)
+  before = tab.stored(:local, "plan")
+  for stranded in [2, 0, 2, 0] {
+    tab.click("Rain at pickup")
+    expect tab.count(css(".stranded")) == stranded
+    expect drops.all(at => has_drop(tab, at)) and balance(tab) == "4 placed + 2 aboard = 6"
+    expect tab.stored(:local, "plan") == before and tab.is_disabled("Undo")
+  }
+}
+
+test "moving to gravel gives the coverage that was foretold" {
+  tab = open_small(drops)
+  tab.click("Rain at pickup")
+  tab.click("Move B to gravel")
+  expect tab.texts(css("#stranded")) == ["1 pallet at 1 drop would be stranded."]
+  tab.click("Move all to gravel")
+  expect tab.texts(css("#stranded")) == ["Nothing would be stranded."]
+  expect tab.texts(css("#coverage")) == ["10 of 200 trees · 5%"]
+  expect has_drop(tab, Point(300, 284)) and balance(tab) == "4 placed + 2 aboard = 6"
+}
+
+test "an orchard whose gate is on dirt has nowhere to move to" {
+  var plan = steps.small_plan(drops), orchard = copy plan.orchard
+  orchard.tracks[0].surface = :dirt
+  plan.redraw(orchard)
+  tab = steps.open_plan(plan)
+  tab.click("Rain at pickup")
+  expect tab.texts(css("#stranded")) == ["4 pallets at 3 drops would be stranded."]
+  expect tab.has_text(css("#cost"), "nowhere to move them")
+    and tab.count(css(".raining button")) == 0
+}

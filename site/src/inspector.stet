@@ -1,6 +1,8 @@
 // The strip above the map, which explains the tool or changes the selected piece.
 import icons { Icon }
 import ./rules/geometry { Point }
+import ./rules/orchard { Surface }
+import ./rules/pieces { Feature }
 import ./rules/tally
 import ./rules/words
 import ./state/document
@@ -10,6 +12,7 @@ pub view Inspector() {
   <div id="inspector" tabindex="-1">
     match tools.selection {
       some(:drop(at)) => <DropFields at={at}/>
+      some(:feature(feature)) => <FeatureFields key={feature} feature={feature}/>
       none => <p>{tools.tool.hint}</p>
     }
   </div>
@@ -41,4 +44,84 @@ view DropFields(at: Point) {
     "{words.hives(@pallets * @plan.hives_per_pallet)} · {tally.name_of_block_served(@plan.orchard.blocks, at)}"
   </p>
   <button on.click={tools.remove_selection()}><Icon name={icons.truck}/>"Back on the truck"</button>
+}
+
+view FeatureFields(feature: Feature) {
+  name = feature.name_in(document.current.orchard) else return
+
+  <h2>{kind(feature)}</h2>
+  <input
+    class="name"
+    aria-label="Name"
+    maxlength="24"
+    value={name}
+    on.input={document.adjust(
+      it => it.change_orchard(orchard => feature.rename(edit orchard, value))
+    )}
+    on.change={document.finish_adjusting()}
+  />
+  match feature {
+    :block(index) => <OrderField index={index}/>
+    :track(index) => <SurfaceField index={index}/>
+    :house(index) => <BufferField index={index}/>
+    :gate(_) => {}
+  }
+  <button class="ghost danger delete" on.click={tools.remove_selection()}>
+    <Icon name={icons.trash_2}/>"Delete"
+  </button>
+}
+
+table kind(feature: Feature) -> Str {
+  :block(_) => "Block"
+  :track(_) => "Track"
+  :gate(_)  => "Gate"
+  :house(_) => "House"
+}
+
+view OrderField(index: Size) {
+  block = document.current.orchard.blocks.get(index) else return
+
+  <label>
+    "Hives ordered"
+    <input
+      type="number"
+      min="0"
+      max="999"
+      value={block.order}
+      on.change={document.change_orchard(it => it.blocks[index].order = value)}
+    />
+  </label>
+}
+
+view BufferField(index: Size) {
+  house = document.current.orchard.houses.get(index) else return
+
+  <label>
+    "Buffer in meters"
+    <input
+      type="number"
+      min="20"
+      max="300"
+      value={house.buffer}
+      on.change={document.change_orchard(it => it.houses[index].buffer = value)}
+    />
+  </label>
+}
+
+view SurfaceField(index: Size) {
+  track = document.current.orchard.tracks.get(index) else return
+
+  <div class="segmented" role="group" aria-label="Surface">
+    for surface in Surface.all {
+      <button
+        aria-pressed={track.surface == surface}
+        on.click={document.change_orchard(it => it.tracks[index].surface = surface)}
+      >
+        match surface {
+          :gravel => "Gravel"
+          :dirt => "Dirt"
+        }
+      </button>
+    }
+  </div>
 }

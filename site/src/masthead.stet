@@ -3,7 +3,6 @@ import icons { Icon }
 import uploads
 import widgets/dialog
 import widgets/menus
-import ./rules/orchard { Orchard }
 import ./state/document
 import ./state/files
 
@@ -15,7 +14,7 @@ pub view Masthead() {
       placeholder="Name the orchard"
       maxlength="40"
       value={document.current.orchard.name}
-      on.input={document.adjust(it => it.redraw(Orchard { ..it.orchard, name: value }))}
+      on.input={document.adjust(it => it.change_orchard(orchard => orchard.name = value))}
       on.change={document.finish_adjusting()}
     />
     <div class="actions">

@@ -13,6 +13,7 @@ li { margin: 0; }
   line-height: 1.25;
   text-align: start;
 }
+.order:hover, .order[aria-pressed="true"] { background: var(--muted); }
 .name { overflow: hidden; text-overflow: ellipsis; white-space: nowrap; }
 .verdict { color: var(--good); font-weight: 600; text-align: end; }
 .short .verdict { color: var(--alarm); }

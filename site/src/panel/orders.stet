@@ -1,8 +1,10 @@
 // Each block's hives against the grower's order.
 import ../rules/coverage
+import ../rules/pieces { Piece }
 import ../rules/tally { Tally }
 import ../rules/words
 import ../state/survey
+import ../state/tools
 
 pub view Orders() {
   live ordered = survey.tallies.sum(it => it.order)
@@ -18,7 +20,9 @@ pub view Orders() {
       <p class="note">"Draw a block of trees, and its order will be here."</p>
     }
     <ul>
-      for i, block in survey.tallies key i { <li><Order block={block}/></li> }
+      for i, block in survey.tallies key i {
+        <li><Order block={block} piece={:feature(:block(i))}/></li>
+      }
     </ul>
     if @elsewhere > 0 {
       <p id="elsewhere" class="note">
@@ -28,16 +32,21 @@ pub view Orders() {
   </section>
 }
 
-view Order(block: Tally) {
+view Order(block: Tally, piece: Piece) {
   live filled = if block.shortfall() == 0 { 100 } else { block.hives * 100 / block.order }
 
-  <div class="order" class.short={block.shortfall() > 0}>
+  <button
+    class="order plain"
+    class.short={block.shortfall() > 0}
+    aria-pressed={tools.selection == piece}
+    on.click={tools.select(piece)}
+  >
     <b class="name">{block.name}</b>
     <span class="hives">"{block.hives} of {block.order} hives"</span>
     <span class="verdict">{verdict(block)}</span>
     <span class="bar"><span style.width="{@filled}%"></span></span>
     <small>"{coverage.percent(block.covered, block.trees)}% covered"</small>
-  </div>
+  </button>
 }
 
 fn verdict(block: Tally) -> Text {

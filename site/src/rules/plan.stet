@@ -114,3 +114,9 @@ pub fn Plan.redraw(edit self, take orchard: Orchard) {
   aboard = @load - drops.values().sum()
   self = Plan { ..self, orchard, aboard, drops }
 }
+
+pub fn Plan.change_orchard(edit self, change: fn(edit Orchard)) {
+  var orchard = @orchard
+  change(edit orchard)
+  @redraw(orchard)
+}

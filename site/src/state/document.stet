@@ -2,6 +2,7 @@
 import storage
 import extra/undo
 import widgets/toasts
+import ../rules/orchard { Orchard }
 import ../rules/plan { Plan, Refusal }
 import ../rules/sample
 import ../rules/saved { SavedPlan }
@@ -35,14 +36,26 @@ pub fn change(make_change: fn(edit Plan) fails Refusal) -> ignorable Bool {
     return false
   }
 
-  @is_adjusting = false
-  if next != @current {
-    @history.record(@current)
-    @current = next
-    save()
+  if next.orchard != @current.orchard and next.aboard > @current.aboard {
+    toasts.show(
+      "That sent {words.pallets(next.aboard - @current.aboard)} back to the truck. You can undo it."
+    )
   }
 
+  commit(next)
   true
+}
+
+pub fn change_orchard(make_change: fn(edit Orchard)) {
+  change(it => it.change_orchard(make_change))
+}
+
+fn commit(take next: Plan) {
+  @is_adjusting = false
+  if next == @current { return }
+  @history.record(@current)
+  @current = next
+  save()
 }
 
 // Makes one of a run of small changes, which lasts until `finish_adjusting`.
@@ -56,7 +69,7 @@ pub fn adjust(make_change: fn(edit Plan)) {
 pub fn finish_adjusting() { @is_adjusting = false }
 
 pub fn replace_with(next: Plan) {
-  change(it => it = next)
+  commit(next)
   note_jump()
 }
 

@@ -1,0 +1,60 @@
+import test_tabs { css }
+import ./steps { balance, click_at, has_drop, open_small }
+
+with test_tabs
+
+const drops = [Point(150, 284), Point(450, 284), Point(700, 284)]
+
+test "marking the dirt track as gravel frees what was stranded" {
+  tab = open_small(drops)
+  tab.click("Rain at pickup")
+  expect tab.texts(css(".track-name")) == ["Front", "Middle · closed", "Back · cut off"]
+  click_at(tab, Point(380, 300))
+  tab.click("Gravel")
+  expect tab.texts(css("#stranded")) == ["Nothing would be stranded."]
+}
+
+test "deleting a track sends back its pallets and those beyond it, and says so" {
+  tab = open_small(drops)
+  click_at(tab, Point(380, 300))
+  tab.click("Delete")
+  expect balance(tab) == "1 placed + 5 aboard = 6" and has_drop(tab, drops[0])
+  expect tab.has_text(css(".toast"), "That sent 2 pallets back to the truck.")
+  expect tab.texts(css(".track-name")) == ["Front", "Back · no gate"]
+  steps.drag(tab, drops[0], drops[2])
+  expect tab.has_text(css(".toast"), "That track doesn't connect to a gate.")
+  tab.click("Undo")
+  expect drops.all(at => has_drop(tab, at))
+}
+
+test "a wider buffer sends back the pallet that it takes in" {
+  tab = open_small(drops)
+  click_at(tab, Point(80, 360))
+
+  // The first drop is 103.3 m from the house.
+  for (buffer, is_kept) in [("103", true), ("104", false)] {
+    tab.type("Buffer in meters", buffer)
+    tab.press("enter")
+    expect has_drop(tab, drops[0]) == is_kept
+  }
+}
+
+test "an order that's left half entered goes to the block that it was typed for" {
+  tab = open_small(drops)
+  tab.click(css(".order", showing: "Apples"))
+  tab.type("Name", "Quinces")
+  tab.type("Hives ordered", "30")
+  click_at(tab, Point(450, 200))
+  expect tab.value("Name") == "Pears" and tab.value("Hives ordered") == "4"
+  expect tab.texts(css(".order .name")) == ["Quinces", "Pears"]
+  expect tab.texts(css(".order .hives")) == ["4 of 30 hives", "4 of 4 hives"]
+}
+
+test "Undo lets go of the selection, which might now be another block" {
+  tab = open_small()
+  tab.click(css(".order", showing: "Apples"))
+  tab.click("Delete")
+  tab.click(css(".order", showing: "Pears"))
+  tab.click("Undo")
+  expect not tab.is_visible("Delete")
+}

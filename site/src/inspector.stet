@@ -6,16 +6,41 @@ import ./rules/pieces { Feature }
 import ./rules/tally
 import ./rules/words
 import ./state/document
-import ./state/tools
+import ./state/tools { Tool }
 
 pub view Inspector() {
   <div id="inspector" tabindex="-1">
     match tools.selection {
       some(:drop(at)) => <DropFields at={at}/>
       some(:feature(feature)) => <FeatureFields key={feature} feature={feature}/>
-      none => <p>{tools.tool.hint}</p>
+      none => <ToolHelp/>
     }
   </div>
+}
+
+view ToolHelp() {
+  if tools.tool == :select and document.current.orchard.tracks.is_empty() {
+    <p>
+      "Draw a block of trees, a track beside it, and a gate on the track. Then bring in the pallets."
+    </p>
+  } else {
+    <p>{hint(tools.tool)}</p>
+  }
+  if not tools.draft.is_empty() {
+    <button class="ghost" on.click={tools.choose(tools.tool)}>"Cancel"</button>
+    <button class="primary" disabled={not tools.can_finish} on.click={tools.finish_draft()}>
+      "Finish"
+    </button>
+  }
+}
+
+table hint(tool: Tool) -> Str {
+  :select          => "Drag a pallet from the truck to the roadside, or click anything on the map to change it."
+  :pallet          => "Click beside a track to set a pallet down, or on a drop to add to it."
+  :block           => "Drag out a rectangle, or click each corner and then the first one again."
+  :gravel or :dirt => "Drag a straight track, or click each bend and double-click the end. Tracks join where they touch."
+  :gate            => "Click a track where it meets the public road."
+  :house           => "Click where the house stands. No drop can be inside its buffer."
 }
 
 view DropFields(at: Point) {

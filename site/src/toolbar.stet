@@ -17,5 +17,9 @@ view ToolIcon(tool: Tool) {
   match tool {
     :select => <Icon name={icons.mouse_pointer_2}/>
     :pallet => <Icon name={icons.grid_2x2}/>
+    :block => <Icon name={icons.trees}/>
+    :gravel | :dirt => <span class="swatch {tool.name}"></span>
+    :gate => <Icon name={icons.fence}/>
+    :house => <Icon name={icons.house}/>
   }
 }

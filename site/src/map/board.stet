@@ -6,6 +6,7 @@ import ../state/survey
 import ../state/tools
 import ../state/weather
 import ./carried { Landing }
+import ./draft { Draft }
 import ./drops
 import ./scenery
 import ./selection { Selection }
@@ -36,6 +37,7 @@ pub view Board() {
         <drops.Drops plan={survey.plan}/>
         <wet.Strandings/>
         <Selection/>
+        <Draft/>
         <Landing/>
       </svg>
     </Zoomable>

@@ -21,6 +21,9 @@ live carried: Grip? = if hand.grip is none and tools.tool == :pallet {
 pub view Landing() {
   plan = document.current
   grip = @carried else return
+
+  if grip is not :from_truck | :drop(_) { return }
+
   at = grip.landing(plan, hand.pointer else return)
 
   <g class="landing" transform={paths.move_to(at)}>

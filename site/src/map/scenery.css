@@ -1,7 +1,7 @@
 path { fill: none; stroke-linejoin: round; }
 text { fill: var(--ink); text-anchor: middle; }
 
-.block { fill: var(--field); stroke: var(--field-edge); stroke-width: 0.8; }
+.block { fill: var(--field); fill-rule: evenodd; stroke: var(--field-edge); stroke-width: 0.8; }
 
 /* The dashes have no length, so each is a dot, in the middle of a tree's 10 m of ground. */
 .trees {

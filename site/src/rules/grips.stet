@@ -3,25 +3,37 @@
 import ./geometry { Point }
 import ./pieces { Piece }
 import ./plan { Plan }
+import ./sketch { Shape }
 import ./verge
 
-pub type Grip = from_truck | drop(Point)
+pub type Grip = from_truck | drop(Point) | pen(shape: Shape, start: Point)
 
 // Where the thing lands if it's let go at `pointer`.
 pub fn Grip.landing(self, plan: Plan, pointer: Point) -> Point {
   match self {
     :from_truck => verge.landing(plan.orchard, plan.drops.keys(), pointer)
     :drop(from) => verge.landing(plan.orchard, plan.drops.keys().filter(at => at != from), pointer)
+    :pen(shape, _) => shape.snap(plan.orchard, pointer)
   }
 }
 
-// Returns the piece that was made or changed.
-pub fn Grip.let_go(self, edit plan: Plan, pointer: Point) -> Piece {
+// Returns the piece that was made or changed, if any was.
+pub fn Grip.let_go(self, edit plan: Plan, pointer: Point) -> Piece? {
   to = @landing(plan, pointer)
   match self {
-    :from_truck => plan.set_down(to)
-    :drop(from) => plan.move_drop(from, to)
+    :from_truck => {
+      plan.set_down(to)
+      :drop(to)
+    }
+    :drop(from) => {
+      plan.move_drop(from, to)
+      :drop(to)
+    }
+    :pen(shape, start) => {
+      var orchard = plan.orchard
+      feature = try sketch.add_shape(edit orchard, shape, shape.between(start, to))
+      plan.redraw(orchard)
+      :feature(feature)
+    }
   }
-
-  :drop(to)
 }

@@ -4,7 +4,7 @@ import page
 import extra/sortable/dragging
 import ../rules/geometry { Meters, Point, map_width }
 import ../rules/grips { Grip }
-import ../rules/pieces
+import ../rules/pieces { Piece }
 import ../rules/plan { Plan, Refusal }
 import ./document
 import ./tools
@@ -52,12 +52,24 @@ pub fn press_truck(event: PointerEvent) {
 // A press that isn't used here goes on to pan the map.
 pub fn press_map(event: PointerEvent) {
   if event.button != 0 or @drag.is_pressed { return }
-  if tools.tool != :select { return event.stop_propagation() }
-  tools.select(pieces.piece_at(document.current, locate(event.client_x, event.client_y), reach()))
-  if tools.selection is some(:drop(at)) {
+  at = locate(event.client_x, event.client_y)
+  if tools.tool != :select { event.stop_propagation() }
+  if press(at) is some(held) {
     event.stop_propagation()
-    @drag.begin(:drop(at), event.handle, on_handle: true)
+    @drag.begin(held, event.handle, on_handle: true)
   }
+}
+
+// Does what a press does with the tool in hand, and returns what a drag from there would hold.
+fn press(at: Point) -> Grip? {
+  if tools.tool.shape is some(shape) {
+    tools.extend_draft(shape, at, reach())
+    return if tools.draft is [start] { :pen(shape, start) } else { none }
+  }
+
+  if tools.tool != :select { return none }
+  tools.select(pieces.piece_at(document.current, at, reach()))
+  if tools.selection is some(:drop(drop)) { :drop(drop) } else { none }
 }
 
 pub fn hover(event: PointerEvent) {
@@ -84,9 +96,9 @@ fn let_go() {
   (held, at, is_on_truck) = (@grip else return, @pointer, @is_over_truck)
   release()
   if at is some(point) {
-    var changed = tools.selection
+    var changed: Piece? = none
     document.change(it => changed = held.let_go(edit it, point))
-    tools.select(changed)
+    if changed is not none { tools.select(changed) }
   } else if is_on_truck and held is :drop(_) {
     tools.remove_selection()
   }

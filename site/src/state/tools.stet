@@ -1,28 +1,36 @@
-// The tool in hand, and the piece that's selected.
-import ../rules/geometry { Point }
+// The tool in hand, what it has drawn so far, and the piece that's selected.
+import widgets/toasts
+import ../rules/geometry { Meters, Point }
 import ../rules/grips { Grip }
-import ../rules/pieces { Piece }
+import ../rules/orchard { Orchard }
+import ../rules/pieces { Feature, Piece }
+import ../rules/sketch { Shape }
 import ./document
 
-pub table Tool | label: Str | hint: Str {
-  select       | "Select"   | "Drag a pallet from the truck to the roadside, or click anything on the map to change it."
-  pallet       | "Pallet"   | "Click beside a track to set a pallet down, or on a drop to add to it."
+pub table Tool | label: Str     | shape: Shape? {
+  select       | "Select"       | none
+  pallet       | "Pallet"       | none
+  block        | "Block"        | some(:block)
+  gravel       | "Gravel track" | some(:track(:gravel))
+  dirt         | "Dirt track"   | some(:track(:dirt))
+  gate         | "Gate"         | none
+  house        | "House"        | none
 }
 
 pub var tool = Tool.select
 pub var selection: Piece? = none
+pub var draft: List<Point> = []
 
-// A selection means nothing in another version of the plan.
-task forget_selection {
+pub live can_finish = @tool.shape is some(shape) and @draft.size >= shape.least_points()
+
+// A selection or a half-drawn shape means nothing in another version of the plan.
+task start_afresh {
   restart on document.jumps
 
-  @selection = none
+  choose(@tool)
 }
 
-pub fn choose(chosen: Tool) {
-  @tool = chosen
-  @selection = none
-}
+pub fn choose(chosen: Tool) { (@tool, @selection, @draft) = (chosen, none, []) }
 
 pub fn select(piece: Piece?) {
   choose(:select)
@@ -30,8 +38,35 @@ pub fn select(piece: Piece?) {
 }
 
 pub fn click(at: Point) {
-  if @tool == :pallet {
-    document.change(it => _ = Grip.from_truck.let_go(edit it, at))
+  match @tool {
+    :pallet => document.change(it => _ = Grip.from_truck.let_go(edit it, at))
+    :gate => add(it => sketch.add_gate(edit it, at))
+    :house => add(it => sketch.add_house(edit it, at))
+    :select | :block | :gravel | :dirt => {}
+  }
+}
+
+// Pressing the last point again finishes a shape, and so does pressing a block's first.
+pub fn extend_draft(shape: Shape, pointer: Point, reach: Meters) {
+  point = shape.snap(document.current.orchard, pointer)
+  repeats_last = @draft.last() is some(last) and last.is_within(reach, point)
+  closes_block = shape == :block and @draft.first() is some(first) and first.is_within(reach, point)
+  if repeats_last or closes_block { finish_draft() } else { @draft.push(point) }
+}
+
+pub fn finish_draft() {
+  if @can_finish and @tool.shape is some(shape) {
+    points = copy @draft
+    add(it => sketch.add_shape(edit it, shape, points))
+  }
+}
+
+fn add(add_feature: fn(edit Orchard) -> Feature?) {
+  var added: Feature? = none
+  document.change_orchard(it => added = add_feature(edit it))
+  match added {
+    some(feature) => select(:feature(feature))
+    none => toasts.show("That's too small to add. Keep drawing, or cancel it.")
   }
 }
 

@@ -1,0 +1,66 @@
+import test_tabs { css, open_tab, role }
+import ../steps { balance, click_at, drag, has_drop, open_small }
+
+with test_tabs
+
+test "an orchard is sketched from nothing, and takes a pallet once it has a gate" {
+  tab = open_small()
+  tab.click("Plan")
+  tab.click("Start an empty map")
+  tab.click("Block")
+  drag(tab, Point(100, 100), Point(300, 200))
+  expect tab.texts(css("#coverage")) == ["0 of 200 trees · 0%"]
+    and tab.value("Hives ordered") == "6"
+
+  tab.click("Dirt track")
+  drag(tab, Point(50, 230), Point(400, 230))
+  expect tab.texts(css(".track-name")) == ["Track 1 · no gate"]
+  tab.click("Gate")
+  click_at(tab, Point(45, 240))
+  expect tab.texts(css(".track-name")) == ["Track 1"]
+
+  tab.click("Pallet")
+  click_at(tab, Point(200, 210))
+  expect has_drop(tab, Point(200, 214)) and tab.texts(css(".order .hives")) == ["4 of 6 hives"]
+}
+
+test "a gravel bypass, drawn a bend at a time, joins both ends and beats the rain" {
+  tab = open_small([Point(700, 284)])
+  tab.click("Rain at pickup")
+  tab.click("Gravel track")
+  for at in [Point(250, 310), Point(450, 400), Point(650, 310), Point(650, 310)] {
+    click_at(tab, at)
+  }
+
+  expect tab.count(css(".track.gravel[d='M250 300L450 400L650 300']")) == 1
+  expect tab.texts(css("#stranded")) == ["Nothing would be stranded."]
+}
+
+test "a block needs three corners, and is closed at its first" {
+  tab = open_small()
+  tab.click("Block")
+  for at in [Point(400, 400), Point(500, 400), Point(500, 400)] { click_at(tab, at) }
+
+  expect tab.is_disabled("Finish")
+  for at in [Point(500, 450), Point(400, 450), Point(402, 402)] { click_at(tab, at) }
+
+  expect tab.texts(css("#coverage")) == ["0 of 250 trees · 0%"]
+}
+
+test "a shape that's abandoned leaves nothing behind" {
+  tab = open_small()
+  tab.click("Dirt track")
+  for at in [Point(400, 400), Point(500, 400)] { click_at(tab, at) }
+
+  expect tab.is_enabled("Finish")
+  tab.click(each("Cancel", "Block"))
+  expect not tab.is_visible("Finish") and tab.is_disabled("Undo")
+}
+
+test "a house that's built by a drop sends it back, and a second click doesn't build another" {
+  tab = open_small([Point(700, 284)])
+  tab.click("House")
+  for _ in 0..2 { click_at(tab, Point(700, 240)) }
+
+  expect balance(tab) == "0 placed + 6 aboard = 6" and tab.count(css(".house")) == 2
+}

@@ -1,5 +1,6 @@
-// The mark on the selected piece.
+// The mark on the selected piece, and its handles.
 import ../rules/geometry { Point }
+import ../rules/reshape
 import ../state/hand
 import ../state/survey
 import ../state/tools
@@ -18,6 +19,11 @@ pub view Selection() {
     }
     :feature(:track(i)) => if orchard.tracks.get(i) is some(track) {
       <path class="halo broad" d={paths.line(track.points)}/>
+    }
+  }
+  if piece is :feature(feature) {
+    for i, at in reshape.handles(orchard, feature) key i {
+      <circle class="handle" cx={at.x} cy={at.y} r="5"/>
     }
   }
 }

@@ -3,10 +3,11 @@
 import ./geometry { Point }
 import ./pieces { Piece }
 import ./plan { Plan }
+import ./reshape { Handle }
 import ./sketch { Shape }
 import ./verge
 
-pub type Grip = from_truck | drop(Point) | pen(shape: Shape, start: Point)
+pub type Grip = from_truck | drop(Point) | pen(shape: Shape, start: Point) | handle(Handle)
 
 // Where the thing lands if it's let go at `pointer`.
 pub fn Grip.landing(self, plan: Plan, pointer: Point) -> Point {
@@ -14,6 +15,7 @@ pub fn Grip.landing(self, plan: Plan, pointer: Point) -> Point {
     :from_truck => verge.landing(plan.orchard, plan.drops.keys(), pointer)
     :drop(from) => verge.landing(plan.orchard, plan.drops.keys().filter(at => at != from), pointer)
     :pen(shape, _) => shape.snap(plan.orchard, pointer)
+    :handle(handle) => handle.landing(plan.orchard, pointer)
   }
 }
 
@@ -34,6 +36,10 @@ pub fn Grip.let_go(self, edit plan: Plan, pointer: Point) -> Piece? {
       feature = try sketch.add_shape(edit orchard, shape, shape.between(start, to))
       plan.redraw(orchard)
       :feature(feature)
+    }
+    :handle(handle) => {
+      plan.change_orchard(orchard => handle.move(edit orchard, to))
+      :feature(handle.feature)
     }
   }
 }

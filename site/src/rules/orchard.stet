@@ -5,8 +5,11 @@ import ./geometry { Meters, Point, Segment }
 // Tracks and gates that come this close are joined. Their drawings overlap at this distance.
 pub const joining_distance = 6
 
+const least_buffer = 20
+const most_buffer = 300
+
 pub type Order = Int where 0 <= it <= 999, "An order is from 0 to 999 hives."
-pub type Buffer = Int where 20 <= it <= 300, "A buffer is from 20 to 300 m."
+pub type Buffer = Int where least_buffer <= it <= most_buffer, "A buffer is from 20 to 300 m."
 
 pub type Surface = gravel | dirt
 pub type Weather = dry | rain
@@ -59,4 +62,8 @@ pub fn House.forbids(self, point: Point) -> Bool { @at.is_within(@buffer, point)
 // The piece of any track that comes closest to a point.
 pub fn Orchard.closest_segment(self, point: Point) -> Segment? {
   @tracks.flat_map(track => track.segments()).min_by(segment => segment.squared_distance(point))
+}
+
+pub fn House.stretch_buffer(edit self, edge: Point) {
+  @buffer = @at.distance(edge).round().to_int_clamped(least_buffer, most_buffer)
 }

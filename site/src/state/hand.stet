@@ -6,6 +6,7 @@ import ../rules/geometry { Meters, Point, map_width }
 import ../rules/grips { Grip }
 import ../rules/pieces { Piece }
 import ../rules/plan { Plan, Refusal }
+import ../rules/reshape
 import ./document
 import ./tools
 
@@ -68,8 +69,16 @@ fn press(at: Point) -> Grip? {
   }
 
   if tools.tool != :select { return none }
-  tools.select(pieces.piece_at(document.current, at, reach()))
-  if tools.selection is some(:drop(drop)) { :drop(drop) } else { none }
+  piece = pieces.piece_at(document.current, at, reach())
+
+  // The selected feature's handles come before everything but a drop.
+  if piece is some(:drop(_)) or handle_at(at) is none { tools.select(piece) }
+  if piece is some(:drop(drop)) { :drop(drop) } else { handle_at(at) }
+}
+
+fn handle_at(at: Point) -> Grip? {
+  some(:feature(feature)) = tools.selection else return none
+  :handle(try reshape.handle_at(document.current.orchard, feature, at, reach()))
 }
 
 pub fn hover(event: PointerEvent) {

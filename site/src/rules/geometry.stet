@@ -93,6 +93,24 @@ pub fn Segment.meets(self, other: Segment, reach: Meters) -> Bool {
     or other.is_within(reach, @to)
 }
 
+// Where the two cross, and each end of one that's within `reach` of the other.
+pub fn Segment.meeting_points(self, other: Segment, reach: Meters) -> List<Point> {
+  // So the driver's route joins just the tracks that the rule for drops does.
+  claim result.is_empty() == not @meets(other, reach)
+
+  var points = List<Point>()
+  if @is_within(reach, other.from) { points.push(other.from) }
+  if @is_within(reach, other.to) { points.push(other.to) }
+  if other.is_within(reach, @from) { points.push(@from) }
+  if other.is_within(reach, @to) { points.push(@to) }
+  if @crosses(other) {
+    (near, far) = (F64(@rightward(other.from)), F64(@rightward(other.to)))
+    points.push(other.point_at(near / (near - far)))
+  }
+
+  points
+}
+
 // The segments that join each point to the next.
 pub fn segments(points: [Point]) -> List<Segment> {
   List.filled_by(max(points.size - 1, 0), i => Segment(points[i], points[i + 1]))

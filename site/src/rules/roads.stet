@@ -1,0 +1,131 @@
+// The tracks as a graph, for finding the shortest drive between two places.
+import ./access
+import ./geometry { Point, Segment }
+import ./orchard { Orchard, joining_distance }
+
+// The graph's first node stands for the public road, which leads to every gate.
+pub const public_road = 0
+
+// Going through a gate costs more than any drive inside, so the truck only goes round by the public
+// road when the tracks don't join.
+const gate_cost = 1_000_000.0
+
+// A straight piece of a connected track, and the nodes that are on it.
+type Stretch { track: Size, segment: Segment, nodes: List<Size> = [] }
+
+data Link { to: Size, cost: F64 }
+pub type Node { pub readonly at: Point, pub readonly track: Size, links: List<Link> = [] }
+
+pub type Roads {
+  pub readonly nodes: List<Node>,
+  // For each drop, the node where the truck pulls up.
+  pub readonly halts: List<Size> = [],
+  // The gate that each of the public road's neighbors is at.
+  pub readonly gates: Map<Size, Size> = Map(),
+  stretches: List<Stretch>,
+}
+
+// Every drop has to be one that the orchard allows.
+pub fn Roads.new(orchard: Orchard, drops: [Point]) -> Roads {
+  var roads = Roads { nodes: [Node { at: Point(0, 0), track: 0 }], stretches: stretches(orchard) }
+  roads.join_stretches()
+  for index, gate in orchard.gates { roads.add_gate(index, gate.at) }
+  for drop in drops { roads.add_halt(drop) }
+  roads.link_along_stretches()
+  roads
+}
+
+fn stretches(orchard: Orchard) -> List<Stretch> {
+  var found = List<Stretch>()
+  for track, is_connected in access.connections(orchard, :dry) {
+    if not is_connected { continue }
+    for segment in orchard.tracks[track].segments() { found.push(Stretch { track, segment }) }
+  }
+
+  found
+}
+
+// The node at a stretch's closest approach to a point, which is added if it's new.
+fn Roads.node_on(edit self, index: Size, near: Point) -> Size {
+  edit stretch = @stretches[index]
+  at = stretch.segment.closest_to(near)
+  for node in stretch.nodes {
+    if @nodes[node].at == at { return node }
+  }
+
+  stretch.nodes.push(@nodes.size)
+  @nodes.push(Node { at, track: stretch.track })
+  @nodes.size - 1
+}
+
+fn Roads.link(edit self, a: Size, b: Size) {
+  cost = if a == public_road { gate_cost } else { @nodes[a].at.distance(@nodes[b].at) }
+  @nodes[a].links.push(Link { to: b, cost })
+  @nodes[b].links.push(Link { to: a, cost })
+}
+
+fn Roads.join_stretches(edit self) {
+  for a in 0..@stretches.size {
+    for b in 0..a {
+      for point in @stretches[a].segment.meeting_points(@stretches[b].segment, joining_distance) {
+        (on_a, on_b) = (@node_on(a, point), @node_on(b, point))
+        @link(on_a, on_b)
+      }
+    }
+  }
+}
+
+fn Roads.add_gate(edit self, gate: Size, at: Point) {
+  for index in 0..@stretches.size {
+    if not @stretches[index].segment.is_within(joining_distance, at) { continue }
+    node = @node_on(index, at)
+    @gates[node] = gate
+    @link(public_road, node)
+  }
+}
+
+fn Roads.add_halt(edit self, drop: Point) {
+  indexes = List.filled_by(@stretches.size, index => index)
+  closest = indexes.min_by(index => @stretches[index].segment.squared_distance(drop))
+  halt = @node_on(closest else panic("a drop is beside a connected track"), drop)
+  @halts.push(halt)
+}
+
+fn Roads.link_along_stretches(edit self) {
+  for stretch in copy @stretches {
+    in_order = stretch.nodes.sorted_by(node => stretch.segment.forward(@nodes[node].at))
+    for i in 1..in_order.size { @link(in_order[i - 1], in_order[i]) }
+  }
+}
+
+// The cheapest way from one node to each of the others.
+pub type Ways { pub readonly costs: List<F64>, previous: List<Size?> }
+
+// This is Dijkstra's search.
+pub fn Roads.ways_from(self, start: Size) -> Ways {
+  var costs = List.filled(@nodes.size, F64.infinity())
+  var previous: List<Size?> = List.filled(@nodes.size, none)
+  var frontier = Heap<Link>()
+  costs[start] = 0.0
+  frontier.push(Link { to: start, cost: 0.0 }, is_cheaper)
+  while frontier.pop(is_cheaper) is some(here) {
+    for link in @nodes[here.to].links {
+      cost = here.cost + link.cost
+      if cost >= costs[link.to] { continue }
+      (costs[link.to], previous[link.to]) = (cost, here.to)
+      frontier.push(Link { to: link.to, cost }, is_cheaper)
+    }
+  }
+
+  Ways { costs, previous }
+}
+
+fn is_cheaper(a: Link, b: Link) -> Bool { a.cost < b.cost }
+
+// The nodes from the start to `end`, including both.
+pub fn Ways.path_to(self, end: Size) -> List<Size> {
+  var path: List<Size> = [end]
+  while @previous[path[path.size - 1]] is some(node) { path.push(node) }
+
+  path.reversed()
+}

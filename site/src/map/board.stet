@@ -18,8 +18,7 @@ pub view Board() {
       <svg
         id="map"
         viewBox="0 0 {map_width} {map_height}"
-        role="group"
-        aria-label="Orchard"
+        role="presentation"
         class.drawing={tools.tool != :select}
         on.pointerdown={hand.press_map(event)}
         on.pointermove={hand.hover(event)}

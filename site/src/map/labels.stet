@@ -13,7 +13,8 @@ pub fn plaque_places(orchard: Orchard, trees: [Tree]) -> List<Point?> {
   candidates = trees.filter(tree => tree.at.x % 20 == 5 and tree.at.y % 20 == 5)
   List.filled_by(orchard.blocks.size, index => {
     corners = orchard.blocks[index].corners
-    lines = outline.sides(corners) + tracks
+    var lines = outline.sides(corners)
+    lines.extend(tracks)
     places = candidates.filter(tree => tree.block == index).map(tree => tree.at)
     if places.is_empty() { return outline.middle(corners) }
     places.max_by(place => lines.map(line => line.squared_distance(place)).min() else 0)

@@ -1,0 +1,125 @@
+// The driver's round: in at a gate, a stop at each drop, and out again.
+import ./geometry { Point, Segment }
+import ./orchard { Orchard, joining_distance }
+import ./plan { Plan }
+import ./roads { Roads, public_road }
+import ./tour
+
+pub data Stop { at: Point, pallets: Int, left_aboard: Int }
+
+pub type Direction = enter(gate: Text) | follow(track: Text, meters: F64) | leave(gate: Text)
+pub type Side = left | right
+
+// The way to a stop from the one before. `runs` has more than one line if the truck has to go round
+// by the public road.
+pub data Drive { directions: List<Direction> = [], runs: List<List<Point>> = [] }
+
+// There's a drive to each stop, and then one to the way out.
+pub data Route { stops: List<Stop>, drives: List<Drive> }
+
+pub fn Route.new(plan: Plan) -> Route {
+  // Every drop is a stop, just once, and gets its own pallets.
+  claim is_permutation(result.stops.map(stop => stop.at), plan.drops.keys())
+  claim every stop in result.stops { stop.pallets == plan.pallets_at(stop.at) }
+
+  // The driver is never told to set down more than is on the truck, and leaves with the spares.
+  claim every i, stop in result.stops {
+    stop.left_aboard == plan.load - result.stops[..i + 1].sum(it => it.pallets)
+  }
+
+  claim every stop in result.stops { stop.left_aboard >= 0 }
+  claim if result.stops.last() is some(last) { last.left_aboard == plan.aboard }
+
+  // Sorting makes the route depend on where the drops are, and not on which was made first.
+  drops = plan.drops.keys().sorted_by(at => (at.x, at.y))
+  roads = Roads(plan.orchard, drops)
+  places = List.filled_by(drops.size + 1, i => roads.halts.get(i) else public_road)
+  ways = places.map(node => roads.ways_from(node))
+  order = tour.order(ways.map(from => places.map(node => from.costs[node])))
+
+  trip = [Int(drops.size)] + order + [Int(drops.size)]
+  paths = List.filled_by(order.size + 1, i => ways[trip[i]].path_to(places[trip[i + 1]]))
+  Route {
+    stops: count_down(plan, arranged(drops, order)),
+    drives: paths.map(path => Drive.along(path, roads, plan.orchard)),
+  }
+}
+
+fn arranged(drops: [Point], order: [Int]) -> List<Point> {
+  proved require is_permutation(order, range_list(0, drops.size))
+  claim is_permutation(result, drops)
+
+  prove range_list(0, drops.size).map(i => drops[i]) == drops
+  order.map(i => drops[i])
+}
+
+fn count_down(plan: Plan, drops: [Point]) -> List<Stop> {
+  proved require is_permutation(drops, plan.drops.keys())
+  claim result.map(stop => stop.at) == drops
+  claim every stop in result {
+    stop.pallets == plan.pallets_at(stop.at) and stop.left_aboard >= 0
+  }
+
+  claim every i, stop in result {
+    stop.left_aboard == plan.load - result[..i + 1].sum(it => it.pallets)
+  }
+
+  claim if result.last() is some(last) { last.left_aboard == plan.aboard }
+
+  var stops = List<Stop>(), left_aboard = Int(plan.load)
+  for done, at in drops {
+    invariant left_aboard == plan.aboard + drops[done..].sum(it => Int(plan.pallets_at(it)))
+    invariant left_aboard == plan.load - stops.sum(it => it.pallets)
+
+    left_aboard -= plan.pallets_at(at)
+    stops.push(Stop { at, pallets: plan.pallets_at(at), left_aboard })
+  }
+
+  stops
+}
+
+fn Drive.along(path: [Size], roads: Roads, orchard: Orchard) -> Drive {
+  var drive = Drive {}
+  for i in 1..path.size {
+    (from, to) = (roads.nodes[path[i - 1]], roads.nodes[path[i]])
+    if path[i - 1] == public_road {
+      drive.directions.push(:enter(orchard.gates[roads.gates[path[i]]].name))
+      drive.runs.push([to.at])
+    } else if path[i] == public_road {
+      drive.directions.push(:leave(orchard.gates[roads.gates[path[i - 1]]].name))
+    } else if from.at != to.at {
+      drive.follow(orchard.tracks[to.track].name, Segment(from.at, to.at))
+    }
+  }
+
+  drive
+}
+
+fn Drive.follow(edit self, track: Str, step: Segment) {
+  if @runs.is_empty() { @runs.push([step.from]) }
+  @runs[@runs.size - 1].push(step.to)
+  if @directions.last() is some(:follow(name, so_far)) and name == track {
+    @directions[@directions.size - 1] = :follow(track, so_far + step.length())
+  } else {
+    @directions.push(:follow(track, step.length()))
+  }
+}
+
+pub fn Drive.steps(self) -> List<Segment> { @runs.flat_map(run => geometry.segments(run)) }
+
+pub fn Route.meters(self) -> F64 {
+  @drives.flat_map(drive => drive.steps()).sum(step => step.length())
+}
+
+// Which side of the truck a stop's drop is on, if the truck is far enough in to have a heading.
+// The short steps are left out, since they may be sideways hops from one track to another.
+pub fn Route.side(self, stop: Size) -> Side? {
+  var steps = List<Segment>()
+  for drive in @drives[..stop + 1] {
+    if drive.directions.any(direction => direction is :enter(_)) { steps.clear() }
+    if drive.runs.last() is some(run) { steps.extend(geometry.segments(run)) }
+  }
+
+  approach = try steps.last_where(step => step.length() > F64(joining_distance + 1))
+  if approach.rightward(@stops[stop].at) > 0 { :right } else { :left }
+}

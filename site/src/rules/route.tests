@@ -1,0 +1,46 @@
+import ./fixtures { small_orchard, straight }
+import ./orchard { Gate }
+
+test "the truck works outward, counts down its load, and comes back" {
+  var plan = Plan(small_orchard(), 7)
+  plan.set_down(Point(700, 284), 3)
+  plan.set_down(Point(150, 284), 2)
+  plan.set_down(Point(450, 316), 1)
+  route = Route(plan)
+  expect route.stops.map(it => (Int(it.at.x), it.left_aboard)) == [(150, 5), (450, 4), (700, 1)]
+  expect [0, 1, 2].map(stop => route.side(stop)) == [some(:left), some(:right), some(:left)]
+  expect route.drives[0].directions == [:enter("West gate"), :follow("Front", 150.0)]
+  expect route.drives[2].directions == [:follow("Middle", 150.0), :follow("Back", 100.0)]
+  expect route.meters() == 1400.0
+}
+
+test "the truck goes round by the public road when two tracks don't join" {
+  var orchard = small_orchard()
+  orchard.tracks.push(straight("Apart", :gravel, Point(0, 50), Point(400, 50)))
+  orchard.gates.push(Gate { name: "Top gate", at: Point(0, 50) })
+  var plan = Plan(orchard, 2)
+  plan.set_down(Point(150, 284))
+  plan.set_down(Point(300, 66))
+  expect Route(plan).drives[1] == Drive {
+    directions: [
+      :follow("Front", 150.0), :leave("West gate"), :enter("Top gate"), :follow("Apart", 300.0),
+    ],
+    runs: [[Point(150, 300), Point(0, 300)], [Point(0, 50), Point(300, 50)]],
+  }
+}
+
+test "a plan with no drops has no stops" {
+  route = Route(Plan(each(small_orchard(), Orchard {}), 5))
+  expect route.stops.is_empty() and route.meters() == 0.0
+}
+
+test "a drop that's just inside a gate has no side, whichever way the truck left the last one" {
+  var orchard = small_orchard()
+  orchard.tracks.push(straight("Apart", :gravel, Point(500, 50), Point(800, 50)))
+  orchard.gates.push(Gate { name: "Top gate", at: Point(500, 50) })
+  var plan = Plan(orchard, 3)
+  plan.set_down(Point(0, 284))
+  plan.set_down(Point(150, 284))
+  plan.set_down(Point(503, 66))
+  expect [0, 1, 2].map(stop => Route(plan).side(stop)) == [none, some(:left), none]
+}

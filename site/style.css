@@ -30,6 +30,9 @@
   --tree-size: 7px;
 }
 
+@page { margin: 10mm; }
+
+.app .screen { margin: 0; padding: 0; }
 .desk { display: grid; gap: 8px; min-width: 0; padding: 10px 16px; }
 
 .panel { font-variant-numeric: tabular-nums; }
@@ -43,6 +46,7 @@
 /* On a wide screen the planner fills the window, and only its panel scrolls. */
 @media screen and (min-width: 900px) {
   .app { display: grid; grid-template-rows: auto minmax(0, 1fr); height: 100dvh; }
+  .screen { overflow-y: auto; }
   .planner { display: grid; grid-template: minmax(0, 1fr) / minmax(0, 1fr) 336px; height: 100%; }
   .desk { grid-template: auto auto minmax(0, 1fr) / minmax(0, 1fr); }
   .panel { overflow-y: auto; border-inline-start: 1px solid var(--border); }

@@ -1,3 +1,4 @@
+import widgets/tabs
 import widgets/toasts
 import widgets/tooltips
 import ./inspector { Inspector }
@@ -8,13 +9,20 @@ import ./panel/forage { Forage }
 import ./panel/load { Load }
 import ./panel/orders { Orders }
 import ./panel/pickup { Pickup }
+import ./sheet/plate { DriversSheet }
 import ./state/hand
+import ./state/screens
 import ./toolbar { Toolbar }
 
 view Page() {
   <div class="app" on.keydown.escape={hand.cancel()}>
     <Masthead/>
-    <Planner/>
+    <tabs.Panel id="screens" class="screen">
+      match screens.current {
+        :map => <Planner/>
+        :sheet => <DriversSheet/>
+      }
+    </tabs.Panel>
     <toasts.ToastList/>
     <tooltips.Tooltips/>
   </div>

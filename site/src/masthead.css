@@ -13,4 +13,9 @@ h1 :global(svg) { fill: var(--honey); }
 input { flex: 1; width: auto; min-width: 0; max-width: 20em; font: italic 17px var(--font-heading); }
 input:not(:hover, :focus) { border-color: transparent; background: none; box-shadow: none; }
 
-.actions { display: flex; align-items: center; gap: 2px; margin-inline-start: auto; }
+.screens { margin: 0 0 0 auto; border: none; box-shadow: none; }
+.actions { display: flex; align-items: center; gap: 2px; }
+
+@media print {
+  .masthead { display: none; }
+}

@@ -3,8 +3,10 @@ import icons { Icon }
 import uploads
 import widgets/dialog
 import widgets/menus
+import widgets/tabs
 import ./state/document
 import ./state/files
+import ./state/screens { Screen }
 
 pub view Masthead() {
   <header class="masthead">
@@ -17,6 +19,16 @@ pub view Masthead() {
       on.input={document.adjust(it => it.change_orchard(orchard => orchard.name = value))}
       on.change={document.finish_adjusting()}
     />
+    <tabs.Tabs
+      id="screens"
+      class="screens"
+      aria-label="Screens"
+      items={Screen.all}
+      selected={screens.current}
+      on.select={screens.show(value)}
+    >
+      view label(screen) { {screen.label} }
+    </tabs.Tabs>
     <div class="actions">
       <button
         class="ghost icon"

@@ -35,7 +35,8 @@ pub view Trees(trees: List<Tree>, bare: List<Tree>) {
 }
 
 // All the edges are drawn before any of the surfaces, so that tracks merge where they join.
-pub view Tracks(orchard: Orchard, weather: Weather) {
+// Any children are drawn on the tracks, under their names.
+pub view Tracks(orchard: Orchard, weather: Weather, children: view()) {
   live connected = access.connections(orchard, weather)
 
   for i, track in orchard.tracks key i {
@@ -52,6 +53,7 @@ pub view Tracks(orchard: Orchard, weather: Weather) {
       }
     }
   }
+  children()
   for i, track in orchard.tracks key i {
     <TrackName track={track} weather={weather} is_connected={@connected[i]}/>
   }

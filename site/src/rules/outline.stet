@@ -1,6 +1,8 @@
 // A block's outline, which is given as its corners in order.
 import ./geometry { Point, Segment }
 
+pub fn rectangle(a: Point, b: Point) -> List<Point> { [a, Point(b.x, a.y), b, Point(a.x, b.y)] }
+
 pub fn sides(corners: [Point]) -> List<Segment> {
   List.filled_by(corners.size, i => Segment(corners[i], corners[(i + 1) % corners.size]))
 }

@@ -2,6 +2,7 @@
 import ./coverage
 import ./geometry { Point }
 import ./orchard { Block, Gate, House, Orchard, Surface, Track }
+import ./outline
 import ./pieces { Feature }
 
 // A track or a gate that's drawn this close to another is pulled onto it.
@@ -25,7 +26,7 @@ pub fn Shape.snap(self, orchard: Orchard, point: Point) -> Point {
 
 // What one drag draws: a rectangle, or a straight track.
 pub fn Shape.between(self, from: Point, to: Point) -> List<Point> {
-  if self == :block { [from, Point(to.x, from.y), to, Point(from.x, to.y)] } else { [from, to] }
+  if self == :block { outline.rectangle(from, to) } else { [from, to] }
 }
 
 // Pulls a point onto a gate or a bend that's near, or else onto the middle of a track.

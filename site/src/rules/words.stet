@@ -1,5 +1,9 @@
 // How the page puts things.
 import ./plan { Refusal }
+import ./route { Direction, Drive }
+
+// A shorter stretch of track isn't worth telling the driver about.
+const shortest_direction = 8.0
 
 pub fn pallets(count: Int) -> Text { count.with_noun("pallet", "pallets") }
 pub fn hives(count: Int) -> Text { count.with_noun("hive", "hives") }
@@ -13,6 +17,20 @@ pub fn reason(refusal: Refusal) -> Text {
     :too_few_aboard => "The truck is empty."
     :no_such_drop => "That drop has gone."
     :already_placed(placed) => "The load can't be less than the {pallets(placed)} on the map."
+  }
+}
+
+pub fn directions(drive: Drive) -> Text {
+  parts = drive.directions.filter_map(part => direction(part))
+  if parts.is_empty() { "Stay where you are" } else { parts.join(" → ") }
+}
+
+fn direction(part: Direction) -> Text? {
+  match part {
+    :enter(gate) => "In at {gate}"
+    :leave(gate) => "Out at {gate}"
+    :follow(_, meters) if meters < shortest_direction => none
+    :follow(track, meters) => "{track} {meters.to_fixed(0)} m"
   }
 }
 

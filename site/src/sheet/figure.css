@@ -1,0 +1,9 @@
+svg { display: block; width: 100%; height: auto; }
+
+.way { fill: none; stroke: var(--ink); stroke-width: 1.6; stroke-linejoin: round; }
+.arrow { fill: var(--ink); }
+
+.leader { stroke: var(--ink); stroke-width: 0.8; }
+.pallet { fill: var(--ink); stroke: var(--paper); stroke-width: 1; }
+circle { fill: var(--paper); stroke: var(--ink); stroke-width: 1; }
+text { fill: var(--ink); font: bold 15px var(--font-heading); text-anchor: middle; dominant-baseline: central; }

@@ -1,0 +1,74 @@
+// The orchard in ink, with the route and a numbered callout for each stop.
+import ../map/labels
+import ../map/paths
+import ../map/scenery
+import ../rules/geometry { Point, Segment, map_height, map_width }
+import ../rules/outline
+import ../rules/route { Drive, Route }
+import ../state/survey
+import ./callouts
+
+pub view Figure(route: Route, stranded: List<Point>) {
+  live balloons = callouts.place(route.stops.map(stop => stop.at), obstacles())
+
+  <svg
+    viewBox="0 0 {map_width} {map_height}"
+    role="img"
+    aria-label="The orchard, with each stop numbered"
+  >
+    <scenery.Blocks orchard={survey.orchard}/>
+    <scenery.Trees trees={survey.trees} bare={[]}/>
+    <scenery.Tracks orchard={survey.orchard} weather={:dry}>
+      for i, drive in route.drives key i { <Way drive={drive}/> }
+    </scenery.Tracks>
+    <scenery.Landmarks orchard={survey.orchard}/>
+    <scenery.ScaleAndCompass/>
+    <scenery.Plaques orchard={survey.orchard} trees={survey.trees} tallies={survey.tallies}/>
+    for i, stop in route.stops key stop.at {
+      <Callout
+        number={i + 1}
+        at={stop.at}
+        balloon={@balloons[i]}
+        is_stranded={stranded.has(stop.at)}
+      />
+    }
+  </svg>
+}
+
+// What a balloon shouldn't cover: the tracks, and a box around each label.
+fn obstacles() -> List<Segment> {
+  orchard = survey.orchard
+  labeled = labels.plaque_places(orchard, survey.trees).filter_map(place => place)
+    + orchard.gates.map(gate => gate.at.shifted(0.0, 10.0))
+    + orchard.houses.map(house => house.at.shifted(0.0, 10.0))
+  orchard.tracks.flat_map(track => track.segments()) + labeled.flat_map(at => label_box(at))
+}
+
+fn label_box(middle: Point) -> List<Segment> {
+  outline.sides(outline.rectangle(middle.shifted(-46.0, -18.0), middle.shifted(46.0, 18.0)))
+    + [Segment(middle.shifted(-46.0, 0.0), middle.shifted(46.0, 0.0))]
+}
+
+// The arrowhead is on the last step that has room for one.
+view Way(drive: Drive) {
+  for i, run in drive.runs key i { <path class="way" d={paths.line(run)}/> }
+  if drive.steps().last_where(step => step.length() > 14.0) is some(step) {
+    <path
+      class="arrow"
+      transform="{paths.move_to(step.to)} rotate({paths.heading(step)})"
+      d="M2 0L-13 -4.5V4.5Z"
+    />
+  }
+}
+
+view Callout(number: Int, at: Point, balloon: Point, is_stranded: Bool) {
+  <g class="callout">
+    <path class="leader" d={paths.line([at, balloon])}/>
+    <path class="pallet" transform={paths.move_to(at)} d="M-7 -7H7V7H-7ZM0 -7V7M-7 0H7"/>
+    if is_stranded {
+      <circle class="wet-ring" cx={balloon.x} cy={balloon.y} r="15"/>
+    }
+    <circle cx={balloon.x} cy={balloon.y} r="12"/>
+    <text x={balloon.x} y={balloon.y}>"{number}"</text>
+  </g>
+}

@@ -1,0 +1,81 @@
+/* The map's colors, as black ink on white paper. */
+.plate {
+  --paper: #fff;
+  --ink: #111;
+  --field: none;
+  --field-edge: #111;
+  --leaf: #555;
+  --blossom: none;
+  --gravel: #fff;
+  --dirt: #fff;
+  --honey: #fff;
+  --timber: #fff;
+  --roof: #fff;
+  --alarm: #111;
+  --buffer: none;
+  --tree-size: 1.3px;
+  --name-halo: 4px;
+  --rule: 0.5px solid var(--ink);
+
+  border: 4px double var(--ink);
+  background: var(--paper);
+  color: var(--ink);
+  font: 12px / 1.25 var(--font-heading);
+  box-decoration-break: clone;
+}
+
+header {
+  display: grid;
+  grid-template-columns: 1fr auto 1fr;
+  gap: 12px;
+  align-items: baseline;
+  padding: 7px 12px;
+  border-bottom: var(--rule);
+}
+header span:last-child { text-align: end; }
+h2 { margin: 0; font-size: 17px; letter-spacing: 0.14em; text-align: center; text-transform: uppercase; }
+header span, h3, dt {
+  margin: 0;
+  color: inherit;
+  font-size: 9.5px;
+  font-weight: normal;
+  letter-spacing: 0.08em;
+  text-transform: uppercase;
+}
+
+figure { margin: 0; padding: 4px 10px 6px; }
+figcaption { margin: 2px 0 0; color: inherit; font-size: 11.5px; font-style: italic; text-align: center; }
+figcaption b { font-style: normal; }
+p { margin: 0; }
+
+.details { display: grid; grid-template-columns: 1.35fr 1fr 1fr; border-top: var(--rule); break-inside: avoid; }
+.notes { display: grid; gap: 4px; align-content: start; padding: 7px 10px; border-inline: var(--rule); }
+
+dl { display: grid; grid-template-columns: auto 1fr; grid-auto-rows: 1fr; gap: 0; margin: 0; }
+dt, dd { display: flex; align-items: center; align-self: stretch; margin: 0; padding: 2px 7px; }
+dt:not(:first-of-type), dd:not(:first-of-type) { border-top: var(--rule); }
+
+#way-out { padding: 5px 8px; border-top: var(--rule); }
+
+@media screen {
+  .drawing-board {
+    display: grid;
+    grid-template-columns: minmax(0, 760px);
+    gap: 28px;
+    place-content: start center;
+    min-height: 100%;
+    padding: 12px 20px 56px;
+    background: var(--muted);
+  }
+  .print { justify-self: end; }
+  .plate { box-shadow: 0 0 0 16px #fff, 0 6px 20px 16px #0003; }
+}
+
+@media screen and (max-width: 640px) {
+  .details { grid-template-columns: 1fr; }
+  .notes { border-block: var(--rule); border-inline: none; }
+}
+
+@media print {
+  .print { display: none; }
+}

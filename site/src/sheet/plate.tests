@@ -1,0 +1,50 @@
+import test_tabs { css }
+import ../rules/geometry { Point }
+import ../steps { open_small }
+
+with test_tabs
+
+const drops = [Point(700, 284), Point(150, 284), Point(150, 284), Point(450, 316)]
+
+test "the sheet lists the stops in order, with the pallets left after each" {
+  tab = open_small(drops)
+  if each(false, true) { tab.click("Rain at pickup") }
+  tab.click("Driver's sheet")
+  expect tab.texts(css(".plate tbody tr:has(.balloon)")) == [
+    "1 In at West gate → Front 150 m Apples, on the left 2 4",
+    "2 Front 150 m → Middle 150 m Pears, on the right 1 3",
+    "3 Middle 150 m → Back 100 m No block, on the left 1 2",
+  ]
+  expect tab.texts(css("#way-out")) == [
+    "Way out. Back 100 m → Middle 300 m → Front 300 m → Out at West gate, with 2 pallets aboard.",
+  ]
+  expect tab.texts(css(".plate dd"))[..3] == ["6 pallets, 24 hives", "3", "1.4 km of track"]
+  expect tab.texts(css(".balloon.wet")) == ["2", "3"]
+}
+
+test "each callout points at its own drop, and the truck is loaded in reverse" {
+  tab = open_small(drops)
+  tab.click("Driver's sheet")
+  for i, start in ["M150 284L", "M450 316L", "M700 284L"] {
+    expect tab.texts(css(".callout:has(.leader[d^='{start}'])")) == ["{i + 1}"]
+  }
+
+  expect tab.texts(css(".callout:has(.wet-ring)")) == ["2", "3"]
+  expect tab.count(css(".way[d='M150 300L300 300L450 300']")) == 1
+  expect tab.texts(css(".berth-number")) == ["3", "2", "1", "1"]
+    and tab.count(css(".plate .hives")) == 2
+}
+
+test "a sheet with no stops says so" {
+  tab = open_small()
+  tab.click("Driver's sheet")
+  expect tab.has_text(css(".plate"), "There are no stops yet.") and tab.count(css("#way-out")) == 0
+}
+
+test "printing gives the sheet alone, even from the map" {
+  tab = open_small(drops)
+  expect tab.is_visible("Undo")
+  tab.set_printing(true)
+  expect tab.texts(css(".left-aboard")) == ["4", "3", "2"]
+  expect not tab.is_visible("Undo") and not tab.is_visible("Print")
+}

@@ -1,10 +1,15 @@
 // Each block's hives against the grower's order.
+import icons { Icon }
+import widgets/toasts
 import ../rules/coverage
 import ../rules/pieces { Piece }
+import ../rules/suggest
 import ../rules/tally { Tally }
 import ../rules/words
+import ../state/document
 import ../state/survey
 import ../state/tools
+import ../state/weather
 
 pub view Orders() {
   live ordered = survey.tallies.sum(it => it.order)
@@ -29,7 +34,27 @@ pub view Orders() {
         "Not counted: {words.hives(@elsewhere)} over {tally.block_margin} m from any block."
       </p>
     }
+    if survey.plan.aboard > 0 and survey.tallies.any(block => block.shortfall() > 0) {
+      <button on.click={fill_orders()}>
+        <Icon name={icons.wand_sparkles}/>
+        if weather.sky == :rain {
+          "Fill the orders, on gravel only"
+        } else {
+          "Fill the orders for me"
+        }
+      </button>
+    }
   </section>
+}
+
+fn fill_orders() {
+  (trees, sky, aboard) = (survey.trees, weather.sky, document.current.aboard)
+  document.change(it => suggest.fill_orders(edit it, trees, sky))
+  if document.current.aboard == aboard {
+    toasts.show("The truck can't get to any block that's short.")
+  } else {
+    toasts.show("Set down {words.pallets(aboard - document.current.aboard)}.")
+  }
 }
 
 view Order(block: Tally, piece: Piece) {

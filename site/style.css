@@ -48,6 +48,6 @@
   .app { display: grid; grid-template-rows: auto minmax(0, 1fr); height: 100dvh; }
   .screen { overflow-y: auto; }
   .planner { display: grid; grid-template: minmax(0, 1fr) / minmax(0, 1fr) 336px; height: 100%; }
-  .desk { grid-template: auto auto minmax(0, 1fr) / minmax(0, 1fr); }
+  .desk { grid-template: auto auto minmax(0, 1fr) auto / minmax(0, 1fr); }
   .panel { overflow-y: auto; border-inline-start: 1px solid var(--border); }
 }

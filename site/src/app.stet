@@ -2,20 +2,21 @@ import widgets/tabs
 import widgets/toasts
 import widgets/tooltips
 import ./inspector { Inspector }
+import ./keyboard
 import ./map/board { Board }
 import ./map/carried { InHand }
+import ./map/legend { Legend }
 import ./masthead { Masthead }
 import ./panel/forage { Forage }
 import ./panel/load { Load }
 import ./panel/orders { Orders }
 import ./panel/pickup { Pickup }
 import ./sheet/plate { DriversSheet }
-import ./state/hand
 import ./state/screens
 import ./toolbar { Toolbar }
 
 view Page() {
-  <div class="app" on.keydown.escape={hand.cancel()}>
+  <div class="app" on.keydown={keyboard.press(event)}>
     <Masthead/>
     <tabs.Panel id="screens" class="screen">
       match screens.current {
@@ -23,6 +24,7 @@ view Page() {
         :sheet => <DriversSheet/>
       }
     </tabs.Panel>
+    <keyboard.Help/>
     <toasts.ToastList/>
     <tooltips.Tooltips/>
   </div>
@@ -34,6 +36,7 @@ view Planner() {
       <Toolbar/>
       <Inspector/>
       <Board/>
+      <Legend/>
     </div>
     <aside class="panel">
       <Load/>

@@ -4,6 +4,7 @@ import uploads
 import widgets/dialog
 import widgets/menus
 import widgets/tabs
+import ./keyboard
 import ./state/document
 import ./state/files
 import ./state/screens { Screen }
@@ -67,6 +68,7 @@ view PlanMenu() {
     <menus.MenuItem on.click={files.start_sample()}>"Open the sample orchard"</menus.MenuItem>
     <menus.MenuItem on.click={@is_opening = true}>"Open a file…"</menus.MenuItem>
     <menus.MenuItem on.click={files.download()}>"Save to a file"</menus.MenuItem>
+    <menus.MenuItem on.click={keyboard.show_help()}>"Keyboard shortcuts"</menus.MenuItem>
   </menus.Menu>
   if @is_opening {
     <dialog.Dialog aria-label="Open a plan" on.close={@is_opening = false}>

@@ -8,6 +8,16 @@ import ./plan { Plan }
 pub type Feature = block(Size) | track(Size) | gate(Size) | house(Size)
 pub type Piece = drop(Point) | feature(Feature)
 
+pub fn all(plan: Plan) -> List<Piece> {
+  orchard = plan.orchard
+  features = List.filled_by(orchard.tracks.size, i => Feature.track(i))
+    + List.filled_by(orchard.blocks.size, i => Feature.block(i))
+    + List.filled_by(orchard.gates.size, i => Feature.gate(i))
+    + List.filled_by(orchard.houses.size, i => Feature.house(i))
+  drops = plan.drops.keys().sorted_by(at => (at.x, at.y))
+  drops.map(at => Piece.drop(at)) + features.map(feature => Piece.feature(feature))
+}
+
 // What's at a point, give or take `reach`. Small things come before the large ones under them.
 pub fn piece_at(plan: Plan, point: Point, reach: Meters) -> Piece? {
   if plan.drops.keys().min_by(at => at.squared_distance(point)) is some(at)

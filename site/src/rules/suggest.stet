@@ -7,9 +7,9 @@ import ./plan { Plan }
 import ./tally
 import ./verge
 
-// Sets pallets down until the orders are filled or the truck is empty. Each goes to the block that's
-// furthest short, where its bees reach the most bare trees. It only uses places that a truck can get
-// to in this weather.
+// Sets pallets down until the orders are filled or the truck is empty. Each goes to the block
+// that's furthest short, where its bees reach the most bare trees. It only uses places that a truck
+// can get to in this weather.
 pub fn fill_orders(edit plan: Plan, trees: [Tree], weather: Weather) {
   places = places_by_block(plan, weather)
   var bare = coverage.bare_trees(trees, plan)

@@ -4,8 +4,8 @@ import page
 import extra/sortable/dragging
 import ../rules/geometry { Meters, Point, map_width }
 import ../rules/grips { Grip }
-import ../rules/pieces { Piece }
-import ../rules/plan { Plan, Refusal }
+import ../rules/pieces
+import ../rules/plan { Plan }
 import ../rules/reshape
 import ./document
 import ./tools
@@ -105,9 +105,7 @@ fn let_go() {
   (held, at, is_on_truck) = (@grip else return, @pointer, @is_over_truck)
   release()
   if at is some(point) {
-    var changed: Piece? = none
-    document.change(it => changed = held.let_go(edit it, point))
-    if changed is not none { tools.select(changed) }
+    tools.let_go(held, point)
   } else if is_on_truck and held is :drop(_) {
     tools.remove_selection()
   }

@@ -74,3 +74,23 @@ pub fn remove_selection() {
   piece = @selection.take() else return
   document.change(it => pieces.remove(edit it, piece))
 }
+
+pub fn take_back_point() { _ = @draft.pop() }
+
+pub fn select_next() {
+  all = pieces.all(document.current)
+  position = all.find_where(piece => piece == @selection) else -1
+  select(all.get(position + 1) else all.first())
+}
+
+pub fn nudge_drop(east: F64, south: F64) {
+  some(:drop(at)) = @selection else return
+  let_go(:drop(at), at.shifted(east, south))
+}
+
+// Ends a drag, and selects what it made or changed.
+pub fn let_go(grip: Grip, pointer: Point) {
+  var changed: Piece? = none
+  document.change(it => changed = grip.let_go(edit it, pointer))
+  if changed is not none { select(changed) }
+}

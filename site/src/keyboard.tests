@@ -1,0 +1,61 @@
+import test_tabs { css, role }
+import ./rules/geometry { Point }
+import ./steps { balance, carry, click_at, has_drop, open_small }
+
+with test_tabs
+
+test "a drop is selected, nudged, removed and brought back by the keys" {
+  tab = open_small([Point(150, 284)])
+  for key in ["n", "shift+right", "shift+right", "delete"] { tab.press(key) }
+
+  expect balance(tab) == "0 placed + 6 aboard = 6"
+  tab.press("ctrl+z")
+  expect has_drop(tab, Point(170, 284))
+}
+
+test "a nudge stops at a buffer" {
+  tab = open_small([Point(140, 316)])
+  click_at(tab, Point(140, 316))
+  for _ in 0..3 { tab.press("shift+left") }
+
+  expect has_drop(tab, Point(130, 316))
+}
+
+test "letters that are typed in a name aren't shortcuts" {
+  tab = open_small()
+  tab.press("n")
+  tab.type("Name", "broad path")
+  tab.press("backspace")
+  expect tab.texts(css(".track-name")) == ["broad pat", "Middle", "Back"]
+  expect not tab.is_checked("Rain at pickup")
+}
+
+test "Undo takes back a point of a shape that's being drawn" {
+  tab = open_small()
+  tab.press("d")
+  for at in [Point(400, 400), Point(500, 400), Point(500, 500)] { click_at(tab, at) }
+
+  tab.press(each("ctrl+z", "backspace"))
+  tab.click("Finish")
+  expect tab.count(css(".track[d='M400 400L500 400']")) == 1
+}
+
+test "deleting a track while its end is held doesn't drag the next one" {
+  tab = open_small()
+  click_at(tab, Point(450, 300))
+  carry(tab, Point(600, 300), Point(600, 500))
+  tab.press("delete")
+  tab.pointer_up()
+  expect tab.count(css(".track")) == 2 and tab.count(css(".track[d='M600 300L800 300']")) == 1
+}
+
+test "the map's keys do nothing behind the sheet, where the list of them still opens" {
+  tab = open_small([Point(150, 284)])
+  tab.press("n")
+  tab.click("Driver's sheet")
+  for key in ["delete", "?"] { tab.press(key) }
+
+  expect tab.has_text(role(:dialog), "Switch the rain")
+  tab.click("Close")
+  expect tab.texts(css(".left-aboard")) == ["5"]
+}

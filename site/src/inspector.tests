@@ -58,3 +58,19 @@ test "Undo lets go of the selection, which might now be another block" {
   tab.click("Undo")
   expect not tab.is_visible("Delete")
 }
+
+test "an order that's being typed is kept when a finger taps the map" {
+  tab = open_small()
+  tab.click(css(".order", showing: "Apples"))
+  tab.type("Hives ordered", "30")
+  tab.finger_down(css("#map"), 700.0, 500.0)
+  tab.finger_up()
+  expect tab.texts(css(".order .hives")) == ["0 of 30 hives", "0 of 4 hives"]
+}
+
+test "a drop can be dragged straight after typing a number" {
+  tab = open_small(drops)
+  tab.type("Pallets in the load", "9")
+  steps.drag(tab, drops[0], Point(250, 284))
+  expect has_drop(tab, Point(250, 284)) and balance(tab) == "3 placed + 6 aboard = 9"
+}

@@ -53,6 +53,10 @@ pub fn press_truck(event: PointerEvent) {
 // A press that isn't used here goes on to pan the map.
 pub fn press_map(event: PointerEvent) {
   if event.button != 0 or @drag.is_pressed { return }
+
+  // A finger's press comes before a field's change, so selecting something now would lose the entry.
+  // The first tap just leaves the field.
+  if (event.touch or event.pen) and page.exists("#inspector input:focus") { return }
   at = locate(event.client_x, event.client_y)
   if tools.tool != :select { event.stop_propagation() }
   if press(at) is some(held) {

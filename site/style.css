@@ -36,7 +36,7 @@
 .desk { display: grid; gap: 8px; min-width: 0; padding: 10px 16px; }
 
 .panel { font-variant-numeric: tabular-nums; }
-.panel section { display: grid; gap: 8px; padding: 12px 16px; border-bottom: 1px solid var(--border); }
+.panel section { display: grid; gap: 8px; padding: 10px 16px; border-bottom: 1px solid var(--border); }
 .panel section:last-child { border-bottom: none; }
 .panel header { display: flex; align-items: baseline; justify-content: space-between; gap: 8px; }
 .panel h2 { margin: 0; font-size: 17px; }

@@ -12,3 +12,12 @@ test "the page opens on the sample orchard" {
     "4 of 12 hives",
   ]
 }
+
+test "both screens fit a phone, and the map has room" {
+  tab = open_tab("/")
+  tab.resize(390, 800)
+  expect tab.bounding_box(css("#map")).width > 340.0
+  expect not tab.overflows_horizontally(css("html"))
+  tab.click("Driver's sheet")
+  expect not tab.overflows_horizontally(css("html, .schedule"))
+}

@@ -46,13 +46,15 @@ const page_commands: List<Command<Action>> = [
   Command { id: :help, label: "Show this list", keys: "?" },
 ]
 
+const all_commands = map_commands + page_commands
+
 var listener = shortcuts.Listener()
 var shows_help = false
 
 pub fn show_help() { @shows_help = true }
 
 pub fn press(event: KeyEvent) {
-  commands = if screens.current == :map { map_commands + page_commands } else { page_commands }
+  commands = if screens.current == :map { all_commands } else { page_commands }
   if @listener.press(event, commands) is some(chosen) { run(chosen) }
 }
 
@@ -80,7 +82,7 @@ pub view Help() {
   if @shows_help {
     <dialog.Dialog aria-label="Keyboard shortcuts" on.close={@shows_help = false}>
       <h2>"Keyboard shortcuts"</h2>
-      <shortcuts.Sheet commands={map_commands + page_commands}/>
+      <shortcuts.Sheet commands={all_commands}/>
       <footer><button on.click={@shows_help = false}>"Close"</button></footer>
     </dialog.Dialog>
   }

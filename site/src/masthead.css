@@ -16,6 +16,14 @@ input:not(:hover, :focus) { border-color: transparent; background: none; box-sha
 .screens { margin: 0 0 0 auto; border: none; box-shadow: none; }
 .actions { display: flex; align-items: center; gap: 2px; }
 
+@media (max-width: 640px) {
+  .masthead { display: grid; grid-template-columns: auto minmax(0, 1fr); column-gap: 8px; }
+  h1 { font-size: 17px; }
+  input { width: 100%; font-size: 16px; }
+  .screens { margin: 0; }
+  .actions { justify-content: end; }
+}
+
 @media print {
   .masthead { display: none; }
 }

@@ -2,10 +2,15 @@
   position: relative;
   min-height: 0;
   overflow: clip;
-  background: var(--paper);
+  background: var(--muted);
   border: 1px solid var(--border);
   border-radius: var(--radius);
 }
 
-#map { display: block; margin: auto; overflow: visible; background: var(--paper); touch-action: none; user-select: none; }
+#map { display: block; margin: auto; background: var(--paper); touch-action: none; user-select: none; }
 #map.drawing, #map.drawing :global(*) { cursor: crosshair; }
+
+/* The board is taller than the map here, which leaves the zoom buttons room of their own. */
+@media (width < 900px) {
+  #board { height: calc((100vw - 32px) * 2 / 3 + 96px); }
+}

@@ -26,9 +26,10 @@ pub view Forage() {
       on.change={document.finish_adjusting()}
     />
     <p id="range" class="note">
-      "One pallet's bees forage " <b>"{@range} m"</b> ". Two together reach "
-      "{coverage.radius(2, @range).to_fixed(0)} m, and four {coverage.radius(4, @range).to_fixed(0)} m. "
-      "Shorten it for a cold bloom."
+      "One pallet's bees forage " <b>"{@range} m"</b> ". Use less if it's cold."
+      <br/>
+      "Two together reach {coverage.radius(2, @range).to_fixed(0)} m, "
+      "and four {coverage.radius(4, @range).to_fixed(0)} m."
     </p>
   </section>
 }

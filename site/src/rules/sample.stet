@@ -5,7 +5,7 @@ import ./plan { Pallets, Plan }
 import ./verge
 
 const drops: List<(Easting, Southing, Pallets)> = [
-  (110, 310, 2), (275, 130, 2), (305, 190, 2), (500, 285, 2), (730, 140, 2),
+  (110, 310, 2), (275, 130, 2), (310, 100, 2), (500, 285, 2), (730, 140, 2),
   (430, 312, 2), (583, 480, 2), (298, 490, 2), (610, 390, 1),
 ]
 

@@ -1,4 +1,4 @@
-.schedule { border: none; border-radius: 0; background: none; box-shadow: none; }
+.schedule { width: 100%; margin: 0; border: none; border-radius: 0; background: none; box-shadow: none; }
 
 .schedule :global(th), .schedule :global(td) {
   height: auto;
@@ -26,3 +26,10 @@
 .balloon.wet { outline: 1px solid; outline-offset: 1px; }
 .left-aboard { font-size: 14px; }
 .tick-box { display: block; width: 12px; height: 12px; margin: auto; border: 1px solid; }
+
+/* On a phone the columns give up their set widths, so that the counts stay in sight. */
+@media screen and (max-width: 640px) {
+  .schedule :global(table) { min-width: 0 !important; table-layout: auto; }
+  .schedule :global(:is(col, th, td)) { width: auto !important; min-width: 0; padding-inline: 4px; }
+  .schedule :global(:is(th, td):last-child) { display: none; }
+}

@@ -133,7 +133,18 @@ proof fn none_is_missed(orchard: Orchard, weather: Weather, reached: [Bool], tur
 pub fn can_reach(orchard: Orchard, weather: Weather, point: Point) -> Bool {
   claim result == is_served(orchard, weather, point)
 
+  is_beside(orchard, connections(orchard, weather), point)
+}
+
+// Those of the points that a truck can pull up beside.
+pub fn reachable(orchard: Orchard, weather: Weather, points: [Point]) -> List<Point> {
+  claim every point in result { is_served(orchard, weather, point) }
+
   connected = connections(orchard, weather)
+  points.filter(point => is_beside(orchard, connected, point))
+}
+
+fn is_beside(orchard: Orchard, connected: [Bool], point: Point) -> Bool {
   for index, track in orchard.tracks {
     if connected[index] and track.is_within(roadside, point) { return true }
   }

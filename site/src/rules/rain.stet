@@ -66,7 +66,7 @@ fn move_to_gravel(edit plan: Plan, from: Point, gravel: [Point]) -> Point? {
       or ((old plan.drops).has(at) and (at != from or result is none))
   }
 
-  safe_drops = plan.drops.keys().filter(at => access.can_reach(plan.orchard, :rain, at))
+  safe_drops = access.reachable(plan.orchard, :rain, plan.drops.keys())
   to = try refuge(plan, from, gravel, safe_drops)
   plan.move_drop(from, to) catch _ { panic("a refuge is a place where a drop is allowed") }
   to
@@ -77,11 +77,10 @@ fn move_to_gravel(edit plan: Plan, from: Point, gravel: [Point]) -> Point? {
 fn refuge(plan: Plan, from: Point, gravel: [Point], safe_drops: [Point]) -> Point? {
   claim if result is some(spot) { gravel.has(spot) or safe_drops.has(spot) }
 
-  blocks = plan.orchard.blocks
-  own_block = tally.block_served(blocks, from)
-  var places = gravel.filter(spot => verge.drop_near(safe_drops, spot) is none)
+  var places = gravel.filter(spot => verge.is_free(safe_drops, spot))
   places.extend(safe_drops)
   places.sort_by(place => place.squared_distance(from))
-  if own_block is none { return places.first() }
-  places.first_where(place => tally.block_served(blocks, place) == own_block) else places.first()
+  own_block = tally.block_served(plan.orchard.blocks, from) else return places.first()
+  places.first_where(place => tally.serves(plan.orchard.blocks, place, own_block))
+    else places.first()
 }

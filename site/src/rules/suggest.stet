@@ -20,7 +20,7 @@ pub fn fill_orders(edit plan: Plan, trees: [Tree], weather: Weather) {
 }
 
 fn places_by_block(plan: Plan, weather: Weather) -> List<List<Point>> {
-  drops = plan.drops.keys().filter(at => access.can_reach(plan.orchard, weather, at))
+  drops = access.reachable(plan.orchard, weather, plan.drops.keys())
   var places = List.filled(plan.orchard.blocks.size, List<Point>())
   for at in verge.spots(plan.orchard, weather) + drops {
     if tally.block_served(plan.orchard.blocks, at) is some(block) { places[block].push(at) }
@@ -32,7 +32,7 @@ fn places_by_block(plan: Plan, weather: Weather) -> List<List<Point>> {
 fn best_place(plan: Plan, places: [List<Point>], bare: [Tree]) -> Point? {
   drops = plan.drops.keys()
   for block in neediest_first(plan) {
-    free = places[block].filter(at => plan.drops.has(at) or verge.drop_near(drops, at) is none)
+    free = places[block].filter(at => plan.drops.has(at) or verge.is_free(drops, at))
     if free.max_by(at => newly_covered(plan, at, bare)) is some(best) { return best }
   }
 

@@ -22,6 +22,12 @@ pub fn block_served(blocks: [Block], at: Point) -> Size? {
   distances.find_last_where(distance => distance == least)
 }
 
+// The first test only saves time, by ruling most places out without measuring to every block.
+pub fn serves(blocks: [Block], at: Point, block: Size) -> Bool {
+  outline.squared_distance(blocks[block].corners, at) <= block_margin * block_margin
+    and block_served(blocks, at) == block
+}
+
 pub fn name_of_block_served(blocks: [Block], at: Point) -> Text {
   if block_served(blocks, at) is some(index) { blocks[index].name } else { "No block" }
 }

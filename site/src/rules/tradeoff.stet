@@ -43,10 +43,15 @@ fn order_changes(before: Plan, after: Plan) -> List<OrderChange> {
 
 // How many more trees would have bees if only this move were made. It's usually negative.
 pub fn gain_from(move: Move, trees: [Tree], plan: Plan) -> Int {
+  to = move.to else return 0
   var after = plan
-  after.move_drop(move.from, move.to else return 0) catch _ {
-    panic("a rescue's moves are allowed")
-  }
+  after.move_drop(move.from, to) catch _ { panic("a rescue's moves are allowed") }
 
-  coverage.count_covered(trees, after) - coverage.count_covered(trees, plan)
+  (before_move, after_move) = (plan.pallets_at(move.from), after.pallets_at(to))
+  affected = trees.filter(tree => {
+    coverage.reaches(move.from, before_move, plan.range, tree.at)
+      or coverage.reaches(to, after_move, plan.range, tree.at)
+  })
+
+  coverage.count_covered(affected, after) - coverage.count_covered(affected, plan)
 }

@@ -25,7 +25,10 @@ pub fn landing(orchard: Orchard, drops: [Point], pointer: Point) -> Point {
   drop_near(drops, spot) else spot
 }
 
-pub fn drop_near(drops: [Point], point: Point) -> Point? {
+// Whether a new drop here would be clear of the others.
+pub fn is_free(drops: [Point], point: Point) -> Bool { not drops.any(drop => drop.is_within(drop_room, point)) }
+
+fn drop_near(drops: [Point], point: Point) -> Point? {
   closest = try drops.min_by(drop => drop.squared_distance(point))
   if closest.is_within(drop_room, point) { closest } else { none }
 }

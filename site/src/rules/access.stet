@@ -1,6 +1,6 @@
 // Where a truck can drive, and so where a pallet may be set down.
 import ./geometry { Point }
-import ./orchard { Orchard, Weather }
+import ./orchard { Orchard, Weather, joining_distance }
 
 // How far from the middle of a track the truck's forklift will carry a pallet.
 pub const roadside = 20
@@ -12,8 +12,11 @@ pub spec data Turns { count: Int }
 // A truck can get onto an open track through a gate, or from another track that it can get onto.
 pub spec fn is_reached(orchard: Orchard, weather: Weather, track: Int, turns: Int) -> Bool {
   if not (0 <= track < orchard.tracks.size) { return false }
-  if not orchard.tracks[track].is_open(weather) { return false }
-  if turns <= 0 { return orchard.tracks[track].has_gate(orchard.gates) }
+  if weather == :rain and orchard.tracks[track].surface == :dirt { return false }
+  if turns <= 0 {
+    return any gate in orchard.gates { orchard.tracks[track].is_within(joining_distance, gate.at) }
+  }
+
   any last in 0..orchard.tracks.size {
     is_reached(orchard, weather, last, turns - 1)
       and orchard.tracks[last].meets(orchard.tracks[track])

@@ -22,6 +22,15 @@ pub fn stranded(plan: Plan) -> List<Point> {
 }
 
 pub fn rescue(plan: Plan) -> Rescue {
+  // The page's list of what's stranded is these moves, so they're for just the stranded drops.
+  claim every move in result.moves {
+    plan.drops.has(move.from) and not is_served(plan.orchard, :rain, move.from)
+  }
+
+  claim every at, _ in plan.drops {
+    is_served(plan.orchard, :rain, at) or any move in result.moves { move.from == at }
+  }
+
   // No pallet is taken off the truck, or put back on it.
   claim result.after.aboard == plan.aboard and result.after.load == plan.load
 

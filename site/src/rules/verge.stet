@@ -26,7 +26,9 @@ pub fn landing(orchard: Orchard, drops: [Point], pointer: Point) -> Point {
 }
 
 // Whether a new drop here would be clear of the others.
-pub fn is_free(drops: [Point], point: Point) -> Bool { not drops.any(drop => drop.is_within(drop_room, point)) }
+pub fn is_free(drops: [Point], point: Point) -> Bool {
+  not drops.any(drop => drop.is_within(drop_room, point))
+}
 
 fn drop_near(drops: [Point], point: Point) -> Point? {
   closest = try drops.min_by(drop => drop.squared_distance(point))

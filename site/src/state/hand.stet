@@ -54,8 +54,8 @@ pub fn press_truck(event: PointerEvent) {
 pub fn press_map(event: PointerEvent) {
   if event.button != 0 or @drag.is_pressed { return }
 
-  // A finger's press comes before a field's change, so selecting something now would lose the entry.
-  // The first tap just leaves the field.
+  // A finger's press comes before a field's change, so selecting something now would lose the
+  // entry. The first tap just leaves the field.
   if (event.touch or event.pen) and page.exists("#inspector input:focus") { return }
   at = locate(event.client_x, event.client_y)
   if tools.tool != :select { event.stop_propagation() }

@@ -14,6 +14,8 @@ pub data Point is Json { x: Easting, y: Southing }
 // A straight piece of a track, or one side of a block.
 pub data Segment { from: Point, to: Point }
 
+pub type Bearing = north | east | south | west
+
 pub fn Point.new(x: Easting, y: Southing) -> Point { Point { x, y } }
 
 // The point of the map that's closest to a position, which may be off the map.
@@ -38,6 +40,12 @@ pub fn Point.is_within(self, reach: Meters, other: Point) -> Bool {
 pub fn Segment.new(from: Point, to: Point) -> Segment { Segment { from, to } }
 
 pub fn Segment.length(self) -> F64 { @from.distance(@to) }
+
+pub fn Segment.bearing(self) -> Bearing {
+  (east, south) = (@to.x - @from.x, @to.y - @from.y)
+  if east.abs() >= south.abs() { return if east >= 0 { :east } else { :west } }
+  if south > 0 { :south } else { :north }
+}
 
 // How far a point is to the right of someone who drives along the segment, times its length.
 pub fn Segment.rightward(self, point: Point) -> Int {

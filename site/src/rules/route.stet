@@ -1,13 +1,22 @@
 // The driver's round: in at a gate, a stop at each drop, and out again.
-import ./geometry { Point, Segment }
+import ./geometry { Bearing, Point, Segment }
 import ./orchard { Orchard, joining_distance }
 import ./plan { Plan }
 import ./roads { Roads, public_road }
 import ./tour
 
+// A step that's no longer than this may be a sideways hop between two tracks that nearly touch, so
+// it says nothing about which way the truck is facing.
+pub const longest_hop = F64(joining_distance + 1)
+
 pub data Stop { at: Point, pallets: Int, left_aboard: Int }
 
-pub type Direction = enter(gate: Text) | follow(track: Text, meters: F64) | leave(gate: Text)
+// A track is followed from the bearing that the truck sets off on.
+pub type Direction =
+  | enter(gate: Text)
+  | follow(track: Text, bearing: Bearing, meters: F64)
+  | leave(gate: Text)
+
 pub type Side = left | right
 
 // The way to a stop from the one before. `runs` has more than one line if the truck has to go round
@@ -98,10 +107,11 @@ fn Drive.along(path: [Size], roads: Roads, orchard: Orchard) -> Drive {
 fn Drive.follow(edit self, track: Str, step: Segment) {
   if @runs.is_empty() { @runs.push([step.from]) }
   @runs[@runs.size - 1].push(step.to)
-  if @directions.last() is some(:follow(name, so_far)) and name == track {
-    @directions[@directions.size - 1] = :follow(track, so_far + step.length())
+  if @directions.last() is some(:follow(name, bearing, so_far)) and name == track {
+    setting_off = if so_far > longest_hop { bearing } else { step.bearing() }
+    @directions[@directions.size - 1] = :follow(track, setting_off, so_far + step.length())
   } else {
-    @directions.push(:follow(track, step.length()))
+    @directions.push(:follow(track, step.bearing(), step.length()))
   }
 }
 
@@ -112,7 +122,6 @@ pub fn Route.meters(self) -> F64 {
 }
 
 // Which side of the truck a stop's drop is on, if the truck is far enough in to have a heading.
-// The short steps are left out, since they may be sideways hops from one track to another.
 pub fn Route.side(self, stop: Size) -> Side? {
   var steps = List<Segment>()
   for drive in @drives[..stop + 1] {
@@ -120,6 +129,6 @@ pub fn Route.side(self, stop: Size) -> Side? {
     if drive.runs.last() is some(run) { steps.extend(geometry.segments(run)) }
   }
 
-  approach = try steps.last_where(step => step.length() > F64(joining_distance + 1))
+  approach = try steps.last_where(step => step.length() > longest_hop)
   if approach.rightward(@stops[stop].at) > 0 { :right } else { :left }
 }

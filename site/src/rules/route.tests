@@ -9,8 +9,9 @@ test "the truck works outward, counts down its load, and comes back" {
   route = Route(plan)
   expect route.stops.map(it => (Int(it.at.x), it.left_aboard)) == [(150, 5), (450, 4), (700, 1)]
   expect [0, 1, 2].map(stop => route.side(stop)) == [some(:left), some(:right), some(:left)]
-  expect route.drives[0].directions == [:enter("West gate"), :follow("Front", 150.0)]
-  expect route.drives[2].directions == [:follow("Middle", 150.0), :follow("Back", 100.0)]
+  expect route.drives[0].directions == [:enter("West gate"), :follow("Front", :east, 150.0)]
+  expect route.drives[2].directions
+    == [:follow("Middle", :east, 150.0), :follow("Back", :east, 100.0)]
   expect route.meters() == 1400.0
 }
 
@@ -23,7 +24,8 @@ test "the truck goes round by the public road when two tracks don't join" {
   plan.set_down(Point(300, 66))
   expect Route(plan).drives[1] == Drive {
     directions: [
-      :follow("Front", 150.0), :leave("West gate"), :enter("Top gate"), :follow("Apart", 300.0),
+      :follow("Front", :west, 150.0), :leave("West gate"), :enter("Top gate"),
+      :follow("Apart", :east, 300.0),
     ],
     runs: [[Point(150, 300), Point(0, 300)], [Point(0, 50), Point(300, 50)]],
   }
@@ -43,4 +45,13 @@ test "a drop that's just inside a gate has no side, whichever way the truck left
   plan.set_down(Point(150, 284))
   plan.set_down(Point(503, 66))
   expect [0, 1, 2].map(stop => Route(plan).side(stop)) == [none, some(:left), none]
+}
+
+test "the hop onto a track that stops just short isn't taken for its bearing" {
+  var orchard = small_orchard()
+  orchard.tracks.push(straight("End", :dirt, Point(805, 100), Point(805, 500)))
+  var plan = Plan(orchard, 1)
+  plan.set_down(Point(821, 200))
+  expect Route(plan).drives[0].directions.last() == :follow("End", :north, 105.0)
+  expect Route(plan).drives[1].directions.first() == :follow("End", :south, 100.0)
 }

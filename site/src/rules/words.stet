@@ -2,9 +2,6 @@
 import ./plan { Refusal }
 import ./route { Direction, Drive }
 
-// A shorter stretch of track isn't worth telling the driver about.
-const shortest_direction = 8.0
-
 pub fn pallets(count: Int) -> Text { count.with_noun("pallet", "pallets") }
 pub fn hives(count: Int) -> Text { count.with_noun("hive", "hives") }
 pub fn trees(count: Int) -> Text { count.with_noun("tree", "trees") }
@@ -29,8 +26,8 @@ fn direction(part: Direction) -> Text? {
   match part {
     :enter(gate) => "In at {gate}"
     :leave(gate) => "Out at {gate}"
-    :follow(_, meters) if meters < shortest_direction => none
-    :follow(track, meters) => "{track} {meters.to_fixed(0)} m"
+    :follow(_, _, meters) if meters <= route.longest_hop => none
+    :follow(track, bearing, meters) => "{track} {meters.to_fixed(0)} m {bearing.name}"
   }
 }
 

@@ -11,12 +11,12 @@ test "the sheet lists the stops in order, with the pallets left after each" {
   if each(false, true) { tab.click("Rain at pickup") }
   tab.click("Driver's sheet")
   expect tab.texts(css(".plate tbody tr:has(.balloon)")) == [
-    "1 In at West gate → Front 150 m Apples, on the left 2 4",
-    "2 Front 150 m → Middle 150 m Pears, on the right 1 3",
-    "3 Middle 150 m → Back 100 m No block, on the left 1 2",
+    "1 In at West gate → Front 150 m east Apples, on the left 2 4",
+    "2 Front 150 m east → Middle 150 m east Pears, on the right 1 3",
+    "3 Middle 150 m east → Back 100 m east No block, on the left 1 2",
   ]
   expect tab.texts(css("#way-out")) == [
-    "Way out. Back 100 m → Middle 300 m → Front 300 m → Out at West gate, with 2 pallets aboard.",
+    "Way out. Back 100 m west → Middle 300 m west → Front 300 m west → Out at West gate, with 2 pallets aboard.",
   ]
   expect tab.texts(css(".plate dd"))[..3] == ["6 pallets, 24 hives", "3", "1.4 km of track"]
   expect tab.texts(css(".balloon.wet")) == ["2", "3"]

@@ -21,3 +21,8 @@ test "both screens fit a phone, and the map has room" {
   tab.click("Driver's sheet")
   expect not tab.overflows_horizontally(css("html, .schedule"))
 }
+
+test "clicking and typing at random breaks nothing" {
+  set_time_limit(120s)
+  open_tab("/").run_random_steps(80)
+}

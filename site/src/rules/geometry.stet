@@ -43,7 +43,10 @@ pub fn Segment.length(self) -> F64 { @from.distance(@to) }
 
 pub fn Segment.bearing(self) -> Bearing {
   (east, south) = (@to.x - @from.x, @to.y - @from.y)
-  if east.abs() >= south.abs() { return if east >= 0 { :east } else { :west } }
+  if east.abs() >= south.abs() {
+    return if east >= 0 { :east } else { :west }
+  }
+
   if south > 0 { :south } else { :north }
 }
 

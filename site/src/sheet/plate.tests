@@ -48,3 +48,13 @@ test "printing gives the sheet alone, even from the map" {
   expect tab.texts(css(".left-aboard")) == ["4", "3", "2"]
   expect not tab.is_visible("Undo") and not tab.is_visible("Print")
 }
+
+test "the largest load has every one of its stops on the sheet" {
+  set_time_limit(120s)
+  var plan = Plan(steps.small_plan([]).orchard, 200)
+  for i in 0..200 { plan.set_down(Point(200 + i * 3, 284)) }
+
+  tab = steps.open_plan(plan)
+  tab.click("Driver's sheet")
+  expect tab.texts(css(".left-aboard")) == List.filled_by(200, i => "{199 - i}")
+}

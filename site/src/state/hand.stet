@@ -20,10 +20,7 @@ pub var grip: Grip? = none
 pub var is_over_truck = false
 
 pub live drag = dragging.drag<Grip>(
-  on.lift: {
-    @grip = value
-    follow()
-  },
+  on.lift: lift(value),
   on.follow: follow(),
   on.drop: let_go(),
   on.cancel: release(),
@@ -72,12 +69,14 @@ fn press(at: Point) -> Grip? {
     return if tools.draft is [start] { :pen(shape, start) } else { none }
   }
 
-  if tools.tool != :select { return none }
   piece = pieces.piece_at(document.current, at, reach())
+  drop: Grip? = if piece is some(:drop(place)) { :drop(place) } else { none }
+  if tools.tool == :pallet { return drop }
+  if tools.tool != :select { return none }
 
   // The selected feature's handles come before everything but a drop.
-  if piece is some(:drop(_)) or handle_at(at) is none { tools.select(piece) }
-  if piece is some(:drop(drop)) { :drop(drop) } else { handle_at(at) }
+  if drop is not none or handle_at(at) is none { tools.select(piece) }
+  drop else handle_at(at)
 }
 
 fn handle_at(at: Point) -> Grip? {
@@ -97,6 +96,12 @@ pub fn cancel() {
   if not @drag.is_pressed { return }
   @drag.stop()
   release()
+}
+
+fn lift(held: Grip) {
+  if held is :drop(at) { tools.select(:drop(at)) }
+  @grip = held
+  follow()
 }
 
 fn follow() {

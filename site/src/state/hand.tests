@@ -94,3 +94,10 @@ test "a pallet lands under the pointer when the map is zoomed in" {
   steps.drag(tab, by_pears, Point(550, 320))
   expect has_drop(tab, Point(550, 316))
 }
+
+test "dragging a drop with the pallet tool moves it, and doesn't set another down" {
+  tab = open_small([by_apples])
+  tab.click("Pallet")
+  steps.drag(tab, by_apples, by_pears)
+  expect has_drop(tab, by_pears) and balance(tab) == "1 placed + 5 aboard = 6"
+}

@@ -23,7 +23,7 @@ text { fill: var(--ink); text-anchor: middle; }
 .track.dirt { stroke: var(--dirt); }
 .track.closed { stroke: #6a6d73; }
 .track.closed.dirt { stroke: light-dark(#5d4630, #35261a); }
-.track-name.reversed { fill: #fff; }
+.track-name.reversed { fill: #fff; stroke: none; }
 .track-name {
   font-size: 9px;
   letter-spacing: 0.04em;

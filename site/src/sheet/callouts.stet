@@ -18,7 +18,7 @@ type Clutter { discs: List<Point>, lines: List<Segment> }
 pub fn place(drops: [Point], take obstacles: List<Segment>) -> List<Point> {
   var clutter = Clutter { discs: drops, lines: obstacles }, balloons = List<Point>()
   for drop in drops {
-    balloon = clutter.clearest(places_around(drop))
+    balloon = clutter.clearest_around(drop)
     balloons.push(balloon)
     clutter.discs.push(balloon)
     clutter.lines.push(Segment(drop, balloon))
@@ -33,7 +33,9 @@ fn places_around(drop: Point) -> List<Point> {
   }))
 }
 
-fn Clutter.clearest(self, places: [Point]) -> Point {
+// A leader that crosses a track could send the driver to the wrong side of it, so those come last.
+fn Clutter.clearest_around(self, drop: Point) -> Point {
+  places = places_around(drop).sorted_by(at => @lines.any(line => line.crosses(Segment(drop, at))))
   if places.first_where(at => @room_at(at) >= radius) is some(clear) { return clear }
   places.max_by(at => @room_at(at)) else panic("there are places around every drop")
 }
@@ -44,6 +46,10 @@ fn Clutter.room_at(self, at: Point) -> F64 {
   for line in @lines { room = min(room, line.closest_to(at).distance(at)) }
 
   room
+}
+
+test "a balloon stays on its drop's side of the track" {
+  expect place([Point(200, 316)], [Segment(Point(0, 300), Point(400, 300))])[0].y > 316
 }
 
 test "the balloons for a crowded corner stay apart, and on the map" {

@@ -1,4 +1,4 @@
-.schedule { width: 100%; margin: 0; border: none; border-radius: 0; background: none; box-shadow: none; }
+.schedule { width: 100%; margin: 0; padding: 0; border: none; border-radius: 0; background: none; box-shadow: none; }
 
 .schedule :global(th), .schedule :global(td) {
   height: auto;

@@ -21,6 +21,7 @@ type Action =
 
 const step = 10.0
 
+// A nudge takes Alt, since a zoomed map keeps the arrows for panning, even with Shift.
 const map_commands: List<Command<Action>> = [
   Command { id: :choose(:select), label: "Select", keys: "v" },
   Command { id: :choose(:pallet), label: "Set pallets down", keys: "p" },
@@ -31,12 +32,12 @@ const map_commands: List<Command<Action>> = [
   Command { id: :choose(:house), label: "Add a house", keys: "h" },
   Command { id: :toggle_rain, label: "Switch the rain", keys: "r" },
   Command { id: :select_next, label: "Select the next thing", keys: "n" },
-  Command { id: :nudge(-step, 0.0), label: "Nudge a drop west", keys: "shift+left" },
-  Command { id: :nudge(step, 0.0), label: "Nudge a drop east", keys: "shift+right" },
-  Command { id: :nudge(0.0, -step), label: "Nudge a drop north", keys: "shift+up" },
-  Command { id: :nudge(0.0, step), label: "Nudge a drop south", keys: "shift+down" },
+  Command { id: :nudge(-step, 0.0), label: "Nudge a drop west", keys: "alt+left" },
+  Command { id: :nudge(step, 0.0), label: "Nudge a drop east", keys: "alt+right" },
+  Command { id: :nudge(0.0, -step), label: "Nudge a drop north", keys: "alt+up" },
+  Command { id: :nudge(0.0, step), label: "Nudge a drop south", keys: "alt+down" },
   Command { id: :remove, label: "Remove the selection", keys: "delete" },
-  Command { id: :take_back, label: "Take back the last point", keys: "backspace" },
+  Command { id: :take_back, label: "Remove it, or the last point", keys: "backspace" },
   Command { id: :cancel, label: "Cancel", keys: "escape" },
 ]
 
@@ -80,7 +81,7 @@ fn run(chosen: Action) {
 
 pub view Help() {
   if @shows_help {
-    <dialog.Dialog aria-label="Keyboard shortcuts" on.close={@shows_help = false}>
+    <dialog.Dialog class="help" aria-label="Keyboard shortcuts" on.close={@shows_help = false}>
       <h2>"Keyboard shortcuts"</h2>
       <shortcuts.Sheet commands={all_commands}/>
       <footer><button on.click={@shows_help = false}>"Close"</button></footer>

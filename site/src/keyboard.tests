@@ -6,7 +6,7 @@ with test_tabs
 
 test "a drop is selected, nudged, removed and brought back by the keys" {
   tab = open_small([Point(150, 284)])
-  for key in ["n", "shift+right", "shift+right", "delete"] { tab.press(key) }
+  for key in ["n", "alt+right", "alt+right", "delete"] { tab.press(key) }
 
   expect balance(tab) == "0 placed + 6 aboard = 6"
   tab.press("ctrl+z")
@@ -16,7 +16,7 @@ test "a drop is selected, nudged, removed and brought back by the keys" {
 test "a nudge stops at a buffer" {
   tab = open_small([Point(140, 316)])
   click_at(tab, Point(140, 316))
-  for _ in 0..3 { tab.press("shift+left") }
+  for _ in 0..3 { tab.press("alt+left") }
 
   expect has_drop(tab, Point(130, 316))
 }
@@ -58,4 +58,13 @@ test "the map's keys do nothing behind the sheet, where the list of them still o
   expect tab.has_text(role(:dialog), "Switch the rain")
   tab.click("Close")
   expect tab.texts(css(".left-aboard")) == ["5"]
+}
+
+test "a drop can be nudged while the map is zoomed in" {
+  tab = open_small([Point(450, 284)])
+  tab.click("Zoom in")
+  test_tabs.wait(1s)
+  click_at(tab, Point(450, 284))
+  tab.press("alt+right")
+  expect has_drop(tab, Point(460, 284))
 }

@@ -7,6 +7,10 @@
   border-radius: var(--radius);
 }
 
+/* The map would cover a ring that was inside its frame. */
+#board :global(.zoomable-frame) { outline: none; }
+#board:has(:global(.zoomable-frame:focus-visible)) { outline: 2px solid var(--range-edge); }
+
 #map { display: block; margin: auto; background: var(--paper); touch-action: none; user-select: none; }
 #map.drawing, #map.drawing :global(*) { cursor: crosshair; }
 

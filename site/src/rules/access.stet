@@ -2,6 +2,8 @@
 import ./geometry { Point }
 import ./orchard { Orchard, Weather, joining_distance }
 
+part proofs/access
+
 // How far from the middle of a track the truck's forklift will carry a pallet.
 pub const roadside = 20
 
@@ -47,7 +49,7 @@ pub fn connections(orchard: Orchard, weather: Weather) -> List<Bool> {
 
   var reached = List.filled(orchard.tracks.size, false)
   loop {
-    invariant reached.size == orchard.tracks.size
+    // The search never takes in a track that isn't connected.
     invariant every track in 0..reached.size {
       if reached[track] { is_connected(orchard, weather, track) }
     }
@@ -57,6 +59,7 @@ pub fn connections(orchard: Orchard, weather: Weather) -> List<Bool> {
     reached[next] = true
   }
 
+  // Once it can go no further, it has every track that is.
   prove every track in 0..reached.size {
     every turns: Turns {
       if is_reached(orchard, weather, track, turns.count) { reached[track] }
@@ -89,47 +92,6 @@ fn next_track(orchard: Orchard, weather: Weather, reached: [Bool]) -> Int? {
   }
 
   none
-}
-
-proof fn entering_connects(orchard: Orchard, weather: Weather, reached: [Bool], next: Int) {
-  require reached.size == orchard.tracks.size and 0 <= next < reached.size
-  require every track in 0..reached.size {
-    if reached[track] { is_connected(orchard, weather, track) }
-  }
-
-  require can_enter(orchard, weather, reached, next)
-  claim is_connected(orchard, weather, next)
-
-  connects(orchard, weather, next, Turns { count: 0 })
-  prove every last in 0..reached.size {
-    every turns: Turns {
-      if is_reached(orchard, weather, last, turns.count)
-          and orchard.tracks[last].meets(orchard.tracks[next]) {
-        is_connected(orchard, weather, next)
-      }
-    }
-  } by {
-    connects(orchard, weather, next, Turns { count: max(turns.count, 0) + 1 })
-  }
-}
-
-proof fn connects(orchard: Orchard, weather: Weather, track: Int, turns: Turns) {
-  claim if is_reached(orchard, weather, track, turns.count) {
-    is_connected(orchard, weather, track)
-  }
-}
-
-proof fn none_is_missed(orchard: Orchard, weather: Weather, reached: [Bool], turns: Int) {
-  require reached.size == orchard.tracks.size
-  require every track in 0..reached.size {
-    reached[track] or not can_enter(orchard, weather, reached, track)
-  }
-
-  claim every track in 0..reached.size {
-    if is_reached(orchard, weather, track, turns) { reached[track] }
-  }
-
-  if turns > 0 { none_is_missed(orchard, weather, reached, turns - 1) }
 }
 
 // Whether a truck can pull up beside this point.

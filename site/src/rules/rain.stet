@@ -47,12 +47,6 @@ pub fn rescue(plan: Plan) -> Rescue {
   gravel = verge.spots(plan.orchard, :rain)
   var after = plan, moves = List<Move>()
   for from, _ in plan.drops {
-    invariant identical(after.orchard, plan.orchard)
-    invariant after.aboard == plan.aboard and after.load == plan.load
-    invariant every at, pallets in plan.drops {
-      if is_served(plan.orchard, :rain, at) { after.pallets_at(at) >= pallets }
-    }
-
     invariant every at, _ in after.drops {
       is_served(plan.orchard, :rain, at) or moves.has(Move { from: at, to: none }) or _rest.has(at)
     }

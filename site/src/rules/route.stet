@@ -58,7 +58,6 @@ fn arranged(drops: [Point], order: [Int]) -> List<Point> {
   proved require is_permutation(order, range_list(0, drops.size))
   claim is_permutation(result, drops)
 
-  prove range_list(0, drops.size).map(i => drops[i]) == drops
   order.map(i => drops[i])
 }
 

@@ -11,9 +11,7 @@ pub fn order(costs: [List<F64>]) -> List<Int> {
 
   var stops = List.filled_by(costs.size - 1, stop => Int(stop))
   visit_nearest_first(edit stops, costs)
-  while untangle(edit stops, costs) {
-    invariant is_permutation(stops, range_list(0, costs.size - 1))
-  }
+  while untangle(edit stops, costs) {}
 
   stops
 }

@@ -19,6 +19,8 @@ The plan is kept in the browser, and can be saved to a file. Press `?` for the k
 
 ### Proved
 
+These hold for every call that returns. That nothing panics or hangs is only tested.
+
 - **Pallets stay whole, and those placed plus those on the truck equal the load,** in every plan that the page can hold.
 - **A drop is accepted just when it's beside a track that's connected to a gate, and outside every buffer,** provided the truck has the pallets. A drop that's refused changes nothing. "Connected" means by any chain of tracks that meet. Measuring whether two tracks meet, or whether a drop or a gate is close enough to one, is only tested.
 - When the orchard is redrawn, just the drops that it no longer allows go back on the truck.

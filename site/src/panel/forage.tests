@@ -20,3 +20,8 @@ test "the figures and the hatching follow the foraging range" {
     == List.filled_by(10, row => "M400 {185 + row * 10}h100").join("")
   expect tab.has_text(css("#range"), "Two together reach 170 m, and four 240 m.")
 }
+
+test "a stack of four is drawn with twice the range" {
+  tab = open_small([Point(150, 286); 4])
+  expect tab.attribute(css(".range"), "r") == "60"
+}

@@ -60,3 +60,13 @@ test "an orchard whose gate is on dirt has nowhere to move to" {
   expect tab.has_text(css("#cost"), "nowhere to move them")
     and tab.count(css(".raining button")) == 0
 }
+
+test "the trees that a move reaches are set against those that it gives up" {
+  tab = open_small([Point(450, 286)])
+  tab.type("Foraging range", "120")
+  tab.click("Rain at pickup")
+
+  // From the end of the gravel, midway between the blocks, the bees reach 8 trees of each.
+  expect tab.has_text(css("#cost"), "from 50% to 8%. Bees leave 92 trees and reach 8 more.")
+  expect tab.texts(css(".raining li small")) == ["This move alone costs 84 trees"]
+}

@@ -43,3 +43,9 @@ test "a drop covers the trees in its circle" {
   // The rows that are 11 m and 21 m away have six trees in range, and four.
   expect count_covered(plant(plan.orchard), plan) == 10
 }
+
+test "a house clears the trees around it" {
+  var orchard = small_orchard()
+  orchard.houses[0].at = Point(150, 230)
+  expect plant(orchard).size == 200 - 16
+}

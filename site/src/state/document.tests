@@ -48,3 +48,13 @@ test "planning goes on when the browser can't save" {
   tab.press("enter")
   expect balance(tab) == "17 placed + 13 aboard = 30"
 }
+
+test "a change that's redone outlasts a reload" {
+  tab = open_small()
+  tab.type("Hives per pallet", "6")
+  tab.press("enter")
+  for button in ["Undo", "Redo"] { tab.click(button) }
+
+  tab.reload()
+  expect tab.value("Hives per pallet") == "6"
+}

@@ -2,7 +2,7 @@
 // from `let_go`, so they can't disagree.
 import ./geometry { Point }
 import ./pieces { Piece }
-import ./plan { Plan }
+import ./plan { Plan, has_same_settings }
 import ./reshape { Handle }
 import ./sketch { Shape }
 import ./verge
@@ -21,6 +21,9 @@ pub fn Grip.landing(self, plan: Plan, pointer: Point) -> Point {
 
 // Returns the piece that was made or changed, if any was.
 pub fn Grip.let_go(self, edit plan: Plan, pointer: Point) -> Piece? {
+  claim has_same_settings(plan, old plan)
+  claim if fails { identical(plan, old plan) }
+
   to = @landing(plan, pointer)
   match self {
     :from_truck => {

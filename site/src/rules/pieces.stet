@@ -2,7 +2,7 @@
 import ./geometry { Meters, Point }
 import ./orchard { Orchard }
 import ./outline
-import ./plan { Plan }
+import ./plan { Plan, has_same_settings }
 
 // A part of the orchard, by its place in its list.
 pub type Feature = block(Size) | track(Size) | gate(Size) | house(Size)
@@ -73,6 +73,8 @@ pub fn Feature.remove(self, edit orchard: Orchard) {
 }
 
 pub fn remove(edit plan: Plan, piece: Piece) {
+  claim has_same_settings(plan, old plan)
+
   match piece {
     :drop(at) => plan.pick_up(at)
     :feature(feature) => plan.change_orchard(orchard => feature.remove(edit orchard))

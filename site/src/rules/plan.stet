@@ -25,6 +25,11 @@ pub type Plan {
   // Every drop is beside a track that's connected to a gate, and outside every house's buffer.
   claim every at, pallets in @drops { pallets >= 1 and is_allowed(@orchard, at) }
 
+// These are the numbers that the contractor types in, which no work on the map should change.
+pub spec fn has_same_settings(a: Plan, b: Plan) -> Bool {
+  a.load == b.load and a.hives_per_pallet == b.hives_per_pallet and a.range == b.range
+}
+
 pub fn Plan.new(take orchard: Orchard, load: Pallets) -> Plan {
   Plan { orchard, load, aboard: load }
 }
@@ -47,7 +52,7 @@ pub fn Plan.set_down(edit self, at: Point, pallets: Pallets = 1) {
     other == at or @pallets_at(other) == (old self).pallets_at(other)
   }
 
-  claim identical(@orchard, old @orchard) and @load == old @load
+  claim identical(self, Plan { ..old self, drops: @drops, aboard: @aboard })
 
   if @aboard < pallets { fail Refusal.too_few_aboard }
   if access.obstacle(@orchard, at) is some(obstacle) { fail Refusal.blocked(obstacle) }
@@ -62,7 +67,7 @@ pub fn Plan.pick_up(edit self, at: Point, pallets: Pallets = max_load) {
     other == at or @pallets_at(other) == (old self).pallets_at(other)
   }
 
-  claim identical(@orchard, old @orchard) and @load == old @load
+  claim identical(self, Plan { ..old self, drops: @drops, aboard: @aboard })
 
   there = @pallets_at(at)
   if pallets < there { @drops[at] = there - pallets } else { _ = @drops.swap_remove(at) }
@@ -72,7 +77,7 @@ pub fn Plan.pick_up(edit self, at: Point, pallets: Pallets = max_load) {
 // Moves a whole drop. If there's another where it lands, the two become one.
 pub fn Plan.move_drop(edit self, from: Point, to: Point) {
   claim succeeds == ((old @drops).has(from) and is_allowed(@orchard, to))
-  claim if fails { identical(self, old self) }
+  claim if fails or from == to { identical(self, old self) }
   claim if succeeds and from != to {
     not @drops.has(from) and @pallets_at(to) == old @pallets_at(to) + old @pallets_at(from)
   }
@@ -94,7 +99,7 @@ pub fn Plan.move_drop(edit self, from: Point, to: Point) {
 pub fn Plan.set_load(edit self, load: Pallets) {
   claim succeeds == (load >= old @placed())
   claim if fails { identical(self, old self) } else { @load == load }
-  claim identical(@drops, old @drops)
+  claim identical(self, Plan { ..old self, load: @load, aboard: @aboard })
 
   placed = @placed()
   if load < placed { fail Refusal.already_placed(placed) }
@@ -104,7 +109,7 @@ pub fn Plan.set_load(edit self, load: Pallets) {
 
 // Replaces the orchard. The drops that the new one doesn't allow go back on the truck.
 pub fn Plan.redraw(edit self, take orchard: Orchard) {
-  claim identical(@orchard, old orchard) and @load == old @load
+  claim identical(self, Plan { ..old self, orchard: old orchard, drops: @drops, aboard: @aboard })
   claim every at: Point {
     @pallets_at(at) == if is_allowed(@orchard, at) { (old self).pallets_at(at) } else { 0 }
   }
@@ -116,6 +121,8 @@ pub fn Plan.redraw(edit self, take orchard: Orchard) {
 }
 
 pub fn Plan.change_orchard(edit self, change: fn(edit Orchard)) {
+  claim has_same_settings(self, old self)
+
   var orchard = @orchard
   change(edit orchard)
   @redraw(orchard)

@@ -14,7 +14,18 @@ pub data SavedPlan is Json {
   drops: List<SavedDrop>,
 }
 
+// This includes the order of the drops, which the rain report's letters follow.
+spec fn is_record_of(saved: SavedPlan, plan: Plan) -> Bool {
+  identical(saved.orchard, plan.orchard)
+    and (saved.load, saved.hives_per_pallet, saved.range)
+      == (plan.load, plan.hives_per_pallet, plan.range)
+    and saved.drops.map(drop => drop.at) == plan.drops.keys()
+    and saved.drops.map(drop => drop.pallets) == plan.drops.values()
+}
+
 pub fn SavedPlan.new(plan: Plan) -> SavedPlan {
+  claim is_record_of(result, plan)
+
   SavedPlan {
     orchard: plan.orchard,
     load: plan.load,
@@ -26,15 +37,41 @@ pub fn SavedPlan.new(plan: Plan) -> SavedPlan {
 
 // Sets each drop down afresh, so this fails if the saved plan breaks a rule.
 pub fn SavedPlan.restore(self) -> Plan {
+  // A plan that was saved is never refused, and comes back the same.
+  claim every original: Plan {
+    if is_record_of(self, original) { succeeds and identical(result, original) }
+  }
+
+  // Even a file that was edited by hand is opened whole, or not at all.
+  claim if succeeds {
+    result.load == @load and result.placed() == @drops.sum(it => Int(it.pallets))
+  }
+
+  proof maps_go_by_entries()
   var plan = Plan(@orchard, @load)
   (plan.hives_per_pallet, plan.range) = (@hives_per_pallet, @range)
-  for drop in @drops { plan.set_down(drop.at, drop.pallets) }
+  for done, drop in @drops {
+    invariant every original: Plan {
+      if is_record_of(self, original) {
+        plan.drops.keys() == original.drops.keys()[..done]
+          and plan.drops.values() == original.drops.values()[..done]
+      }
+    }
+
+    plan.set_down(drop.at, drop.pallets)
+  }
 
   plan
 }
 
 // Reads a plan from JSON, if it's one that can be restored.
 pub fn parse(text: Str) -> SavedPlan? {
+  claim every written: SavedPlan {
+    every original: Plan {
+      if is_record_of(written, original) and json.spells(text, written) { result == written }
+    }
+  }
+
   saved = try json.try_decode<SavedPlan>(text)
   _ = saved.restore() catch _ { return none }
   saved

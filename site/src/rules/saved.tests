@@ -1,0 +1,29 @@
+const file = `{"orchard":{"name":"Quince Hill","blocks":[],`
+  + `"tracks":[{"name":"Lane","surface":"dirt","points":[{"x":0,"y":50},{"x":300,"y":50}]}],`
+  + `"gates":[{"name":"Gate","at":{"x":0,"y":50}}],"houses":[]},`
+  + `"load":9,"hives_per_pallet":6,"range":45,`
+  + `"drops":[{"at":{"x":200,"y":66},"pallets":3},{"at":{"x":100,"y":66},"pallets":2}]}`
+
+fn opened(text: Str) -> Plan { (parse(text) else panic("the file was refused")).restore() }
+
+test "a file is read, and written again just as it was" {
+  plan = opened(file)
+  expect (plan.load, plan.aboard, plan.hives_per_pallet, plan.range) == (9, 4, 6, 45)
+  expect plan.drops.keys() == [Point(200, 66), Point(100, 66)] and plan.drops.values() == [3, 2]
+  expect json.encode(SavedPlan(plan)) == file
+}
+
+test "a file is refused if it has part of a pallet, too many, or a drop that breaks the rule" {
+  (good, bad) = each(
+    (`"pallets":3`, `"pallets":2.5`),
+    (`"pallets":3`, `"pallets":0`),
+    (`"load":9`, `"load":4`),
+    (`"x":200,"y":66`, `"x":200,"y":71`),
+    (`"at":{"x":0,"y":50}`, `"at":{"x":0,"y":57}`),
+  )
+  expect parse(file.replace(good, bad)) is none
+}
+
+test "a place that a file lists twice gets the pallets of both" {
+  expect opened(file.replace(`"x":200`, `"x":100`)).drops.values() == [5]
+}

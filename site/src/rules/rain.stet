@@ -2,7 +2,7 @@
 // copy.
 import ./access { is_served }
 import ./geometry { Point }
-import ./plan { Plan }
+import ./plan { Plan, has_same_settings }
 import ./tally
 import ./verge
 
@@ -21,6 +21,16 @@ pub fn stranded(plan: Plan) -> List<Point> {
   plan.drops.keys().filter(at => not access.can_reach(plan.orchard, :rain, at))
 }
 
+// What a place would have if each move's pallets were carried along its arrow.
+spec fn pallets_after(plan: Plan, moves: [Move], at: Point) -> Int {
+  has_left = any move in moves { move.from == at and move.to is not none }
+  arriving(plan, moves, at) + if has_left { 0 } else { plan.pallets_at(at) }
+}
+
+spec fn arriving(plan: Plan, moves: [Move], at: Point) -> Int {
+  moves.sum(move => if move.to == at { Int(plan.pallets_at(move.from)) } else { 0 })
+}
+
 pub fn rescue(plan: Plan) -> Rescue {
   // The page's list of what's stranded is these moves, so they're for just the stranded drops.
   claim every move in result.moves {
@@ -30,6 +40,22 @@ pub fn rescue(plan: Plan) -> Rescue {
   claim every at, _ in plan.drops {
     is_served(plan.orchard, :rain, at) or any move in result.moves { move.from == at }
   }
+
+  // None is listed twice.
+  claim every later in 0..result.moves.size {
+    every earlier in 0..later { result.moves[earlier].from != result.moves[later].from }
+  }
+
+  // Each arrow points to gravel, its drop's pallets end up there, and no other pallet moves.
+  claim every move in result.moves {
+    if move.to is some(to) { is_served(plan.orchard, :rain, to) }
+  }
+
+  claim every at: Point {
+    result.after.pallets_at(at) == pallets_after(plan, result.moves, at)
+  }
+
+  claim identical(result.after.orchard, plan.orchard) and has_same_settings(result.after, plan)
 
   // No pallet is taken off the truck, or put back on it.
   claim result.after.aboard == plan.aboard and result.after.load == plan.load
@@ -51,8 +77,21 @@ pub fn rescue(plan: Plan) -> Rescue {
       is_served(plan.orchard, :rain, at) or moves.has(Move { from: at, to: none }) or _rest.has(at)
     }
 
+    invariant every move in moves { not _rest.has(move.from) }
+    invariant every at: Point { after.pallets_at(at) == pallets_after(plan, moves, at) }
+
     if access.can_reach(plan.orchard, :rain, from) { continue }
-    moves.push(Move { from, to: move_to_gravel(edit after, from, gravel) })
+    move = Move { from, to: move_to_gravel(edit after, from, gravel) }
+    prove every at: Point {
+      pallets_after(plan, moves + [move], at) == after.pallets_at(at)
+    } by {
+      prove arriving(plan, moves + [move], at)
+        == arriving(plan, moves, at) + if move.to == at { Int(plan.pallets_at(from)) } else { 0 }
+      prove arriving(plan, moves, from) == 0
+      cases at == from
+    }
+
+    moves.push(move)
   }
 
   Rescue { moves, after }
@@ -61,8 +100,20 @@ pub fn rescue(plan: Plan) -> Rescue {
 // Returns where the drop went, if there was anywhere for it to go.
 fn move_to_gravel(edit plan: Plan, from: Point, gravel: [Point]) -> Point? {
   proved require every spot in gravel { is_served(plan.orchard, :rain, spot) }
+  proved require not is_served(plan.orchard, :rain, from)
   claim identical(plan.orchard, old plan.orchard)
-  claim plan.aboard == old plan.aboard and plan.load == old plan.load
+  claim plan.aboard == old plan.aboard and has_same_settings(plan, old plan)
+  claim if result is none { identical(plan, old plan) }
+  claim if result is some(to) {
+    is_served(plan.orchard, :rain, to)
+      and plan.pallets_at(from) == 0
+      and plan.pallets_at(to) == (old plan).pallets_at(to) + (old plan).pallets_at(from)
+  }
+
+  claim every at: Point {
+    at == from or result == at or plan.pallets_at(at) == (old plan).pallets_at(at)
+  }
+
   claim every at, pallets in old plan.drops { at == from or plan.pallets_at(at) >= pallets }
   claim every at, _ in plan.drops {
     is_served(plan.orchard, :rain, at)

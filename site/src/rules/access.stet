@@ -103,7 +103,9 @@ pub fn can_reach(orchard: Orchard, weather: Weather, point: Point) -> Bool {
 
 // Those of the points that a truck can pull up beside.
 pub fn reachable(orchard: Orchard, weather: Weather, points: [Point]) -> List<Point> {
-  claim every point in result { is_served(orchard, weather, point) }
+  claim every point: Point {
+    result.has(point) == (points.has(point) and is_served(orchard, weather, point))
+  }
 
   connected = connections(orchard, weather)
   points.filter(point => is_beside(orchard, connected, point))

@@ -2,6 +2,7 @@
 // copy.
 import ./access { is_served }
 import ./geometry { Point }
+import ./orchard { Block }
 import ./plan { Plan, has_same_settings }
 import ./tally
 import ./verge
@@ -31,6 +32,42 @@ spec fn arriving(plan: Plan, moves: [Move], at: Point) -> Int {
   moves.sum(move => if move.to == at { Int(plan.pallets_at(move.from)) } else { 0 })
 }
 
+// Whether there's a drop here that rain can't strand, once these moves have been made.
+spec fn has_safe_drop(plan: Plan, moves: [Move], at: Point) -> Bool {
+  (plan.drops.has(at) and is_served(plan.orchard, :rain, at)) or any move in moves { move.to == at }
+}
+
+// A stranded drop can join a safe one, or take a spot that's clear of them all.
+spec fn is_available(plan: Plan, gravel: [Point], moves: [Move], place: Point) -> Bool {
+  has_safe_drop(plan, moves, place)
+    or (gravel.has(place) and every at: Point {
+      not (has_safe_drop(plan, moves, at) and at.is_within(verge.drop_room, place))
+    })
+}
+
+spec fn keeps_block(blocks: [Block], from: Point, to: Point) -> Bool {
+  tally.block_served(blocks, from) is some(block) and tally.block_served(blocks, to) == block
+}
+
+// Serving the same block comes first, and then being near.
+spec fn is_as_good(blocks: [Block], from: Point, to: Point, other: Point) -> Bool {
+  opaque
+  if keeps_block(blocks, from, to) != keeps_block(blocks, from, other) {
+    return keeps_block(blocks, from, to)
+  }
+
+  to.squared_distance(from) <= other.squared_distance(from)
+}
+
+spec fn is_best(plan: Plan, gravel: [Point], earlier: [Move], move: Move) -> Bool {
+  to = move.to else return true
+  is_available(plan, gravel, earlier, to) and every other: Point {
+    if is_available(plan, gravel, earlier, other) {
+      is_as_good(plan.orchard.blocks, move.from, to, other)
+    }
+  }
+}
+
 pub fn rescue(plan: Plan) -> Rescue {
   // The page's list of what's stranded is these moves, so they're for just the stranded drops.
   claim every move in result.moves {
@@ -57,6 +94,18 @@ pub fn rescue(plan: Plan) -> Rescue {
 
   claim identical(result.after.orchard, plan.orchard) and has_same_settings(result.after, plan)
 
+  // A drop has nowhere to go only if the gravel has no spot, and no drop to join.
+  claim every move in result.moves {
+    (move.to is none)
+      == (verge.spots(plan.orchard, :rain).is_empty()
+        and every at, _ in plan.drops { not is_served(plan.orchard, :rain, at) })
+  }
+
+  // Each goes to the best place that the moves before it have left.
+  claim every i, move in result.moves {
+    is_best(plan, verge.spots(plan.orchard, :rain), result.moves[..i], move)
+  }
+
   // No pallet is taken off the truck, or put back on it.
   claim result.after.aboard == plan.aboard and result.after.load == plan.load
 
@@ -79,6 +128,11 @@ pub fn rescue(plan: Plan) -> Rescue {
 
     invariant every move in moves { not _rest.has(move.from) }
     invariant every at: Point { after.pallets_at(at) == pallets_after(plan, moves, at) }
+    invariant every at: Point {
+      has_safe_drop(plan, moves, at) == (after.drops.has(at) and is_served(plan.orchard, :rain, at))
+    }
+
+    invariant every i, move in moves { is_best(plan, gravel, moves[..i], move) }
 
     if access.can_reach(plan.orchard, :rain, from) { continue }
     move = Move { from, to: move_to_gravel(edit after, from, gravel) }
@@ -104,6 +158,10 @@ fn move_to_gravel(edit plan: Plan, from: Point, gravel: [Point]) -> Point? {
   claim identical(plan.orchard, old plan.orchard)
   claim plan.aboard == old plan.aboard and has_same_settings(plan, old plan)
   claim if result is none { identical(plan, old plan) }
+  claim (result is none)
+    == (gravel.is_empty()
+      and every at, _ in old plan.drops { not is_served(plan.orchard, :rain, at) })
+  claim is_best(old plan, gravel, [], Move { from, to: result })
   claim if result is some(to) {
     is_served(plan.orchard, :rain, to)
       and plan.pallets_at(from) == 0
@@ -121,6 +179,12 @@ fn move_to_gravel(edit plan: Plan, from: Point, gravel: [Point]) -> Point? {
   }
 
   safe_drops = access.reachable(plan.orchard, :rain, plan.drops.keys())
+  prove every at: Point { has_safe_drop(plan, [], at) == safe_drops.has(at) }
+  prove every at: Point {
+    is_available(plan, gravel, [], at)
+      == (safe_drops.has(at) or (gravel.has(at) and verge.is_free(safe_drops, at)))
+  }
+
   to = try refuge(plan, from, gravel, safe_drops)
   plan.move_drop(from, to) catch _ { panic("a refuge is a place where a drop is allowed") }
   to
@@ -129,12 +193,37 @@ fn move_to_gravel(edit plan: Plan, from: Point, gravel: [Point]) -> Point? {
 // The nearest place on gravel for a stranded drop, which may be another drop. A place that counts
 // toward the same block's order comes before any that doesn't.
 fn refuge(plan: Plan, from: Point, gravel: [Point], safe_drops: [Point]) -> Point? {
-  claim if result is some(spot) { gravel.has(spot) or safe_drops.has(spot) }
+  claim (result is none) == (gravel.is_empty() and safe_drops.is_empty())
+  claim if result is some(to) {
+    safe_drops.has(to) or (gravel.has(to) and verge.is_free(safe_drops, to))
+  }
+
+  claim if result is some(to) {
+    every other: Point {
+      if safe_drops.has(other) or (gravel.has(other) and verge.is_free(safe_drops, other)) {
+        is_as_good(plan.orchard.blocks, from, to, other)
+      }
+    }
+  }
 
   var places = gravel.filter(spot => verge.is_free(safe_drops, spot))
   places.extend(safe_drops)
   places.sort_by(place => place.squared_distance(from))
+  prove every i in 0..places.size {
+    every j in i..places.size {
+      places[i].squared_distance(from) <= places[j].squared_distance(from)
+    }
+  }
+
+  prove every other: Point {
+    places.has(other)
+      == (safe_drops.has(other) or (gravel.has(other) and verge.is_free(safe_drops, other)))
+  }
+
   own_block = tally.block_served(plan.orchard.blocks, from) else return places.first()
-  places.first_where(place => tally.serves(plan.orchard.blocks, place, own_block))
-    else places.first()
+  found = places.first_where(place => tally.serves(plan.orchard.blocks, place, own_block))
+    else return places.first()
+  prove keeps_block(plan.orchard.blocks, from, found)
+  prove every other in places { is_as_good(plan.orchard.blocks, from, found, other) }
+  found
 }

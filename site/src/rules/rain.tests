@@ -1,5 +1,5 @@
 import ./fixtures { rectangle, small_orchard, straight }
-import ./orchard { Orchard }
+import ./orchard { Gate, House, Orchard }
 
 fn plan_with(orchard: Orchard, drops: [Point]) -> Plan {
   var plan = Plan(orchard, 10)
@@ -25,6 +25,40 @@ test "a drop stays with its block if any gravel runs by that" {
   orchard.tracks.push(straight("Up", :gravel, Point(200, 300), Point(200, 10)))
   orchard.tracks.push(straight("Top", :gravel, Point(200, 10), Point(500, 10)))
   expect rescue(plan_with(orchard, [Point(450, 284)])).moves[0].to == Point(450, 26)
+}
+
+test "a drop goes to the nearer of two gravel tracks, on its own side" {
+  var orchard = small_orchard()
+  orchard.blocks = []
+  orchard.tracks[2].points.push(Point(900, 300))
+  orchard.gates.push(Gate { name: "East gate", at: Point(900, 300) })
+  rescued = rescue(plan_with(orchard, [Point(449, 316), Point(451, 284)]))
+  expect rescued.moves.map(it => it.to) == [some(Point(300, 316)), some(Point(600, 284))]
+}
+
+test "gravel that's beside a drop's block, but nearer to another, is passed over" {
+  var orchard = small_orchard()
+  orchard.blocks = [
+    rectangle("Long", Point(150, 160), Point(500, 260), 8),
+    rectangle("Strip", Point(265, 264), Point(320, 284), 8),
+  ]
+
+  // The north verge is 24 m from Long, and this is its first spot that's further than that from
+  // Strip.
+  expect rescue(plan_with(orchard, [Point(450, 284)])).moves[0].to == Point(240, 284)
+}
+
+test "a drop joins one that's by the nearest spot, and doesn't crowd it" {
+  rescued = rescue(plan_with(small_orchard(), [Point(330, 284), Point(295, 284)]))
+  expect rescued.after.drops.keys() == [Point(295, 284)] and rescued.after.placed() == 4
+}
+
+test "a drop is moved past a buffer, and stays put if that covers all the gravel" {
+  var orchard = small_orchard()
+  orchard.houses = [House { name: "Lodge", at: Point(300, 300), buffer: 50 }]
+  expect rescue(plan_with(orchard, [Point(700, 284)])).moves[0].to == Point(250, 284)
+  orchard.houses = [House { name: "Lodge", at: Point(150, 300), buffer: 200 }]
+  expect rescue(plan_with(orchard, [Point(700, 284)])).moves[0].to is none
 }
 
 test "with no gravel at a gate, there's nowhere to go" {

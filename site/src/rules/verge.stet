@@ -1,5 +1,5 @@
 // Good places for a pallet: beside a track, and clear of the truck's wheels.
-import ./access { is_served }
+import ./access { is_allowed, is_connected, is_served }
 import ./geometry { Point }
 import ./orchard { Orchard, Track, Weather }
 
@@ -13,7 +13,7 @@ const pull = 40
 const wheel_room = 12
 
 // Drops that are this close would be drawn on top of each other.
-const drop_room = 20
+pub const drop_room = 20
 
 const spot_spacing = 10.0
 
@@ -44,12 +44,24 @@ fn step_aside(orchard: Orchard, point: Point, reach: geometry.Meters) -> Point {
 
 // Evenly spaced places for a drop, along both sides of the tracks that a truck can use.
 pub fn spots(orchard: Orchard, weather: Weather) -> List<Point> {
-  claim every spot in result { is_served(orchard, weather, spot) }
+  claim every spot in result {
+    is_served(orchard, weather, spot) and is_allowed(orchard, spot)
+  }
+
+  // No track that a truck can use is overlooked.
+  claim every index, track in orchard.tracks {
+    if is_connected(orchard, weather, index) {
+      every spot in along_both_sides(track) {
+        if track.is_within(access.roadside, spot) and is_clear(orchard, spot) { result.has(spot) }
+      }
+    }
+  }
 
   connected = access.connections(orchard, weather)
   var found = List<Point>()
   for index, track in orchard.tracks {
     if not connected[index] { continue }
+    proof access.is_connected_when_dry(orchard, weather, index)
     for spot in along_both_sides(track) {
       if track.is_within(access.roadside, spot) and is_clear(orchard, spot) { found.push(spot) }
     }

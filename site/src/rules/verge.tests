@@ -1,4 +1,6 @@
 import ./fixtures { small_orchard, straight }
+import ./geometry { Segment }
+import ./orchard { Gate }
 
 test "a pallet lands on the verge that it was let go nearer to" {
   expect landing(small_orchard(), [], Point(200, 297)) == Point(200, 284)
@@ -20,4 +22,27 @@ test "a pallet keeps off both tracks at a crossing" {
 test "every spot is one that the plan accepts" {
   found = spots(small_orchard(), each(Weather.dry, Weather.rain))
   expect found.size > 40 and found.all(spot => access.obstacle(small_orchard(), spot) is none)
+}
+
+// Such a point is far enough from the edge of the map to have a verge on every side.
+type Inland = Point where 20 <= it.x <= 880 and 20 <= it.y <= 580
+
+test "a track has a spot about every 10 m on both sides, whichever way it runs" (
+  from: Inland,
+  to: Inland,
+) {
+  if from == to { return }
+  found = spots(
+    Orchard {
+      tracks: [straight("Lane", :gravel, from, to)],
+      gates: [Gate { name: "Gate", at: from }],
+    },
+    :rain,
+  )
+  for step in 0..=37 {
+    for right in [-16.0, 16.0] {
+      on_verge = Segment(from, to).point_at(F64(step) / 37.0, right)
+      expect found.any(spot => spot.is_within(9, on_verge))
+    }
+  }
 }

@@ -42,3 +42,23 @@ proof fn none_is_missed(orchard: Orchard, weather: Weather, reached: [Bool], tur
 
   if turns > 0 { none_is_missed(orchard, weather, reached, turns - 1) }
 }
+
+// Rain only closes tracks, and never opens one.
+pub proof fn is_connected_when_dry(orchard: Orchard, weather: Weather, track: Int) {
+  claim if is_connected(orchard, weather, track) { is_connected(orchard, :dry, track) }
+
+  prove every turns: Turns {
+    if is_reached(orchard, weather, track, turns.count) { is_connected(orchard, :dry, track) }
+  } by {
+    is_reached_when_dry(orchard, weather, turns.count)
+    connects(orchard, :dry, track, turns)
+  }
+}
+
+proof fn is_reached_when_dry(orchard: Orchard, weather: Weather, turns: Int) {
+  claim every track in 0..orchard.tracks.size {
+    if is_reached(orchard, weather, track, turns) { is_reached(orchard, :dry, track, turns) }
+  }
+
+  if turns > 0 { is_reached_when_dry(orchard, weather, turns - 1) }
+}

@@ -38,7 +38,23 @@ pub fn reaches(drop: Point, pallets: Pallets, range: Range, tree: Point) -> Bool
   drop.squared_distance(tree) <= range * range * pallets
 }
 
+// Stacking pallets never takes the bees from a tree.
+pub proof fn more_pallets_reach_as_far(
+  drop: Point,
+  fewer: Pallets,
+  more: Pallets,
+  range: Range,
+  tree: Point,
+) {
+  require fewer <= more
+  claim if reaches(drop, fewer, range, tree) { reaches(drop, more, range, tree) }
+}
+
 pub fn radius(pallets: Pallets, range: Range) -> F64 { F64(range) * F64(pallets).sqrt() }
+
+pub spec fn has_bees(plan: Plan, tree: Tree) -> Bool {
+  any at, pallets in plan.drops { reaches(at, pallets, plan.range, tree.at) }
+}
 
 // The trees that no bees reach.
 pub fn bare_trees(trees: [Tree], plan: Plan) -> List<Tree> {
@@ -47,12 +63,16 @@ pub fn bare_trees(trees: [Tree], plan: Plan) -> List<Tree> {
       == every at, pallets in plan.drops { not reaches(at, pallets, plan.range, tree.at) }
   }
 
+  claim result == trees.filter(tree => not has_bees(plan, tree))
+
   trees.filter(
     tree => not plan.drops.any((at, pallets) => reaches(at, pallets, plan.range, tree.at))
   )
 }
 
 pub fn count_covered(trees: [Tree], plan: Plan) -> Size {
+  claim result == trees.count(tree => has_bees(plan, tree))
+
   trees.size - bare_trees(trees, plan).size
 }
 

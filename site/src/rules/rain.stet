@@ -23,7 +23,7 @@ pub fn stranded(plan: Plan) -> List<Point> {
 }
 
 // What a place would have if each move's pallets were carried along its arrow.
-spec fn pallets_after(plan: Plan, moves: [Move], at: Point) -> Int {
+pub spec fn pallets_after(plan: Plan, moves: [Move], at: Point) -> Int {
   has_left = any move in moves { move.from == at and move.to is not none }
   arriving(plan, moves, at) + if has_left { 0 } else { plan.pallets_at(at) }
 }

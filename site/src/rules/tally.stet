@@ -45,9 +45,9 @@ pub fn name_of_block_served(blocks: [Block], at: Point) -> Text {
 
 // The pallets that count toward a block's order.
 pub spec fn share_of(plan: Plan, block: Int) -> Int {
-  plan.drops.keys().sum(at => {
-    if block_served(plan.orchard.blocks, at) is some(index) and index == block {
-      Int(plan.pallets_at(at))
+  plan.drops.entry_list().sum(drop => {
+    if block_served(plan.orchard.blocks, drop.key) is some(index) and index == block {
+      Int(drop.value)
     } else {
       0
     }

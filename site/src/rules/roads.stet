@@ -1,6 +1,6 @@
 // The tracks as a graph, for finding the shortest drive between two places.
 import ./access
-import ./geometry { Point, Segment }
+import ./geometry { Bearing, Point, Segment }
 import ./orchard { Orchard, joining_distance }
 
 // The graph's first node stands for the public road, which leads to every gate.
@@ -14,7 +14,7 @@ const gate_cost = 1_000_000.0
 type Stretch { track: Size, segment: Segment, nodes: List<Size> = [] }
 
 data Link { to: Size, cost: F64 }
-pub type Node { pub readonly at: Point, pub readonly track: Size, links: List<Link> = [] }
+pub type Node { pub readonly at: Point, pub readonly track: Size, stretch: Size, links: List<Link> = [] }
 
 pub type Roads {
   pub readonly nodes: List<Node>,
@@ -27,7 +27,7 @@ pub type Roads {
 
 // Every drop has to be one that the orchard allows.
 pub fn Roads.new(orchard: Orchard, drops: [Point]) -> Roads {
-  var roads = Roads { nodes: [Node { at: Point(0, 0), track: 0 }], stretches: stretches(orchard) }
+  var roads = Roads { nodes: [Node { at: Point(0, 0), track: 0, stretch: 0 }], stretches: stretches(orchard) }
   roads.join_stretches()
   for index, gate in orchard.gates { roads.add_gate(index, gate.at) }
   for drop in drops { roads.add_halt(drop) }
@@ -54,7 +54,7 @@ fn Roads.node_on(edit self, index: Size, near: Point) -> Size {
   }
 
   stretch.nodes.push(@nodes.size)
-  @nodes.push(Node { at, track: stretch.track })
+  @nodes.push(Node { at, track: stretch.track, stretch: index })
   @nodes.size - 1
 }
 
@@ -96,6 +96,14 @@ fn Roads.link_along_stretches(edit self) {
     in_order = stretch.nodes.sorted_by(node => stretch.segment.forward(@nodes[node].at))
     for i in 1..in_order.size { @link(in_order[i - 1], in_order[i]) }
   }
+}
+
+// The way that the track runs from one node to its neighbor. It's none for a hop across a gap.
+pub fn Roads.bearing(self, from: Node, to: Node) -> Bearing? {
+  segment = @stretches[to.stretch].segment
+  progress = segment.forward(to.at) - segment.forward(from.at)
+  if from.stretch != to.stretch or progress == 0 { return none }
+  if progress > 0 { segment.bearing() } else { Segment(segment.to, segment.from).bearing() }
 }
 
 // The cheapest way from one node to each of the others.

@@ -87,7 +87,7 @@ fn count_down(plan: Plan, drops: [Point]) -> List<Stop> {
 }
 
 fn Drive.along(path: [Size], roads: Roads, orchard: Orchard) -> Drive {
-  var drive = Drive {}
+  var drive = Drive {}, on_track = 0.0
   for i in 1..path.size {
     (from, to) = (roads.nodes[path[i - 1]], roads.nodes[path[i]])
     if path[i - 1] == public_road {
@@ -96,22 +96,28 @@ fn Drive.along(path: [Size], roads: Roads, orchard: Orchard) -> Drive {
     } else if path[i] == public_road {
       drive.directions.push(:leave(orchard.gates[roads.gates[path[i - 1]]].name))
     } else if from.at != to.at {
-      drive.follow(orchard.tracks[to.track].name, Segment(from.at, to.at))
+      step = Segment(from.at, to.at)
+      drive.follow(orchard.tracks[to.track].name, step, roads.bearing(from, to), edit on_track)
     }
   }
 
   drive
 }
 
-fn Drive.follow(edit self, track: Str, step: Segment) {
+// `way` is none for a hop, and `on_track` is how far the truck has gone along this track without
+// counting those, since there can be several in a row at a junction.
+fn Drive.follow(edit self, track: Str, step: Segment, way: Bearing?, edit on_track: F64) {
   if @runs.is_empty() { @runs.push([step.from]) }
   @runs[@runs.size - 1].push(step.to)
   if @directions.last() is some(:follow(name, bearing, so_far)) and name == track {
-    setting_off = if so_far > longest_hop { bearing } else { step.bearing() }
+    setting_off = if on_track > longest_hop { bearing } else { way else bearing }
     @directions[@directions.size - 1] = :follow(track, setting_off, so_far + step.length())
   } else {
-    @directions.push(:follow(track, step.bearing(), step.length()))
+    on_track = 0.0
+    @directions.push(:follow(track, way else step.bearing(), step.length()))
   }
+
+  if way is not none { on_track += step.length() }
 }
 
 pub fn Drive.steps(self) -> List<Segment> { @runs.flat_map(run => geometry.segments(run)) }

@@ -1,5 +1,5 @@
 import ./fixtures { small_orchard, straight }
-import ./orchard { Gate }
+import ./orchard { Gate, Track }
 
 test "the truck works outward, counts down its load, and comes back" {
   var plan = Plan(small_orchard(), 7)
@@ -54,4 +54,13 @@ test "the hop onto a track that stops just short isn't taken for its bearing" {
   plan.set_down(Point(821, 200))
   expect Route(plan).drives[0].directions.last() == :follow("End", :north, 105.0)
   expect Route(plan).drives[1].directions.first() == :follow("End", :south, 100.0)
+}
+
+test "nor is a second hop, across a hairpin" {
+  var orchard = small_orchard()
+  points = [Point(805, 300), Point(805, 350), Point(810, 350), Point(810, 100)]
+  orchard.tracks.push(Track { name: "Hook", surface: :dirt, points })
+  var plan = Plan(orchard, 1)
+  plan.set_down(Point(826, 200))
+  expect Route(plan).drives[0].directions.last() == :follow("Hook", :north, 110.0)
 }

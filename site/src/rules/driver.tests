@@ -1,0 +1,148 @@
+// A driver who has only the orchard and the route, and checks each direction by following it.
+import ./access
+import ./drawn { drawn_plan }
+import ./geometry { Bearing, Point, Segment }
+import ./orchard { Gate, Orchard, Track }
+import ./plan { Plan }
+import ./route { Drive, Route }
+import ./sample
+
+// These are README.md's 6 m and 20 m, each with a meter for rounding to a point of the map.
+const joined = 7
+const beside = 21
+
+fn check_round(plan: Plan) {
+  round = Route(plan)
+  expect round.drives.size == round.stops.size + 1
+
+  // This is none while the truck is on the public road.
+  var truck: Point? = none
+  for i, drive in round.drives {
+    follow_drive(edit truck, drive, plan.orchard)
+    if round.stops.get(i) is some(stop) {
+      expect truck is some(at) and at.is_within(beside, stop.at)
+    }
+  }
+
+  expect truck is none
+
+  // It only goes round by the public road between tracks that don't join.
+  expect entries(round) == networks_used(round, plan.orchard.tracks)
+}
+
+// The directions and the line that's drawn for them have to tell the same story.
+fn follow_drive(edit truck: Point?, drive: Drive, orchard: Orchard) {
+  var steps = drive.steps()
+  entered = drive.directions.count(direction => direction is :enter(_))
+  var entrances = drive.runs[drive.runs.size - entered..].map(run => run[0])
+  for direction in drive.directions {
+    match direction {
+      :enter(gate) => {
+        expect truck is none
+        truck = entrances.remove(0)
+        expect is_at_gate(truck, gate, orchard)
+      }
+      :leave(gate) => {
+        expect is_at_gate(truck, gate, orchard)
+        truck = none
+      }
+      :follow(name, bearing, meters) => {
+        track = orchard.tracks.first_where(it => it.name == name) else panic("no such track")
+        leg = take_leg(edit steps, meters)
+        for step in leg {
+          expect truck == step.from
+          truck = step.to
+        }
+
+        check_leg(leg, track, bearing)
+      }
+    }
+  }
+
+  expect steps.is_empty()
+}
+
+fn is_at_gate(truck: Point?, name: Str, orchard: Orchard) -> Bool {
+  at = truck else return false
+  orchard.gates.any(gate => gate.name == name and gate.at.is_within(joined, at))
+}
+
+fn take_leg(edit steps: List<Segment>, meters: F64) -> List<Segment> {
+  var leg = List<Segment>()
+  while length(leg) < meters - 0.001 { leg.push(steps.remove(0)) }
+
+  expect length(leg) < meters + 0.001
+  leg
+}
+
+fn length(steps: [Segment]) -> F64 { steps.sum(step => step.length()) }
+
+fn check_leg(leg: [Segment], track: Track, bearing: Bearing) {
+  straights = track.segments()
+  for step in leg {
+    expect track.is_within(1, step.to)
+    expect is_hop(step) or straights.any(straight => runs_along(step, straight))
+  }
+
+  // The truck has gone the way that it was told by the end of its first step that's more than a
+  // hop.
+  under_way = leg.find_where(step => not is_hop(step)) else return
+  expect leg[..under_way + 1].any(step => straights.any(straight => heads(step, straight, bearing)))
+}
+
+// Tracks that nearly touch are joined, so a step this short may cross the gap.
+fn is_hop(step: Segment) -> Bool { step.from.is_within(joined, step.to) }
+
+fn runs_along(step: Segment, straight: Segment) -> Bool {
+  straight.is_within(1, step.from) and straight.is_within(1, step.to)
+}
+
+// Whether a step goes along a straight, in a direction that's within 60 degrees of a bearing.
+fn heads(step: Segment, straight: Segment, bearing: Bearing) -> Bool {
+  if not runs_along(step, straight) { return false }
+  way = if straight.forward(step.to) > straight.forward(step.from) {
+    straight
+  } else {
+    Segment(straight.to, straight.from)
+  }
+
+  progress = match bearing {
+    :north => way.from.y - way.to.y
+    :east => way.to.x - way.from.x
+    :south => way.to.y - way.from.y
+    :west => way.from.x - way.to.x
+  }
+
+  F64(progress) >= way.length() / 2.0
+}
+
+fn entries(round: Route) -> Int {
+  round.drives.sum(drive => drive.directions.count(direction => direction is :enter(_)))
+}
+
+// Counts the separate networks of track that the round uses, by giving each one a single gate.
+fn networks_used(round: Route, tracks: [Track]) -> Int {
+  var seen = Orchard { tracks }
+  for run in round.drives.flat_map(drive => drive.runs) {
+    track = tracks.find_where(it => it.is_within(1, run[0])) else panic("a run starts on a track")
+    if not access.connections(seen, :dry)[track] {
+      seen.gates.push(Gate { name: "", at: tracks[track].points[0] })
+    }
+  }
+
+  seen.gates.size
+}
+
+test "the drawn orchards have long rounds, and tracks that don't join" {
+  plans = List.filled_by(40, seed => drawn_plan(u32(seed)))
+  expect plans.count(it => it.drops.size >= 6) >= 20
+  expect plans.count(it => entries(Route(it)) > 1) >= 4
+}
+
+test "the sample's round can be driven" { check_round(sample.sample_plan()) }
+
+test "on any drawn orchard, the directions lead from a gate, past each stop, to a gate" (
+  seed: u32,
+) {
+  check_round(drawn_plan(seed))
+}

@@ -23,7 +23,10 @@ fn drawn_orchard(edit dice: Rng) -> Orchard {
   tracks = 1 + dice.below(7)
   while orchard.tracks.size < tracks { draw_track(edit dice, edit orchard) }
 
-  for _ in 0..=dice.below(4) { _ = sketch.add_gate(edit orchard, on_a_track(edit dice, orchard)) }
+  for _ in 0..=dice.below(4) {
+    _ = sketch.add_gate(edit orchard, on_a_track(edit dice, orchard))
+  }
+
   for _ in 0..dice.below(3) { _ = sketch.add_house(edit orchard, anywhere(edit dice)) }
 
   orchard

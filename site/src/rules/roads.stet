@@ -14,7 +14,13 @@ const gate_cost = 1_000_000.0
 type Stretch { track: Size, segment: Segment, nodes: List<Size> = [] }
 
 data Link { to: Size, cost: F64 }
-pub type Node { pub readonly at: Point, pub readonly track: Size, stretch: Size, links: List<Link> = [] }
+
+pub type Node {
+  pub readonly at: Point,
+  pub readonly track: Size,
+  stretch: Size,
+  links: List<Link> = [],
+}
 
 pub type Roads {
   pub readonly nodes: List<Node>,
@@ -27,7 +33,11 @@ pub type Roads {
 
 // Every drop has to be one that the orchard allows.
 pub fn Roads.new(orchard: Orchard, drops: [Point]) -> Roads {
-  var roads = Roads { nodes: [Node { at: Point(0, 0), track: 0, stretch: 0 }], stretches: stretches(orchard) }
+  var roads = Roads {
+    nodes: [Node { at: Point(0, 0), track: 0, stretch: 0 }],
+    stretches: stretches(orchard),
+  }
+
   roads.join_stretches()
   for index, gate in orchard.gates { roads.add_gate(index, gate.at) }
   for drop in drops { roads.add_halt(drop) }

@@ -1,5 +1,6 @@
 import test_tabs { css }
 import ../rules/geometry { Point }
+import ../rules/orchard { Gate }
 import ../steps { balance, has_drop, open_small }
 
 with test_tabs
@@ -69,4 +70,22 @@ test "the trees that a move reaches are set against those that it gives up" {
   // From the end of the gravel, midway between the blocks, the bees reach 8 trees of each.
   expect tab.has_text(css("#cost"), "from 50% to 8%. Bees leave 92 trees and reach 8 more.")
   expect tab.texts(css(".raining li small")) == ["This move alone costs 84 trees"]
+}
+
+test "each drop ends up where its own arrow points, whether it's moved alone or with the rest" {
+  var plan = steps.small_plan([Point(400, 284), Point(500, 316), Point(500, 316)])
+  plan.change_orchard(it => it.gates.push(Gate { name: "East gate", at: Point(800, 300) }))
+  tab = steps.open_plan(plan)
+  tab.click("Rain at pickup")
+  for (place, turn) in [("300 284", 180), ("600 316", 0)] {
+    arrow = css(".refuge[transform='translate({place})'] path")
+    expect tab.attribute(arrow, "transform") == "rotate({turn})"
+  }
+
+  for name in each<List<Text>>(["all"], ["B", "A"], ["A", "A"]) {
+    tab.click("Move {name} to gravel")
+  }
+
+  expect has_drop(tab, Point(300, 284)) and balance(tab) == "3 placed + 3 aboard = 6"
+  expect tab.texts(css(".drop[transform='translate(600 316)']")) == ["2"]
 }

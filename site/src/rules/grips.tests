@@ -1,8 +1,11 @@
 import json
+import ./coverage
 import ./rain
 import ./route { Route }
 import ./sample
 import ./saved { SavedPlan }
+import ./suggest
+import ./tradeoff
 
 // A u8 picks one of the pieces that are on the map at the time.
 type Gesture =
@@ -50,6 +53,14 @@ test "after any sketching, a plan can be saved, rescued from rain and driven" (
 
   rescue = rain.rescue(plan)
   expect rain.stranded(rescue.after).is_empty() or verge.spots(plan.orchard, :rain).is_empty()
+
+  // The claims about these only cover calls that return, so this checks that they do.
+  trees = coverage.plant(plan.orchard)
+  for move in rescue.moves { _ = tradeoff.gain_from(move, trees, plan) }
+  _ = tradeoff.compare(trees, plan, rescue.after)
+  var filled = copy plan
+  suggest.fill_orders(edit filled, trees, :rain)
+  expect rain.stranded(filled) == rain.stranded(plan)
 
   // The truck keeps to the tracks, and pulls up beside each drop.
   route = Route(plan)

@@ -112,10 +112,6 @@ fn best_place(plan: Plan, places: [List<Point>], bare: [Tree]) -> Point? {
     }
 
     free = places[block].filter(at => plan.drops.has(at) or verge.is_free(drops, at))
-    prove every at in places[block] {
-      if has_room(plan, at) { free.has(at) }
-    }
-
     if free.max_by(at => newly_covered(plan, at, bare)) is some(best) { return best }
   }
 

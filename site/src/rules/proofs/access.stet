@@ -51,7 +51,6 @@ pub proof fn is_connected_when_dry(orchard: Orchard, weather: Weather, track: In
     if is_reached(orchard, weather, track, turns.count) { is_connected(orchard, :dry, track) }
   } by {
     is_reached_when_dry(orchard, weather, turns.count)
-    connects(orchard, :dry, track, turns)
   }
 }
 

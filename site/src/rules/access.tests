@@ -1,5 +1,5 @@
 import ./fixtures { small_orchard, straight }
-import ./orchard { Gate }
+import ./orchard { Gate, Track }
 
 test "rain closes the dirt, and cuts off the gravel beyond it" {
   expect connections(small_orchard(), :dry) == [true, true, true]
@@ -18,6 +18,17 @@ test "tracks join where they cross, in whichever order they were drawn" {
   orchard.tracks.push(straight("Short", :gravel, Point(50, 100), Point(50, 293)))
   orchard.tracks.reverse()
   expect connections(orchard, :rain) == [false, true, false, false, true]
+}
+
+test "tracks, gates and drops are joined beyond a bend too" {
+  gated = [Point(100, 100), Point(200, 100), Point(200, 300)]
+  beyond = [Point(400, 100), Point(400, 250), Point(206, 250)]
+  orchard = Orchard {
+    tracks: [gated, beyond].map(points => Track { name: "Bent", surface: :dirt, points }),
+    gates: [Gate { name: "Gate", at: Point(200, 300) }],
+  }
+
+  expect obstacle(orchard, Point(300, 270)) is none
 }
 
 test "each obstacle is named, right up to its edge" {

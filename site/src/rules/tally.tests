@@ -35,6 +35,11 @@ test "a block is as near as its edge, wherever its middle and its corners are" {
   expect name_of_block_served([wedge], Point(231, 191)) == "No block"
 }
 
+test "every side of a block counts, including the one that closes it" {
+  beside = each(Point(200, 120), Point(300, 220), Point(200, 320), Point(100, 220))
+  expect block_served([north], beside) == 0
+}
+
 test "a drop inside two blocks counts toward the later, as the trees there do" {
   overlapping = rectangle("Overlapping", Point(195, 170), Point(300, 270), 8)
   expect name_of_block_served([north, overlapping], Point(200, 220)) == "Overlapping"

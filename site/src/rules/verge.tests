@@ -24,6 +24,13 @@ test "every spot is one that the plan accepts" {
   expect found.size > 40 and found.all(spot => access.obstacle(small_orchard(), spot) is none)
 }
 
+test "a track has spots beyond its bends" {
+  var orchard = small_orchard()
+  orchard.tracks[0].points.extend([Point(300, 100), Point(400, 100)])
+  found = spots(orchard, :rain)
+  expect found.has(Point(284, 200)) and found.has(Point(400, 116))
+}
+
 // Such a point is far enough from the edge of the map to have a verge on every side.
 type Inland = Point where 20 <= it.x <= 880 and 20 <= it.y <= 580
 

@@ -24,16 +24,22 @@ These hold for every call that returns. That nothing panics or hangs is only tes
 - **Pallets stay whole, and those placed plus those on the truck equal the load,** in every plan that the page can hold.
 - **A drop is accepted just when it's beside a track that's connected to a gate, and outside every buffer,** provided the truck has the pallets. A drop that's refused changes nothing. "Connected" means by any chain of tracks that meet. Measuring whether two tracks meet, or whether a drop or a gate is close enough to one, is only tested.
 - When the orchard is redrawn, just the drops that it no longer allows go back on the truck.
-- The drops that are found to be stranded are just those with no all-gravel way to a gate. Moving them all to gravel leaves the truck as it was, takes nothing from the other drops, and leaves none stranded except those that it reports as having nowhere to go. That it finds a place when there is one is only tested.
-- Sharing the placed pallets among the blocks loses none and counts none twice. Which block a pallet goes to is only tested.
+- Setting down, picking up, moving and redrawing leave the load, the foraging range and the hives per pallet alone.
+- A plan that's saved and read back is accepted, and is the same plan. That the page saves each change, and gets the text to and from storage or a file, is only tested.
+- The rain report lists just the drops with no all-gravel way to a gate, once each. Moving them all puts each drop's pallets where its arrow points, which is beside such gravel, and changes nothing else.
+- A stranded drop goes to the nearest safe drop or free spot on gravel that serves the same block, or else to the nearest of any. It has nowhere to go only if the gravel that a truck can reach has no drop and no spot. Laying the spots out along a track, clear of wheels, is only tested.
+- The trees that moving to gravel gives up are just those with bees before and none after. The coverage after is the coverage before, less those, plus those gained. The cost of one move alone is the change that it makes to the count of covered trees, and the orders that are listed are just those whose hives change.
+- A drop counts toward the nearest block within 50 m, or the later drawn of two that are as near. Each block's tally is the hives of just those drops, and no pallet is lost or counted twice. Measuring the distance to a block is only tested.
+- Filling the orders takes nothing from a drop, adds nothing to a filled block, and in the rain adds nothing where it would be stranded. It gives no block a pallet more than it needs, and leaves pallets aboard only if no short block has a free spot. Which block and spot come first is only tested.
 - A tree counts as bare just when no drop's bees reach it, and coverage never rounds up to 100%. The formula for reach, and where the trees are, is only tested.
 - The route stops once at every drop. What's left aboard after a stop is the load less all that's been set down, is never negative, and ends at the number of spare pallets.
 
 ### Only tested
 
-- **Switching the rain on and off never moves anything.** The switch is kept apart from the plan, and a page test checks the map and the saved plan after each switch.
-- All that the page draws, prints and saves, including the cost of moving to gravel, the driver's directions and the order of the stops. Page tests compare these with answers that were worked out by hand for a small orchard.
-- Dragging, drawing, snapping, undo and filling the orders.
+- **Switching the rain on and off never moves anything.** The compiler checks that the function behind the switch and its key never saves the plan, as every edit does. That doesn't cover the code around it, so page tests switch the rain both ways on randomly drawn orchards, in the middle of drags, and with a shape half drawn.
+- The driver's directions. A test follows them on randomly drawn orchards. Each drive has to start where the last ended, keep to the named tracks with the stated bearings and distances, and end beside its stop. The round has to start and end at a gate, and take the public road only between tracks that don't join. That it's short is tested by examples.
+- All that the page draws and prints, including that it shows the proved figures and arrows. Page tests compare these with answers that were worked out by hand for a small orchard.
+- Dragging, drawing, snapping and undo.
 
 ## What the brief left open
 
@@ -47,8 +53,9 @@ The rest are the builder's choices.
 - The map is 900 by 600 m, with a tree every 10 m. A load is up to 200 pallets, of 1 to 8 hives each.
 - "Beside" is within 20 m of the middle of a track. Tracks and gates join within 6 m. A buffer is measured from the middle of its house, and includes its edge.
 - One pallet's bees work a circle whose radius is the foraging range. Each further pallet at the drop adds as much ground again, so four reach twice as far. Separate drops don't add to each other, and the hives per pallet make no difference. It's a planning aid, and not bee science.
-- A drop counts toward the order of the nearest block, if that's within 50 m.
-- A stranded drop moves to the nearest gravel that serves the same block, or else to the nearest gravel.
+- A drop counts toward the order of the nearest block, if that's within 50 m. The distance is to the block's edge, to within a meter, and a tie goes to the block that was drawn later.
+- When the page chooses a place, it takes a drop that's there already, or a *spot*. Spots are about every 10 m along both sides of a track, 16 m from its middle, outside the buffers, and over 12 m from every track. One is *free* if no drop is within 20 m.
+- A stranded drop moves to the nearest gravel that serves the same block, or else to the nearest gravel. Drops are moved in the order of their letters, so a later one can join an earlier one.
 - The stops make a short round, though not always the shortest. The truck uses whichever gates suit, can turn round anywhere, and only takes the public road between tracks that don't join.
 
 ## The code

@@ -64,3 +64,21 @@ test "nor is a second hop, across a hairpin" {
   plan.set_down(Point(826, 200))
   expect Route(plan).drives[0].directions.last() == :follow("Hook", :north, 110.0)
 }
+
+test "the driver is told of a turn where a track crosses itself" {
+  var orchard = small_orchard()
+  orchard.tracks[2].points.extend([Point(800, 100), Point(700, 100), Point(700, 500)])
+  var plan = Plan(orchard, 1)
+  plan.set_down(Point(716, 450))
+  expect Route(plan).drives[0].directions[3..]
+    == [:follow("Back", :east, 100.0), :follow("Back", :south, 150.0)]
+}
+
+test "the driver is told of a turn onto another track of the same name" {
+  var orchard = small_orchard()
+  orchard.tracks.push(straight("Front", :dirt, Point(250, 300), Point(250, 100)))
+  var plan = Plan(orchard, 1)
+  plan.set_down(Point(266, 150))
+  expect Route(plan).drives[0].directions[1..]
+    == [:follow("Front", :east, 250.0), :follow("Front", :north, 150.0)]
+}

@@ -88,6 +88,26 @@ fn check_leg(leg: [Segment], track: Track, bearing: Bearing) {
   // hop.
   under_way = leg.find_where(step => not is_hop(step)) else return
   expect leg[..under_way + 1].any(step => straights.any(straight => heads(step, straight, bearing)))
+
+  // From there, keeping to the track's line gets it to the same place, so there's no untold turn.
+  rest = leg[under_way..]
+  (starts, ends) = (mileposts(track, rest[0].from), mileposts(track, rest[rest.size - 1].to))
+  expect starts.any(start => {
+    ends.any(end => ((end - start).abs() - length(rest)).abs() <= F64(beside))
+  })
+}
+
+// How far along a track a point is, for each straight that passes it.
+fn mileposts(track: Track, point: Point) -> List<F64> {
+  straights = track.segments()
+  var found = List<F64>()
+  for i, straight in straights {
+    if straight.is_within(1, point) {
+      found.push(length(straights[..i]) + straight.from.distance(point))
+    }
+  }
+
+  found
 }
 
 // Tracks that nearly touch are joined, so a step this short may cross the gap.
@@ -145,4 +165,20 @@ test "on any drawn orchard, the directions lead from a gate, past each stop, to 
   seed: u32,
 ) {
   check_round(drawn_plan(seed))
+}
+
+fn bearings_and_distances(plan: Plan) -> List<(Bearing, F64)> {
+  Route(plan).drives.flat_map(drive => drive.directions).filter_map(direction => {
+    if direction is :follow(_, bearing, meters) { some((bearing, meters)) } else { none }
+  })
+}
+
+test "what the tracks are called makes no difference to the turns" (seed: u32) {
+  plan = drawn_plan(seed)
+  var renamed = copy plan
+  renamed.change_orchard(it => {
+    for edit track in it.tracks { track.name = "Lane" }
+  })
+
+  expect bearings_and_distances(renamed) == bearings_and_distances(plan)
 }

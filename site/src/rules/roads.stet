@@ -10,8 +10,8 @@ pub const public_road = 0
 // road when the tracks don't join.
 const gate_cost = 1_000_000.0
 
-// A straight piece of a connected track, and the nodes that are on it.
-type Stretch { track: Size, segment: Segment, nodes: List<Size> = [] }
+// A straight piece of a connected track, how far along that it starts, and the nodes that are on it.
+type Stretch { track: Size, milepost: F64, segment: Segment, nodes: List<Size> = [] }
 
 data Link { to: Size, cost: F64 }
 
@@ -49,7 +49,11 @@ fn stretches(orchard: Orchard) -> List<Stretch> {
   var found = List<Stretch>()
   for track, is_connected in access.connections(orchard, :dry) {
     if not is_connected { continue }
-    for segment in orchard.tracks[track].segments() { found.push(Stretch { track, segment }) }
+    var milepost = 0.0
+    for segment in orchard.tracks[track].segments() {
+      found.push(Stretch { track, milepost, segment })
+      milepost += segment.length()
+    }
   }
 
   found
@@ -106,6 +110,12 @@ fn Roads.link_along_stretches(edit self) {
     in_order = stretch.nodes.sorted_by(node => stretch.segment.forward(@nodes[node].at))
     for i in 1..in_order.size { @link(in_order[i - 1], in_order[i]) }
   }
+}
+
+// How far a node is from the start of its track, by way of every bend.
+pub fn Roads.milepost(self, node: Node) -> F64 {
+  stretch = @stretches[node.stretch]
+  stretch.milepost + stretch.segment.from.distance(node.at)
 }
 
 // The way that the track runs from one node to its neighbor. It's none for a hop across a gap.

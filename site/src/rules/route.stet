@@ -2,7 +2,7 @@
 import ./geometry { Bearing, Point, Segment }
 import ./orchard { Orchard, joining_distance }
 import ./plan { Plan }
-import ./roads { Roads, public_road }
+import ./roads { Node, Roads, public_road }
 import ./tour
 
 // A step that's no longer than this may be a sideways hop between two tracks that nearly touch, so
@@ -86,8 +86,12 @@ fn count_down(plan: Plan, drops: [Point]) -> List<Stop> {
   stops
 }
 
+// Where the truck has got to with one direction. `on_track` is how far it has gone without counting
+// hops, since there can be several in a row at a junction.
+type Progress { track: Size = 0, milepost: F64 = 0.0, on_track: F64 = 0.0 }
+
 fn Drive.along(path: [Size], roads: Roads, orchard: Orchard) -> Drive {
-  var drive = Drive {}, on_track = 0.0
+  var drive = Drive {}, progress = Progress {}
   for i in 1..path.size {
     (from, to) = (roads.nodes[path[i - 1]], roads.nodes[path[i]])
     if path[i - 1] == public_road {
@@ -96,28 +100,33 @@ fn Drive.along(path: [Size], roads: Roads, orchard: Orchard) -> Drive {
     } else if path[i] == public_road {
       drive.directions.push(:leave(orchard.gates[roads.gates[path[i - 1]]].name))
     } else if from.at != to.at {
-      step = Segment(from.at, to.at)
-      drive.follow(orchard.tracks[to.track].name, step, roads.bearing(from, to), edit on_track)
+      drive.follow(orchard.tracks[to.track].name, roads, from, to, edit progress)
     }
   }
 
   drive
 }
 
-// `way` is none for a hop, and `on_track` is how far the truck has gone along this track without
-// counting those, since there can be several in a row at a junction.
-fn Drive.follow(edit self, track: Str, step: Segment, way: Bearing?, edit on_track: F64) {
+// Adds a step to the last direction, or starts another if the truck has to turn off.
+fn Drive.follow(edit self, name: Str, roads: Roads, from: Node, to: Node, edit progress: Progress) {
+  (step, way, milepost) = (Segment(from.at, to.at), roads.bearing(from, to), roads.milepost(to))
   if @runs.is_empty() { @runs.push([step.from]) }
   @runs[@runs.size - 1].push(step.to)
-  if @directions.last() is some(:follow(name, bearing, so_far)) and name == track {
-    setting_off = if on_track > longest_hop { bearing } else { way else bearing }
-    @directions[@directions.size - 1] = :follow(track, setting_off, so_far + step.length())
+
+  // Where a track meets itself, the truck can turn off without leaving it.
+  has_set_off = progress.on_track > longest_hop
+  skipped = (milepost - progress.milepost).abs() - step.length()
+  turns_off = to.track != progress.track or (has_set_off and skipped > longest_hop)
+  if @directions.last() is some(:follow(_, bearing, so_far)) and not turns_off {
+    setting_off = if has_set_off { bearing } else { way else bearing }
+    @directions[@directions.size - 1] = :follow(name, setting_off, so_far + step.length())
   } else {
-    on_track = 0.0
-    @directions.push(:follow(track, way else step.bearing(), step.length()))
+    progress.on_track = 0.0
+    @directions.push(:follow(name, way else step.bearing(), step.length()))
   }
 
-  if way is not none { on_track += step.length() }
+  (progress.track, progress.milepost) = (to.track, milepost)
+  if way is not none { progress.on_track += step.length() }
 }
 
 pub fn Drive.steps(self) -> List<Segment> { @runs.flat_map(run => geometry.segments(run)) }

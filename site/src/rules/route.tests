@@ -82,3 +82,20 @@ test "the driver is told of a turn onto another track of the same name" {
   expect Route(plan).drives[0].directions[1..]
     == [:follow("Front", :east, 250.0), :follow("Front", :north, 150.0)]
 }
+
+fn side_at_a_bend(end: Point, drop: Point) -> Side? {
+  var orchard = small_orchard()
+  orchard.tracks[2].points.push(end)
+  var plan = Plan(orchard, 1)
+  plan.set_down(drop)
+  Route(plan).side(0)
+}
+
+test "a drop that's just round a bend is on the side that it's on after the bend" {
+  expect side_at_a_bend(Point(800, 500), Point(816, 305)) == :left
+  expect side_at_a_bend(Point(800, 100), Point(816, 295)) == :right
+}
+
+test "a drop that's straight ahead has no side" {
+  expect side_at_a_bend(each(Point(800, 500), Point(800, 100)), Point(816, 300)) is none
+}

@@ -4,7 +4,7 @@ import ./drawn { drawn_plan }
 import ./geometry { Bearing, Point, Segment }
 import ./orchard { Gate, Orchard, Track }
 import ./plan { Plan }
-import ./route { Drive, Route }
+import ./route { Drive, Route, Side }
 import ./sample
 
 // These are README.md's 6 m and 20 m, each with a meter for rounding to a point of the map.
@@ -17,10 +17,12 @@ fn check_round(plan: Plan) {
 
   // This is none while the truck is on the public road.
   var truck: Point? = none
+  var headings = List<Segment>()
   for i, drive in round.drives {
-    follow_drive(edit truck, drive, plan.orchard)
+    follow_drive(edit truck, edit headings, drive, plan.orchard)
     if round.stops.get(i) is some(stop) {
       expect truck is some(at) and at.is_within(beside, stop.at)
+      check_side(round.side(i), stop.at, headings, drive)
     }
   }
 
@@ -30,8 +32,9 @@ fn check_round(plan: Plan) {
   expect entries(round) == networks_used(round, plan.orchard.tracks)
 }
 
-// The directions and the line that's drawn for them have to tell the same story.
-fn follow_drive(edit truck: Point?, drive: Drive, orchard: Orchard) {
+// The directions and the line that's drawn for them have to tell the same story. `headings` has
+// the ways that the truck may be facing, of which there are two at a bend.
+fn follow_drive(edit truck: Point?, edit headings: List<Segment>, drive: Drive, orchard: Orchard) {
   var steps = drive.steps()
   entered = drive.directions.count(direction => direction is :enter(_))
   var entrances = drive.runs[drive.runs.size - entered..].map(run => run[0])
@@ -45,6 +48,7 @@ fn follow_drive(edit truck: Point?, drive: Drive, orchard: Orchard) {
       :leave(gate) => {
         expect is_at_gate(truck, gate, orchard)
         truck = none
+        headings.clear()
       }
       :follow(name, bearing, meters) => {
         track = orchard.tracks.first_where(it => it.name == name) else panic("no such track")
@@ -55,12 +59,34 @@ fn follow_drive(edit truck: Point?, drive: Drive, orchard: Orchard) {
         }
 
         check_leg(leg, track, bearing)
+
+        // The sheet leaves out a direction that's only a hop, so the driver doesn't turn for it.
+        if meters > F64(joined) {
+          last = leg[leg.size - 1]
+          under_it = track.segments().filter(straight => runs_along(last, straight))
+          headings = under_it.map(straight => as_driven(last, straight))
+        }
       }
     }
   }
 
   expect steps.is_empty()
 }
+
+fn check_side(side: Side?, drop: Point, headings: [Segment], drive: Drive) {
+  match side {
+    some(:right) => expect headings.any(way => meters_right(way, drop) > 5.0)
+    some(:left) => expect headings.any(way => meters_right(way, drop) < -5.0)
+
+    // After a proper drive, the side is only left out for a drop that's more or less straight
+    // ahead.
+    none => if drive.runs.last() is some([.., from, to]) and not is_hop(Segment(from, to)) {
+      expect headings.any(way => meters_right(way, drop).abs() < 10.0)
+    }
+  }
+}
+
+fn meters_right(way: Segment, point: Point) -> F64 { F64(way.rightward(point)) / way.length() }
 
 fn is_at_gate(truck: Point?, name: Str, orchard: Orchard) -> Bool {
   at = truck else return false
@@ -117,15 +143,18 @@ fn runs_along(step: Segment, straight: Segment) -> Bool {
   straight.is_within(1, step.from) and straight.is_within(1, step.to)
 }
 
-// Whether a step goes along a straight, in a direction that's within 60 degrees of a bearing.
-fn heads(step: Segment, straight: Segment, bearing: Bearing) -> Bool {
-  if not runs_along(step, straight) { return false }
-  way = if straight.forward(step.to) > straight.forward(step.from) {
+fn as_driven(step: Segment, straight: Segment) -> Segment {
+  if straight.forward(step.to) > straight.forward(step.from) {
     straight
   } else {
     Segment(straight.to, straight.from)
   }
+}
 
+// Whether a step goes along a straight, in a direction that's within 60 degrees of a bearing.
+fn heads(step: Segment, straight: Segment, bearing: Bearing) -> Bool {
+  if not runs_along(step, straight) { return false }
+  way = as_driven(step, straight)
   progress = match bearing {
     :north => way.from.y - way.to.y
     :east => way.to.x - way.from.x

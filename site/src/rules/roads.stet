@@ -1,6 +1,6 @@
 // The tracks as a graph, for finding the shortest drive between two places.
 import ./access
-import ./geometry { Bearing, Point, Segment }
+import ./geometry { Point, Segment }
 import ./orchard { Orchard, joining_distance }
 
 // The graph's first node stands for the public road, which leads to every gate.
@@ -118,12 +118,13 @@ pub fn Roads.milepost(self, node: Node) -> F64 {
   stretch.milepost + stretch.segment.from.distance(node.at)
 }
 
-// The way that the track runs from one node to its neighbor. It's none for a hop across a gap.
-pub fn Roads.bearing(self, from: Node, to: Node) -> Bearing? {
+// The straight that leads from a node to its neighbor, turned to point the way that it's driven.
+// It's none for a hop across a gap.
+pub fn Roads.straight(self, from: Node, to: Node) -> Segment? {
   segment = @stretches[to.stretch].segment
   progress = segment.forward(to.at) - segment.forward(from.at)
   if from.stretch != to.stretch or progress == 0 { return none }
-  if progress > 0 { segment.bearing() } else { Segment(segment.to, segment.from).bearing() }
+  if progress > 0 { segment } else { Segment(segment.to, segment.from) }
 }
 
 // The cheapest way from one node to each of the others.

@@ -17,11 +17,18 @@ pub type Direction =
   | follow(track: Text, bearing: Bearing, meters: F64)
   | leave(gate: Text)
 
+// The driver isn't told of these.
+pub fn Direction.is_hop(self) -> Bool { self is :follow(_, _, meters) and meters <= longest_hop }
+
 pub type Side = left | right
 
 // The way to a stop from the one before. `runs` has more than one line if the truck has to go round
-// by the public road.
-pub data Drive { directions: List<Direction> = [], runs: List<List<Point>> = [] }
+// by the public road. `facing` is the straight on which the last direction that's told ends.
+pub data Drive {
+  directions: List<Direction> = [],
+  runs: List<List<Point>> = [],
+  facing: Segment? = none,
+}
 
 // There's a drive to each stop, and then one to the way out.
 pub data Route { stops: List<Stop>, drives: List<Drive> }
@@ -97,6 +104,7 @@ fn Drive.along(path: [Size], roads: Roads, orchard: Orchard) -> Drive {
     if path[i - 1] == public_road {
       drive.directions.push(:enter(orchard.gates[roads.gates[path[i]]].name))
       drive.runs.push([to.at])
+      drive.facing = none
     } else if path[i] == public_road {
       drive.directions.push(:leave(orchard.gates[roads.gates[path[i - 1]]].name))
     } else if from.at != to.at {
@@ -109,7 +117,7 @@ fn Drive.along(path: [Size], roads: Roads, orchard: Orchard) -> Drive {
 
 // Adds a step to the last direction, or starts another if the truck has to turn off.
 fn Drive.follow(edit self, name: Str, roads: Roads, from: Node, to: Node, edit progress: Progress) {
-  (step, way, milepost) = (Segment(from.at, to.at), roads.bearing(from, to), roads.milepost(to))
+  (step, way, milepost) = (Segment(from.at, to.at), roads.straight(from, to), roads.milepost(to))
   if @runs.is_empty() { @runs.push([step.from]) }
   @runs[@runs.size - 1].push(step.to)
 
@@ -118,15 +126,16 @@ fn Drive.follow(edit self, name: Str, roads: Roads, from: Node, to: Node, edit p
   skipped = (milepost - progress.milepost).abs() - step.length()
   turns_off = to.track != progress.track or (has_set_off and skipped > longest_hop)
   if @directions.last() is some(:follow(_, bearing, so_far)) and not turns_off {
-    setting_off = if has_set_off { bearing } else { way else bearing }
+    setting_off = if has_set_off { bearing } else { way.map(it => it.bearing()) else bearing }
     @directions[@directions.size - 1] = :follow(name, setting_off, so_far + step.length())
   } else {
     progress.on_track = 0.0
-    @directions.push(:follow(name, way else step.bearing(), step.length()))
+    @directions.push(:follow(name, (way else step).bearing(), step.length()))
   }
 
   (progress.track, progress.milepost) = (to.track, milepost)
   if way is not none { progress.on_track += step.length() }
+  if not @directions[@directions.size - 1].is_hop() { @facing = way }
 }
 
 pub fn Drive.steps(self) -> List<Segment> { @runs.flat_map(run => geometry.segments(run)) }
@@ -135,14 +144,12 @@ pub fn Route.meters(self) -> F64 {
   @drives.flat_map(drive => drive.steps()).sum(step => step.length())
 }
 
-// Which side of the truck a stop's drop is on, if the truck is far enough in to have a heading.
+// Which side of the truck a stop's drop is on. It's none if the drop is straight ahead, or the
+// truck isn't far enough in to have a heading.
 pub fn Route.side(self, stop: Size) -> Side? {
-  var steps = List<Segment>()
-  for drive in @drives[..stop + 1] {
-    if drive.directions.any(direction => direction is :enter(_)) { steps.clear() }
-    if drive.runs.last() is some(run) { steps.extend(geometry.segments(run)) }
-  }
-
-  approach = try steps.last_where(step => step.length() > longest_hop)
-  if approach.rightward(@stops[stop].at) > 0 { :right } else { :left }
+  moved = try @drives[..stop + 1].last_where(drive => drive.directions.any(it => not it.is_hop()))
+  facing = try moved.facing
+  meters_right = F64(facing.rightward(@stops[stop].at)) / facing.length()
+  if meters_right.abs() <= longest_hop { return none }
+  if meters_right > 0.0 { :right } else { :left }
 }

@@ -28,6 +28,7 @@ test "the truck goes round by the public road when two tracks don't join" {
       :follow("Apart", :east, 300.0),
     ],
     runs: [[Point(150, 300), Point(0, 300)], [Point(0, 50), Point(300, 50)]],
+    facing: Segment(Point(0, 50), Point(400, 50)),
   }
 }
 

@@ -26,7 +26,7 @@ fn direction(part: Direction) -> Text? {
   match part {
     :enter(gate) => "In at {gate}"
     :leave(gate) => "Out at {gate}"
-    :follow(_, _, meters) if meters <= route.longest_hop => none
+    :follow(_, _, _) if part.is_hop() => none
     :follow(track, bearing, meters) => "{track} {meters.to_fixed(0)} m {bearing.name}"
   }
 }

@@ -1,5 +1,6 @@
 import json
 import ./coverage
+import ./fixtures { small_orchard, straight }
 import ./rain
 import ./route { Route }
 import ./sample
@@ -75,4 +76,18 @@ test "after any sketching, a plan can be saved, rescued from rain and driven" (
       expect truck_at is some(at) and at.is_within(21, stop.at)
     }
   }
+}
+
+test "a pallet that's let go in a narrow fork isn't left in the middle of a track" {
+  var orchard = small_orchard()
+  orchard.tracks.push(straight("Fork", :dirt, Point(300, 300), Point(600, 240)))
+  var plan = Plan(orchard, 1)
+  expect Grip.from_truck.let_go(edit plan, Point(380, 295)) fails _
+}
+
+test "a track that's drawn through a drop sends it back to the truck" {
+  var plan = Plan(small_orchard(), 1)
+  plan.set_down(Point(250, 284))
+  _ = Grip.pen(:track(:dirt), Point(250, 300)).let_go(edit plan, Point(250, 100))
+  expect plan.aboard == 1
 }

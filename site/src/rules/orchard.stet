@@ -5,6 +5,9 @@ import ./geometry { Meters, Point, Segment }
 // Tracks and gates that come this close are joined. Their drawings overlap at this distance.
 pub const joining_distance = 6
 
+// How far a track's edges are from its middle, as it's drawn.
+pub const track_edge = 7
+
 const least_buffer = 20
 const most_buffer = 300
 

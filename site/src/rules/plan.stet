@@ -1,7 +1,7 @@
 // The plan for one night: an orchard, a load of pallets, and where they go.
 import ./access { Obstacle, is_allowed }
 import ./geometry { Point }
-import ./orchard { Orchard }
+import ./orchard { Orchard, track_edge }
 
 // More than the largest truck carries.
 pub const max_load = 200
@@ -24,6 +24,10 @@ pub type Plan {
   claim @drops.values().sum() + @aboard == @load
   // Every drop is beside a track that's connected to a gate, and outside every house's buffer.
   claim every at, pallets in @drops { pallets >= 1 and is_allowed(@orchard, at) }
+  // No hives stand where a truck drives.
+  claim every at, _ in @drops {
+    every track in @orchard.tracks { not track.is_within(track_edge, at) }
+  }
 
 // These are the numbers that the contractor types in, which no work on the map should change.
 pub spec fn has_same_settings(a: Plan, b: Plan) -> Bool {

@@ -10,7 +10,8 @@ pub const public_road = 0
 // road when the tracks don't join.
 const gate_cost = 1_000_000.0
 
-// A straight piece of a connected track, how far along that it starts, and the nodes that are on it.
+// A straight piece of a connected track, how far along that it starts, and the nodes that are on
+// it.
 type Stretch { track: Size, milepost: F64, segment: Segment, nodes: List<Size> = [] }
 
 data Link { to: Size, cost: F64 }

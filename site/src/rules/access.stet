@@ -1,13 +1,13 @@
 // Where a truck can drive, and so where a pallet may be set down.
 import ./geometry { Point }
-import ./orchard { Orchard, Weather, joining_distance }
+import ./orchard { Orchard, Weather, joining_distance, track_edge }
 
 part proofs/access
 
 // How far from the middle of a track the truck's forklift will carry a pallet.
 pub const roadside = 20
 
-pub type Obstacle = in_buffer | no_track | no_gate
+pub type Obstacle = in_buffer | on_track | no_track | no_gate
 
 pub spec data Turns { count: Int }
 
@@ -37,7 +37,8 @@ pub spec fn is_served(orchard: Orchard, weather: Weather, point: Point) -> Bool 
 
 // The rule for a drop. Hives are delivered in the dry, so a dirt track will do.
 pub spec fn is_allowed(orchard: Orchard, point: Point) -> Bool {
-  is_served(orchard, :dry, point) and every house in orchard.houses {
+  is_off_road = every track in orchard.tracks { not track.is_within(track_edge, point) }
+  is_served(orchard, :dry, point) and is_off_road and every house in orchard.houses {
     house.at.squared_distance(point) > house.buffer * house.buffer
   }
 }
@@ -124,6 +125,7 @@ pub fn obstacle(orchard: Orchard, point: Point) -> Obstacle? {
   claim (result is none) == is_allowed(orchard, point)
 
   if orchard.houses.any(house => house.forbids(point)) { return :in_buffer }
+  if orchard.has_track_at(point) { return :on_track }
   if can_reach(orchard, :dry, point) { return none }
   if orchard.tracks.any(track => track.is_within(roadside, point)) { :no_gate } else { :no_track }
 }

@@ -35,8 +35,10 @@ test "each obstacle is named, right up to its edge" {
   var orchard = small_orchard()
   expect obstacle(orchard, Point(200, 320)) is none
   expect obstacle(orchard, Point(200, 321)) == :no_track
-  expect obstacle(orchard, Point(80, 300)) == :in_buffer
-  expect obstacle(orchard, Point(80, 299)) is none
+  expect obstacle(orchard, Point(200, 307)) == :on_track
+  expect obstacle(orchard, Point(200, 308)) is none
+  expect obstacle(orchard, Point(116, 312)) == :in_buffer
+  expect obstacle(orchard, Point(116, 311)) is none
   orchard.gates.clear()
   expect obstacle(orchard, Point(200, 320)) == :no_gate
   expect obstacle(Orchard {}, Point(0, 0)) == :no_track

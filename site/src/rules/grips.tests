@@ -1,6 +1,7 @@
 import json
 import ./coverage
 import ./fixtures { small_orchard, straight }
+import ./plan { Refusal }
 import ./rain
 import ./route { Route }
 import ./sample
@@ -82,7 +83,7 @@ test "a pallet that's let go in a narrow fork isn't left in the middle of a trac
   var orchard = small_orchard()
   orchard.tracks.push(straight("Fork", :dirt, Point(300, 300), Point(600, 240)))
   var plan = Plan(orchard, 1)
-  expect Grip.from_truck.let_go(edit plan, Point(380, 295)) fails _
+  expect Grip.from_truck.let_go(edit plan, Point(380, 295)) fails Refusal.blocked(:on_track)
 }
 
 test "a track that's drawn through a drop sends it back to the truck" {

@@ -62,6 +62,10 @@ pub fn Track.has_gate(self, gates: [Gate]) -> Bool {
 // The buffer's edge counts as inside it.
 pub fn House.forbids(self, point: Point) -> Bool { @at.is_within(@buffer, point) }
 
+pub fn Orchard.has_track_at(self, point: Point) -> Bool {
+  @tracks.any(track => track.is_within(track_edge, point))
+}
+
 // The piece of any track that comes closest to a point.
 pub fn Orchard.closest_segment(self, point: Point) -> Segment? {
   @tracks.flat_map(track => track.segments()).min_by(segment => segment.squared_distance(point))

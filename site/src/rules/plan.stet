@@ -58,6 +58,12 @@ pub fn Plan.set_down(edit self, at: Point, pallets: Pallets = 1) {
 
   claim identical(self, Plan { ..old self, drops: @drops, aboard: @aboard })
 
+  // A new drop comes after the others.
+  claim if succeeds and not (old @drops).has(at) {
+    @drops.keys() == (old @drops).keys() + [at]
+      and @drops.values() == (old @drops).values() + [pallets]
+  }
+
   if @aboard < pallets { fail Refusal.too_few_aboard }
   if access.obstacle(@orchard, at) is some(obstacle) { fail Refusal.blocked(obstacle) }
   @drops[at] = @pallets_at(at) + pallets

@@ -30,7 +30,7 @@ test "whatever is sketched, the truck has a way to every drop that's allowed" (
   }
 
   drops = lines.map(line => line.point_at(0.6, right: 16.0))
-  roads = Roads(orchard, drops.filter(at => access.obstacle(orchard, at) is none))
+  roads = Roads(orchard, drops.filter(at => access.can_reach(orchard, :dry, at)))
   ways = roads.ways_from(public_road)
   expect not roads.halts.is_empty()
   expect roads.halts.all(halt => ways.path_to(halt)[0] == public_road)

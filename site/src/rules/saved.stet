@@ -35,16 +35,25 @@ pub fn SavedPlan.new(plan: Plan) -> SavedPlan {
   }
 }
 
-// Sets each drop down afresh, so this fails if the saved plan breaks a rule.
+// An earlier version of the page allowed these, so they mustn't cost the contractor her plan.
+pub fn SavedPlan.pallets_on_tracks(self) -> Int { on_tracks(@orchard, @drops) }
+
+fn on_tracks(orchard: Orchard, drops: [SavedDrop]) -> Int {
+  drops.sum(drop => if orchard.has_track_at(drop.at) { Int(drop.pallets) } else { 0 })
+}
+
+// Sets each drop down afresh, so this fails if the saved plan breaks a rule. Pallets that it has on
+// a track stay on the truck.
 pub fn SavedPlan.restore(self) -> Plan {
   // A plan that was saved is never refused, and comes back the same.
   claim every original: Plan {
     if is_record_of(self, original) { succeeds and identical(result, original) }
   }
 
-  // Even a file that was edited by hand is opened whole, or not at all.
+  // Even a file that was edited by hand is opened with all its other drops, or not at all.
   claim if succeeds {
-    result.load == @load and result.placed() == @drops.sum(it => Int(it.pallets))
+    result.load == @load
+      and result.placed() + @pallets_on_tracks() == @drops.sum(it => Int(it.pallets))
   }
 
   proof maps_go_by_entries()
@@ -58,7 +67,25 @@ pub fn SavedPlan.restore(self) -> Plan {
       }
     }
 
-    plan.set_down(drop.at, drop.pallets)
+    invariant plan.placed() + on_tracks(@orchard, @drops[..done])
+      == @drops[..done].sum(it => Int(it.pallets))
+
+    prove every original: Plan {
+      if is_record_of(self, original) {
+        not @orchard.has_track_at(drop.at) and plan.aboard >= drop.pallets
+      }
+    } by {
+      prove original.drops.values()[..done + 1].sum() <= original.drops.values().sum()
+      prove original.drops.values()[..done + 1].sum() == plan.drops.values().sum() + drop.pallets
+    }
+
+    prove every original: Plan {
+      if is_record_of(self, original) {
+        drop.at == original.drops.keys()[done] and not plan.drops.has(drop.at)
+      }
+    }
+
+    if not @orchard.has_track_at(drop.at) { plan.set_down(drop.at, drop.pallets) }
   }
 
   plan

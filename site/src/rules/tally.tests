@@ -49,6 +49,7 @@ test "a drop inside two blocks counts toward the later, as the trees there do" {
 test "each drop between two blocks is in just one of their tallies" {
   var orchard = small_orchard()
   orchard.blocks = [north, south]
+  orchard.tracks[0].points = [Point(0, 300), Point(184, 284), Point(184, 316)]
   var plan = Plan(orchard, 7)
   plan.set_down(Point(200, 284), 1)
   plan.set_down(Point(200, 300), 2)

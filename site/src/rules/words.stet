@@ -9,6 +9,7 @@ pub fn trees(count: Int) -> Text { count.with_noun("tree", "trees") }
 pub fn reason(refusal: Refusal) -> Text {
   match refusal {
     :blocked(:in_buffer) => "That's inside a house's buffer."
+    :blocked(:on_track) => "A pallet there would block a track."
     :blocked(:no_track) => "A drop has to be beside a track."
     :blocked(:no_gate) => "That track doesn't connect to a gate."
     :too_few_aboard => "The truck is empty."

@@ -28,6 +28,16 @@ pub var jumps = 0
 pub live can_undo = @history.can_undo()
 pub live can_redo = @history.can_redo()
 
+task explain_stored_plan { report_pallets_on_tracks(@slot.value) }
+
+pub fn report_pallets_on_tracks(opened: SavedPlan) {
+  pallets = opened.pallets_on_tracks()
+  if pallets > 0 {
+    news = "{words.pallets(pallets)} would have blocked a track, and went back on the truck."
+    toasts.show(news, duration: 0s)
+  }
+}
+
 // Makes a change as one step. If the plan refuses it, this says why and returns false.
 pub fn change(make_change: fn(edit Plan) fails Refusal) -> ignorable Bool {
   var next = @current

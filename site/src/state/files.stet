@@ -30,6 +30,7 @@ pub action open(file: File) {
   }
 
   replace_plan(opened, "Opened {Files.name(file)}.")
+  document.report_pallets_on_tracks(saved)
 }
 
 fn replace_plan(next: Plan, news: Str) {

@@ -43,3 +43,17 @@ test "an empty map has the whole load aboard, and can be undone" {
   tab.click("Undo")
   expect balance(tab) == "1 placed + 5 aboard = 6"
 }
+
+test "an older plan with a drop on a track is opened without it, from storage or a file" {
+  tab = open_small([Point(150, 284), Point(450, 286)])
+  older = (tab.stored(:local, "plan") else "").replace(`"y":286`, `"y":300`)
+  if each(true, false) {
+    open_text(tab, older)
+  } else {
+    tab.store(:local, "plan", older)
+    tab.reload()
+  }
+
+  expect balance(tab) == "1 placed + 5 aboard = 6"
+  expect tab.is_visible("1 pallet would have blocked a track, and went back on the truck.")
+}

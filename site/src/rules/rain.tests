@@ -67,3 +67,10 @@ test "with no gravel at a gate, there's nowhere to go" {
   plan = plan_with(orchard, [Point(700, 284)])
   expect rescue(plan) == Rescue { moves: [Move { from: Point(700, 284), to: none }], after: plan }
 }
+
+test "a drop is moved into a narrow gap between two buffers" {
+  var orchard = small_orchard()
+  orchard.houses =
+    [Point(50, 300), Point(260, 300)].map(at => House { name: "Lodge", at, buffer: 102 })
+  expect rescue(plan_with(orchard, [Point(700, 284)])).moves[0].to == Point(159, 284)
+}

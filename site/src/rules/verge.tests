@@ -1,6 +1,8 @@
+import random
+import ./drawn { drawn_plan }
 import ./fixtures { small_orchard, straight }
 import ./geometry { Segment }
-import ./orchard { Gate }
+import ./orchard { Gate, House }
 
 test "a pallet lands on the verge that it was let go nearer to" {
   expect landing(small_orchard(), [], Point(200, 297)) == Point(200, 284)
@@ -50,6 +52,29 @@ test "a track has a spot about every 10 m on both sides, whichever way it runs" 
     for right in [-16.0, 16.0] {
       on_verge = Segment(from, to).point_at(F64(step) / 37.0, right)
       expect found.any(spot => spot.is_within(9, on_verge))
+    }
+  }
+}
+
+test "on any drawn orchard, every 4 m of clear verge has a spot close by" (seed: u32) {
+  var orchard = drawn_plan(seed).orchard, dice = random.new(seed)
+  lane = orchard.tracks[0].segments()[0]
+  orchard.gates.push(Gate { name: "Gate", at: lane.from })
+
+  // These are close enough together to leave narrow gaps.
+  for meter in 0..lane.length().to_int_clamped(0, 2000) by 40 {
+    at = lane.point_at(F64(meter) / lane.length())
+    orchard.houses.push(House { name: "Cabin", at, buffer: 20 + dice.below(8) })
+  }
+
+  found = spots(orchard, :dry)
+  meters = lane.length().to_int_clamped(0, 2000)
+  for right in [-16.0, 16.0] {
+    verge = List.filled_by(meters, meter => lane.point_at(F64(meter) / lane.length(), right))
+    for middle in 2..verge.size - 2 {
+      if verge[middle - 2..middle + 3].all(at => is_clear(orchard, at)) {
+        expect found.any(spot => spot.is_within(9, verge[middle]))
+      }
     }
   }
 }

@@ -1,6 +1,6 @@
 // Good places for a pallet: beside a track, and clear of the truck's wheels.
 import ./access { is_allowed, is_connected, is_served }
-import ./geometry { Point }
+import ./geometry { Point, Segment }
 import ./orchard { Orchard, Track, Weather }
 
 // How far from the middle of a track a pallet is set down.
@@ -16,6 +16,9 @@ const wheel_room = 12
 pub const drop_room = 20
 
 const spot_spacing = 10.0
+
+// This is halfway to the next spot, which can be 15 m off on a short straight.
+const longest_slide = 7
 
 // Where a pallet lands if it's let go at `pointer`: on a drop that's there, or else on the nearest
 // verge. If there's neither it stays at `pointer`, for the plan to refuse.
@@ -51,7 +54,7 @@ pub fn spots(orchard: Orchard, weather: Weather) -> List<Point> {
   // No track that a truck can use is overlooked.
   claim every index, track in orchard.tracks {
     if is_connected(orchard, weather, index) {
-      every spot in along_both_sides(track) {
+      every spot in along_both_sides(orchard, track) {
         if track.is_within(access.roadside, spot) and is_clear(orchard, spot) { result.has(spot) }
       }
     }
@@ -62,7 +65,7 @@ pub fn spots(orchard: Orchard, weather: Weather) -> List<Point> {
   for index, track in orchard.tracks {
     if not connected[index] { continue }
     proof access.is_connected_when_dry(orchard, weather, index)
-    for spot in along_both_sides(track) {
+    for spot in along_both_sides(orchard, track) {
       if track.is_within(access.roadside, spot) and is_clear(orchard, spot) { found.push(spot) }
     }
   }
@@ -70,17 +73,34 @@ pub fn spots(orchard: Orchard, weather: Weather) -> List<Point> {
   found
 }
 
-fn along_both_sides(track: Track) -> List<Point> {
+fn along_both_sides(orchard: Orchard, track: Track) -> List<Point> {
   var points = List<Point>()
   for segment in track.segments() {
     steps = (segment.length() / spot_spacing).round().to_int_clamped(1, 1000)
     for step in 0..=steps {
       share = F64(step) / F64(steps)
-      points.extend([segment.point_at(share, -offset), segment.point_at(share, offset)])
+      for right in [-offset, offset] { points.extend(clear_near(orchard, segment, share, right)) }
     }
   }
 
   points
+}
+
+// A point of the verge if it's clear, or else the first clear one each way, so that a gap between
+// two spots isn't missed.
+fn clear_near(orchard: Orchard, segment: Segment, share: F64, right: F64) -> List<Point> {
+  spot = segment.point_at(share, right)
+  if is_clear(orchard, spot) { return [spot] }
+  [-1.0, 1.0].filter_map(way => {
+    for meters in 1..=longest_slide {
+      slid = share + way * F64(meters) / segment.length()
+      if not (0.0 <= slid <= 1.0) { break }
+      point = segment.point_at(slid, right)
+      if is_clear(orchard, point) { return some(point) }
+    }
+
+    none
+  })
 }
 
 fn is_clear(orchard: Orchard, spot: Point) -> Bool {

@@ -57,3 +57,10 @@ test "an older plan with a drop on a track is opened without it, from storage or
   expect balance(tab) == "1 placed + 5 aboard = 6"
   expect tab.is_visible("1 pallet would have blocked a track, and went back on the truck.")
 }
+
+test "an empty map keeps the hives per pallet and the range" {
+  tab = open_small()
+  tab.type("Hives per pallet", "6")
+  choose(tab, "Start an empty map")
+  expect (tab.value("Hives per pallet"), tab.value("Foraging range")) == ("6", "30")
+}

@@ -11,9 +11,15 @@ import ./panel/forage { Forage }
 import ./panel/load { Load }
 import ./panel/orders { Orders }
 import ./panel/pickup { Pickup }
+import ./rules/plan { Plan }
+import ./rules/sample
+import ./rules/saved { SavedPlan }
 import ./sheet/plate { DriversSheet }
 import ./state/screens
 import ./toolbar { Toolbar }
+
+// A new plan has default settings, so the page only makes one to open a plan that has its own.
+claim never uses Plan.new except [SavedPlan.restore, sample.sample_plan]
 
 view Page() {
   <div class="app" on.keydown={keyboard.press(event)}>

@@ -9,7 +9,9 @@ import ../rules/saved { SavedPlan }
 import ./document
 
 pub fn start_empty() {
-  replace_plan(Plan(Orchard {}, document.current.load), "Started an empty map.")
+  var emptied = copy document.current
+  emptied.redraw(Orchard {})
+  replace_plan(emptied, "Started an empty map.")
 }
 
 pub fn start_sample() {

@@ -64,3 +64,12 @@ test "a house that's built by a drop sends it back, and a second click doesn't b
 
   expect balance(tab) == "0 placed + 6 aboard = 6" and tab.count(css(".house")) == 2
 }
+
+test "Redo, with nothing to redo, leaves a half-drawn track alone" {
+  tab = open_small()
+  tab.click("Dirt track")
+  for at in [Point(400, 400), Point(500, 400)] { click_at(tab, at) }
+
+  tab.press("ctrl+shift+z")
+  expect tab.is_visible("Finish")
+}

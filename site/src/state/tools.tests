@@ -73,3 +73,28 @@ test "Redo, with nothing to redo, leaves a half-drawn track alone" {
   tab.press("ctrl+shift+z")
   expect tab.is_visible("Finish")
 }
+
+type Errand = undo | redo | rename | fill_orders | move_all | see_sheet | other_tab
+
+test "a half-drawn shape outlasts whatever doesn't cancel it or pick something else" (
+  errand: Errand,
+) {
+  tab = open_small([Point(450, 284)])
+  tab.type("Foraging range", "100")
+  tab.click("Dirt track")
+  for at in [Point(400, 400), Point(500, 400)] { click_at(tab, at) }
+
+  match errand {
+    :undo => tab.click("Undo")
+    :redo => for button in ["Undo", "Redo"] { tab.click(button) }
+    :rename => tab.type("Orchard's name", "Hill")
+    :fill_orders => tab.click("Fill the orders for me")
+    :move_all => for button in ["Rain at pickup", "Move all to gravel"] { tab.click(button) }
+    :see_sheet => for button in ["Driver's sheet", "Map"] { tab.click(button) }
+    :other_tab => open_tab("/").type("Foraging range", "120")
+  }
+
+  expect tab.is_visible("Finish")
+  tab.click("Finish")
+  expect tab.count(css(".track.dirt[d='M400 400L500 400']")) == 1
+}

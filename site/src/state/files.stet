@@ -7,6 +7,7 @@ import ../rules/plan { Plan }
 import ../rules/sample
 import ../rules/saved { SavedPlan }
 import ./document
+import ./tools
 
 pub fn start_empty() {
   var emptied = copy document.current
@@ -38,5 +39,6 @@ pub action open(file: File) {
 fn replace_plan(next: Plan, news: Str) {
   if next == document.current { return toasts.show("That plan is already open.") }
   document.replace_with(next)
+  tools.choose(tools.tool)
   toasts.show("{news} Undo brings back your last plan.")
 }

@@ -23,11 +23,11 @@ pub var draft: List<Point> = []
 
 pub live can_finish = @tool.shape is some(shape) and @draft.size >= shape.least_points()
 
-// A selection or a half-drawn shape means nothing in another version of the plan.
-task start_afresh {
+// A selection means nothing in another version of the plan.
+task forget_selection {
   restart on document.jumps
 
-  choose(@tool)
+  @selection = none
 }
 
 pub fn choose(chosen: Tool) { (@tool, @selection, @draft) = (chosen, none, []) }

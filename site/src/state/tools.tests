@@ -57,6 +57,16 @@ test "a shape that's abandoned leaves nothing behind" {
   expect not tab.is_visible("Finish") and tab.is_disabled("Undo")
 }
 
+test "a half-drawn shape isn't carried into another plan" {
+  tab = open_small()
+  tab.click("Dirt track")
+  click_at(tab, Point(400, 400))
+  expect tab.is_visible("Finish")
+  for button in ["Plan", "Start an empty map"] { tab.click(button) }
+
+  expect not tab.is_visible("Finish")
+}
+
 test "a house that's built by a drop sends it back, and a second click doesn't build another" {
   tab = open_small([Point(700, 284)])
   tab.click("House")

@@ -101,3 +101,13 @@ test "dragging a drop with the pallet tool moves it, and doesn't set another dow
   steps.drag(tab, by_apples, by_pears)
   expect has_drop(tab, by_pears) and balance(tab) == "1 placed + 5 aboard = 6"
 }
+
+test "a drop that's let go on the truck doesn't delete a block that was picked on the way" {
+  tab = open_small([by_apples])
+  carry(tab, by_apples, by_pears)
+  tab.press_in(css(".order", showing: "Pears"), "enter")
+  tab.point_at(css("#truck"), 100.0, 50.0)
+  tab.pointer_up()
+  expect tab.texts(css(".order .name")) == ["Apples", "Pears"]
+  expect balance(tab) == "0 placed + 6 aboard = 6"
+}

@@ -86,9 +86,8 @@ test "Redo, with nothing to redo, leaves a half-drawn track alone" {
 
 type Errand = undo | redo | rename | fill_orders | move_all | see_sheet | other_tab
 
-test "a half-drawn shape outlasts whatever doesn't cancel it or pick something else" (
-  errand: Errand,
-) {
+test "a half-drawn shape outlasts whatever doesn't cancel it or pick something else" {
+  errand = Errand.all[each(0..Errand.all.size)]
   tab = open_small([Point(450, 284)])
   tab.type("Foraging range", "100")
   tab.click("Dirt track")

@@ -111,3 +111,27 @@ test "a drop that's let go on the truck doesn't delete a block that was picked o
   expect tab.texts(css(".order .name")) == ["Apples", "Pears"]
   expect balance(tab) == "0 placed + 6 aboard = 6"
 }
+
+type Held = new_pallet | drop | track_end
+
+test "what a drag does depends on what's held, and not on what's selected" {
+  (held, ends_on_truck) = (Held.all[each(0..Held.all.size)], each(false, true))
+  var outcomes = List<Text?>()
+  for picks_another in [false, true] {
+    tab = open_small([by_apples])
+    click_at(tab, Point(700, 300))
+    match held {
+      :new_pallet => carry_from_truck(tab, by_pears)
+      :drop => carry(tab, by_apples, by_pears)
+      :track_end => carry(tab, Point(800, 300), Point(800, 400))
+    }
+
+    if picks_another { tab.press_in(css(".order", showing: "Pears"), "enter") }
+    if ends_on_truck { tab.point_at(css("#truck"), 100.0, 50.0) }
+    tab.pointer_up()
+    outcomes.push(tab.stored(:local, "plan"))
+    tab.close()
+  }
+
+  expect outcomes[0] == outcomes[1]
+}

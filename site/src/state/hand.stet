@@ -115,8 +115,8 @@ fn let_go() {
   release()
   if at is some(point) {
     tools.let_go(held, point)
-  } else if is_on_truck and held is :drop(_) {
-    tools.remove_selection()
+  } else if is_on_truck and held is :drop(from) {
+    tools.remove(:drop(from))
   }
 }
 

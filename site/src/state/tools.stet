@@ -70,8 +70,10 @@ fn add(add_feature: fn(edit Orchard) -> Feature?) {
   }
 }
 
-pub fn remove_selection() {
-  piece = @selection.take() else return
+pub fn remove_selection() { remove(@selection else return) }
+
+pub fn remove(piece: Piece) {
+  @selection = none
   document.change(it => pieces.remove(edit it, piece))
 }
 

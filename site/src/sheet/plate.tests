@@ -58,3 +58,12 @@ test "the largest load has every one of its stops on the sheet" {
   tab.click("Driver's sheet")
   expect tab.texts(css(".left-aboard")) == List.filled_by(200, i => "{199 - i}")
 }
+
+test "a buffer that has just been typed is on the sheet that's printed" {
+  tab = open_small(drops)
+  steps.click_at(tab, Point(80, 360))
+  tab.type("Buffer in meters", "150")
+  tab.set_printing(true)
+  expect tab.texts(css(".buffer-size")) == ["150 m"]
+  expect tab.texts(css(".left-aboard")) == ["5", "4"]
+}

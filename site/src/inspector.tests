@@ -74,3 +74,32 @@ test "a drop can be dragged straight after typing a number" {
   steps.drag(tab, drops[0], Point(250, 284))
   expect has_drop(tab, Point(250, 284)) and balance(tab) == "3 placed + 6 aboard = 9"
 }
+
+type Departure = print | click_map | tap_map | tap_sheet | drag_by_mouse | drag_by_finger
+
+test "a number that's typed is kept, however its field is left" {
+  (piece, field, saved) = each(
+    (Point(80, 360), "Buffer in meters", `"buffer":70`),
+    (Point(150, 200), "Hives ordered", `"order":70`),
+    (Point(700, 500), "Pallets in the load", `"load":70`),
+  )
+  tab = open_small()
+  click_at(tab, piece)
+  tab.type(field, "70")
+  departure = Departure.all[each(0..Departure.all.size)]
+  match departure {
+    :print => tab.set_printing(true)
+    :click_map => click_at(tab, Point(450, 300))
+    :tap_map => tab.tap(css("#map"))
+    :tap_sheet => tab.tap("Driver's sheet")
+    :drag_by_mouse => tab.drag(css("#truck"), css("#map"))
+    :drag_by_finger => {
+      tab.finger_down(css("#truck"), 100.0, 50.0)
+      tab.finger_move(css("#map"), 450.0, 284.0)
+      tab.finger_up()
+    }
+  }
+
+  expect (tab.stored(:local, "plan") else "").contains(saved)
+  if departure is :drag_by_mouse | :drag_by_finger { expect tab.count(css(".drop")) == 1 }
+}

@@ -9,6 +9,7 @@ import ../rules/plan { Plan }
 import ../rules/reshape
 import ./document
 import ./tools
+import ./typing
 
 // A press can miss a piece by this many meters, or by this many pixels if that's more.
 const least_reach = 14
@@ -18,6 +19,7 @@ const reach_in_pixels = 12.0
 pub var pointer: Point? = none
 pub var grip: Grip? = none
 pub var is_over_truck = false
+var began_at_truck = false
 
 pub live drag = dragging.drag<Grip>(
   on.lift: lift(value),
@@ -35,15 +37,18 @@ fn preview_of(plan: Plan, held: Grip?, at: Point?) -> Plan {
   trial
 }
 
-// What's held may not exist once something else has changed the plan.
+// What's held may not exist once something else has changed the plan. The truck always does, and
+// pressing it can itself change the plan, by entering a number that was being typed.
 task end_stale_drag {
   restart on document.current
 
-  cancel()
+  if not (@drag.is_pressed and @began_at_truck) { cancel() }
 }
 
 pub fn press_truck(event: PointerEvent) {
-  if event.button != 0 or document.current.aboard == 0 { return }
+  if event.button != 0 or @drag.is_pressed or document.current.aboard == 0 { return }
+  typing.finish()
+  @began_at_truck = true
   @drag.begin(:from_truck, event.handle, on_handle: true)
 }
 
@@ -58,6 +63,7 @@ pub fn press_map(event: PointerEvent) {
   if tools.tool != :select { event.stop_propagation() }
   if press(at) is some(held) {
     event.stop_propagation()
+    @began_at_truck = false
     @drag.begin(held, event.handle, on_handle: true)
   }
 }

@@ -1,5 +1,6 @@
 // Whether the page shows the map or the driver's sheet.
 import ./hand
+import ./typing
 
 pub table Screen | label: Str {
   map            | "Map"
@@ -17,6 +18,8 @@ pub fn show(screen: Screen) {
 task show_sheet_to_print {
   loop {
     await Window.wait_for(["beforeprint"])
+    typing.finish()
+    await next_draw()
     show(:sheet)
   }
 }

@@ -64,3 +64,11 @@ test "an empty map keeps the hives per pallet and the range" {
   choose(tab, "Start an empty map")
   expect (tab.value("Hives per pallet"), tab.value("Foraging range")) == ("6", "30")
 }
+
+test "a plan that the sample replaced can be had back after a reload" {
+  tab = open_small([Point(150, 284)])
+  choose(tab, "Open the sample orchard")
+  tab.reload()
+  expect tab.stored_keys(:local)
+    .any(key => (tab.stored(:local, key) else "").contains("Small Farm"))
+}

@@ -72,3 +72,23 @@ test "a plan that the sample replaced can be had back after a reload" {
   expect tab.stored_keys(:local)
     .any(key => (tab.stored(:local, key) else "").contains("Small Farm"))
 }
+
+test "however a plan is replaced, and its steps to undo are lost, it can be reopened" {
+  tab = open_small([Point(150, 284)])
+  before = tab.stored(:local, "plan")
+  (empty, sample_orchard) = ("Start an empty map", "Open the sample orchard")
+  match each(0..3) {
+    0 => for item in [empty, sample_orchard][..each(1, 2)] { choose(tab, item) }
+    1 => for item in [sample_orchard, empty][..each(1, 2)] { choose(tab, item) }
+    else => open_text(tab, json.encode(SavedPlan(small_plan([]))))
+  }
+
+  if each(true, false) {
+    tab.reload()
+  } else {
+    test_tabs.open_tab("/").type("Foraging range", "100")
+  }
+
+  choose(tab, "Reopen the last plan")
+  expect tab.stored(:local, "plan") == before
+}

@@ -66,6 +66,9 @@ view PlanMenu() {
     view label() { "Plan" <Icon name={icons.chevron_down}/> }
     <menus.MenuItem on.click={files.start_empty()}>"Start an empty map"</menus.MenuItem>
     <menus.MenuItem on.click={files.start_sample()}>"Open the sample orchard"</menus.MenuItem>
+    if files.can_reopen {
+      <menus.MenuItem on.click={files.reopen_last()}>"Reopen the last plan"</menus.MenuItem>
+    }
     <menus.MenuItem on.click={@is_opening = true}>"Open a file…"</menus.MenuItem>
     <menus.MenuItem on.click={files.download()}>"Save to a file"</menus.MenuItem>
     <menus.MenuItem on.click={keyboard.show_help()}>"Keyboard shortcuts"</menus.MenuItem>

@@ -1,6 +1,7 @@
 // Starting another plan, and moving plans in and out of files.
 import browser
 import json
+import storage
 import widgets/toasts
 import ../rules/orchard { Orchard }
 import ../rules/plan { Plan }
@@ -8,6 +9,19 @@ import ../rules/sample
 import ../rules/saved { SavedPlan }
 import ./document
 import ./tools
+
+// The plan that was last replaced. Undo brings it back too, but not after a reload.
+live set_aside = storage.slot("last-plan", SavedPlan(sample.sample_plan()), from_text: saved.parse)
+
+pub live can_reopen = @set_aside.found is not none
+
+pub fn reopen_last() {
+  last = @set_aside.value.restore() catch _ {
+    panic("the slot only holds a plan that can be restored")
+  }
+
+  replace_plan(last, "Reopened it.")
+}
 
 pub fn start_empty() {
   var emptied = copy document.current
@@ -38,7 +52,12 @@ pub action open(file: File) {
 
 fn replace_plan(next: Plan, news: Str) {
   if next == document.current { return toasts.show("That plan is already open.") }
+  if has_work(document.current) { @set_aside.set(SavedPlan(document.current)) }
   document.replace_with(next)
   tools.choose(tools.tool)
   toasts.show("{news} Undo brings back your last plan.")
+}
+
+fn has_work(open_plan: Plan) -> Bool {
+  open_plan.orchard != Orchard {} and open_plan != sample.sample_plan()
 }

@@ -4,6 +4,8 @@ import ../rules/geometry { Point }
 
 with test_tabs
 
+const unreadable = "Your saved plan couldn't be read, so this is the sample orchard."
+
 test "typing a name is one step to undo" {
   tab = open_tab("/")
   tab.type("Orchard's name", "Quince Hill")
@@ -37,6 +39,7 @@ test "a stored plan that breaks a rule gives way to the sample, but isn't destro
   tab.store(:local, "plan", overloaded)
   tab.reload()
   expect tab.value("Orchard's name") == "Larkspur Bench"
+  expect tab.is_visible(unreadable)
   tab.type("Foraging range", "100")
   expect tab.stored(:local, "plan.unread") == overloaded
 }

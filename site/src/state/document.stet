@@ -28,7 +28,14 @@ pub var jumps = 0
 pub live can_undo = @history.can_undo()
 pub live can_redo = @history.can_redo()
 
-task explain_stored_plan { report_pallets_on_tracks(@slot.value) }
+task explain_at_start { explain_stored_plan() }
+
+fn explain_stored_plan() {
+  report_pallets_on_tracks(@slot.value)
+  if @slot.is_unreadable {
+    toasts.show("Your saved plan couldn't be read, so this is the sample orchard.", duration: 0s)
+  }
+}
 
 pub fn report_pallets_on_tracks(opened: SavedPlan) {
   pallets = opened.pallets_on_tracks()
@@ -109,4 +116,5 @@ fn read_again() {
   note_jump()
   @history.clear()
   @current = stored_plan()
+  explain_stored_plan()
 }

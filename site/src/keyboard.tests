@@ -68,3 +68,11 @@ test "a drop can be nudged while the map is zoomed in" {
   tab.press("alt+right")
   expect has_drop(tab, Point(460, 284))
 }
+
+test "a pallet is set down by the keys alone" {
+  tab = open_small()
+  tab.press_in("Take a pallet from the truck", "enter")
+  for key in ["alt+up", "alt+enter"] { tab.press(key) }
+
+  expect has_drop(tab, Point(450, 284))
+}

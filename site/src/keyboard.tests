@@ -1,5 +1,7 @@
-import test_tabs { css, role }
+import test_tabs { BrowserTab, css, role }
 import ./rules/geometry { Point }
+import ./rules/pieces
+import ./rules/reshape
 import ./steps { balance, carry, click_at, has_drop, open_small }
 
 with test_tabs
@@ -75,4 +77,60 @@ test "a pallet is set down by the keys alone" {
   for key in ["alt+up", "alt+enter"] { tab.press(key) }
 
   expect has_drop(tab, Point(450, 284))
+}
+
+fn press_all(tab: BrowserTab, keys: Str) {
+  for key in keys.split(' ') { tab.press(key) }
+}
+
+// What's saved after some steps, which have to change something.
+fn outcome(work: fn(BrowserTab)) -> Text? {
+  tab = open_small([Point(150, 284)])
+  work(tab)
+  expect tab.is_enabled("Undo")
+  stored = tab.stored(:local, "plan")
+  tab.close()
+  stored
+}
+
+test "each tool does by the keys what it does by the mouse" {
+  tool = Tool.all[each(1..Tool.all.size)]
+  by_mouse = outcome(tab => {
+    tab.click(tool.label)
+    for at in [Point(450, 320), Point(450, 340), Point(470, 340), Point(470, 340)] {
+      click_at(tab, at)
+    }
+  })
+
+  by_keys = outcome(tab => {
+    tab.press_in(tool.label, "enter")
+    press_all(tab, "alt+down alt+down alt+enter alt+down alt+down alt+enter")
+    expect tab.count(css(".crosshair[transform='translate(450 340)']")) == 1
+    press_all(tab, "alt+right alt+right alt+enter alt+enter")
+  })
+
+  expect by_keys == by_mouse
+}
+
+test "each piece is dragged by the keys to where the mouse would drag it" {
+  plan = steps.small_plan([Point(150, 284)])
+  all = pieces.all(plan)
+  position = each(0..all.size)
+  grips: List<Point> = match all[position] {
+    :drop(at) => [at]
+    :feature(feature) => reshape.handles(plan.orchard, feature)
+  }
+
+  by_mouse = outcome(tab => {
+    for _ in 0..=position { tab.press("n") }
+    steps.drag(tab, grips[grips.size - 1], grips[grips.size - 1].shifted(10.0, 30.0))
+  })
+
+  by_keys = outcome(tab => {
+    for _ in 0..=position { tab.press("n") }
+    for _ in grips { tab.press("m") }
+    press_all(tab, "alt+right alt+down alt+down alt+down alt+enter")
+  })
+
+  expect by_keys == by_mouse
 }

@@ -11,6 +11,8 @@ type Action =
   | choose(Tool)
   | select_next
   | nudge(east: F64, south: F64)
+  | hold
+  | click
   | remove
   | take_back
   | cancel
@@ -32,10 +34,12 @@ const map_commands: List<Command<Action>> = [
   Command { id: :choose(:house), label: "Add a house", keys: "h" },
   Command { id: :toggle_rain, label: "Switch the rain", keys: "r" },
   Command { id: :select_next, label: "Select the next thing", keys: "n" },
-  Command { id: :nudge(-step, 0.0), label: "Nudge a drop west", keys: "alt+left" },
-  Command { id: :nudge(step, 0.0), label: "Nudge a drop east", keys: "alt+right" },
-  Command { id: :nudge(0.0, -step), label: "Nudge a drop north", keys: "alt+up" },
-  Command { id: :nudge(0.0, step), label: "Nudge a drop south", keys: "alt+down" },
+  Command { id: :nudge(-step, 0.0), label: "Move the pointer or drop west", keys: "alt+left" },
+  Command { id: :nudge(step, 0.0), label: "Move the pointer or drop east", keys: "alt+right" },
+  Command { id: :nudge(0.0, -step), label: "Move the pointer or drop north", keys: "alt+up" },
+  Command { id: :nudge(0.0, step), label: "Move the pointer or drop south", keys: "alt+down" },
+  Command { id: :hold, label: "Hold the drop, or the next handle", keys: "m" },
+  Command { id: :click, label: "Click at the pointer, or let go", keys: "alt+enter" },
   Command { id: :remove, label: "Remove the selection", keys: "delete" },
   Command { id: :take_back, label: "Remove it, or the last point", keys: "backspace" },
   Command { id: :cancel, label: "Cancel", keys: "escape" },
@@ -60,12 +64,20 @@ pub fn press(event: KeyEvent) {
 }
 
 fn run(chosen: Action) {
-  // The rain can be switched during a drag, but any other command ends it.
-  if chosen != :toggle_rain { hand.cancel() }
+  // The rain can be switched during a drag, but any other command ends it, unless it's part of a
+  // drag by the keys.
+  is_steering = chosen is :nudge(_, _) | :hold | :click and not hand.drag.is_pressed
+  if chosen != :toggle_rain and not is_steering { hand.cancel() }
   match chosen {
     :choose(tool) => tools.choose(tool)
     :select_next => tools.select_next()
-    :nudge(east, south) => tools.nudge_drop(east, south)
+    :nudge(east, south) => if hand.grip is none and tools.selection is some(:drop(at)) {
+      tools.let_go(:drop(at), at.shifted(east, south))
+    } else {
+      hand.steer(east, south)
+    }
+    :hold => hand.hold_next()
+    :click => hand.click_or_let_go()
     :remove | :take_back => if tools.draft.is_empty() {
       tools.remove_selection()
     } else {

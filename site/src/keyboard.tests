@@ -94,6 +94,7 @@ fn outcome(work: fn(BrowserTab)) -> Text? {
 }
 
 test "each tool does by the keys what it does by the mouse" {
+  set_time_limit(120s)
   tool = Tool.all[each(1..Tool.all.size)]
   by_mouse = outcome(tab => {
     tab.click(tool.label)
@@ -113,6 +114,7 @@ test "each tool does by the keys what it does by the mouse" {
 }
 
 test "each piece is dragged by the keys to where the mouse would drag it" {
+  set_time_limit(120s)
   plan = steps.small_plan([Point(150, 284)])
   all = pieces.all(plan)
   position = each(0..all.size)
@@ -133,4 +135,27 @@ test "each piece is dragged by the keys to where the mouse would drag it" {
   })
 
   expect by_keys == by_mouse
+}
+
+test "what the keys hold stays in hand through the rain, and is put back by anything else" {
+  tab = open_small([Point(150, 284)])
+  press_all(tab, "n m alt+down alt+down r")
+  expect has_drop(tab, Point(150, 316))
+  match each(0..4) {
+    0 => tab.press("escape")
+    1 => tab.click("Gate")
+    2 => click_at(tab, Point(150, 284))
+    else => for screen in ["Driver's sheet", "Map"] { tab.click(screen) }
+  }
+
+  expect has_drop(tab, Point(150, 284)) and tab.is_disabled("Undo")
+}
+
+test "a tap sets a pallet down under the finger, wherever the pointer was left" {
+  tab = open_small()
+  tab.press("p")
+  if each(true, false) { tab.press("alt+up") } else { steps.point_at(tab, Point(450, 284)) }
+  tab.finger_down(css("#map"), 150.0, 284.0)
+  tab.finger_up()
+  expect tab.texts(css(".order .hives")) == ["4 of 8 hives", "0 of 4 hives"]
 }

@@ -6,7 +6,7 @@ import ../state/survey
 import ../state/tools
 import ../state/weather
 import ./carried { Landing }
-import ./draft { Draft }
+import ./draft { Crosshair, Draft }
 import ./drops
 import ./scenery
 import ./selection { Selection }
@@ -23,7 +23,7 @@ pub view Board() {
         on.pointerdown={hand.press_map(event)}
         on.pointermove={hand.hover(event)}
         on.pointerleave={hand.leave()}
-        on.click={tools.click(hand.locate(event.client_x, event.client_y))}
+        on.click={hand.click(event.client_x, event.client_y)}
       >
         <scenery.Blocks orchard={survey.orchard}/>
         <drops.Ranges plan={survey.plan}/>
@@ -38,6 +38,7 @@ pub view Board() {
         <Selection/>
         <Draft/>
         <Landing/>
+        <Crosshair/>
       </svg>
     </Zoomable>
     if weather.sky == :rain { <wet.Shower/> }

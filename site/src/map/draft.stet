@@ -25,3 +25,10 @@ pub view Draft() {
     <circle transform={paths.move_to(sketch.snap_to_tracks(orchard, at))} r="7"/>
   }
 }
+
+// Stands in for the mouse's cursor while the keys move the pointer.
+pub view Crosshair() {
+  if hand.is_steered and hand.pointer is some(at) {
+    <g class="crosshair" transform={paths.move_to(at)}><path d="M-13 0H13M0 -13V13"/></g>
+  }
+}

@@ -2,7 +2,7 @@
 // that's interrupted has nothing to undo.
 import page
 import extra/sortable/dragging
-import ../rules/geometry { Meters, Point, map_width }
+import ../rules/geometry { Meters, Point, map_height, map_width }
 import ../rules/grips { Grip }
 import ../rules/pieces
 import ../rules/plan { Plan }
@@ -20,6 +20,9 @@ pub var pointer: Point? = none
 pub var grip: Grip? = none
 pub var is_over_truck = false
 var began_at_truck = false
+
+// Whether the keys were the last to move the pointer.
+pub var is_steered = false
 
 pub live drag = dragging.drag<Grip>(
   on.lift: lift(value),
@@ -45,8 +48,20 @@ task end_stale_drag {
   if not (@drag.is_pressed and @began_at_truck) { cancel() }
 }
 
+// The keys hold a part of what's selected.
+task end_stale_hold {
+  restart on tools.selection
+
+  end_hold()
+}
+
+fn end_hold() {
+  if not @drag.is_pressed { cancel() }
+}
+
 pub fn press_truck(event: PointerEvent) {
   if event.button != 0 or @drag.is_pressed or document.current.aboard == 0 { return }
+  end_hold()
   typing.finish()
   @began_at_truck = true
   @drag.begin(:from_truck, event.handle, on_handle: true)
@@ -55,6 +70,7 @@ pub fn press_truck(event: PointerEvent) {
 // A press that isn't used here goes on to pan the map.
 pub fn press_map(event: PointerEvent) {
   if event.button != 0 or @drag.is_pressed { return }
+  end_hold()
 
   // A finger's press comes before a field's change, so selecting something now would lose the
   // entry. The first tap just leaves the field.
@@ -91,22 +107,55 @@ fn handle_at(at: Point) -> Grip? {
 }
 
 pub fn hover(event: PointerEvent) {
-  if @grip is none and not event.touch { @pointer = locate(event.client_x, event.client_y) }
+  if @grip is not none or event.touch { return }
+  (@pointer, @is_steered) = (locate(event.client_x, event.client_y), false)
+}
+
+// A click's own position is cut to whole pixels, so it can differ from the one that was previewed.
+pub fn click(x: F64, y: F64) {
+  tools.click(if not @is_steered and @pointer is some(at) { at } else { locate(x, y) })
 }
 
 pub fn leave() {
   if @grip is none { @pointer = none }
 }
 
+pub fn steer(east: F64, south: F64) {
+  from = @pointer else Point(map_width / 2, map_height / 2)
+  (@pointer, @is_steered) = (from.shifted(east, south), true)
+}
+
+// Takes hold of the selected drop, or of the selected feature's next handle.
+pub fn hold_next() {
+  match tools.selection else return {
+    :drop(at) => (@grip, @pointer) = (:drop(at), at)
+    :feature(feature) => {
+      places = reshape.handles(document.current.orchard, feature)
+      index = if @grip is some(:handle(held)) { (held.index + 1) % places.size } else { 0 }
+      @pointer = places.get(index) else return
+      @grip = :handle(reshape.Handle { feature, index })
+    }
+  }
+
+  @is_steered = true
+}
+
+pub fn click_or_let_go() {
+  if @grip is not none { return let_go() }
+  at = @pointer else return
+  _ = press(at)
+  tools.click(at)
+}
+
 pub fn cancel() {
-  if not @drag.is_pressed { return }
+  if not @drag.is_pressed and @grip is none { return }
   @drag.stop()
   release()
 }
 
 fn lift(held: Grip) {
   if held is :drop(at) { tools.select(:drop(at)) }
-  @grip = held
+  (@grip, @is_steered) = (held, false)
   follow()
 }
 
@@ -129,7 +178,7 @@ fn let_go() {
 fn release() { (@grip, @pointer, @is_over_truck) = (none, none, false) }
 
 // The point of the map that's closest to a place in the window.
-pub fn locate(x: F64, y: F64) -> Point {
+fn locate(x: F64, y: F64) -> Point {
   box = map_box()
   Point.closest_to((x - box.x) * meters_per_pixel(), (y - box.y) * meters_per_pixel())
 }

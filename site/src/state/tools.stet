@@ -85,11 +85,6 @@ pub fn select_next() {
   select(all.get(position + 1) else all.first())
 }
 
-pub fn nudge_drop(east: F64, south: F64) {
-  some(:drop(at)) = @selection else return
-  let_go(:drop(at), at.shifted(east, south))
-}
-
 // Ends a drag, and selects what it made or changed.
 pub fn let_go(grip: Grip, pointer: Point) {
   var changed: Piece? = none

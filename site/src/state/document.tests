@@ -62,14 +62,12 @@ test "a change that's redone outlasts a reload" {
   expect tab.value("Hives per pallet") == "6"
 }
 
-test "whatever is cut from a stored plan, the page says so just when it shows the sample instead" (
-  start: u16,
-  length: u8,
-) {
+test "whatever is cut from a stored plan, the page says so just when it shows the sample instead" {
   tab = open_small([Point(150, 284)])
   whole = tab.stored(:local, "plan") else ""
-  from = Int(start) % whole.size
-  to = min(from + length % 4, whole.size)
+  cut = each(0..16)
+  from = whole.size * cut / 16
+  to = from + cut % 4
   tab.store(:local, "plan", concat([whole.bytes[..from], whole.bytes[to..]]).utf8_lossy())
   if each(true, false) { tab.reload() }
   expect tab.is_visible(unreadable) == (tab.value("Orchard's name") == "Larkspur Bench")

@@ -79,6 +79,7 @@ pub fn count_covered(trees: [Tree], plan: Plan) -> Size {
 // This rounds down, so that it never says 100 while a tree is left out.
 pub fn percent(covered: Size, trees: Size) -> Int {
   claim if covered < trees { result < 100 }
+  claim if trees > 0 { result * trees <= covered * 100 < (result + 1) * trees }
 
   if trees == 0 { 0 } else { covered * 100 / trees }
 }

@@ -74,6 +74,11 @@ pub fn Feature.remove(self, edit orchard: Orchard) {
 
 pub fn remove(edit plan: Plan, piece: Piece) {
   claim has_same_settings(plan, old plan)
+  claim if piece is :drop(removed) {
+    identical(plan.orchard, old plan.orchard) and every at: Point {
+      plan.pallets_at(at) == if at == removed { 0 } else { (old plan).pallets_at(at) }
+    }
+  }
 
   match piece {
     :drop(at) => plan.pick_up(at)

@@ -13,7 +13,9 @@ A map on which a pollination contractor settles every drop of hives before the t
 - **Switch on the rain.** Stranded drops get a letter, and an arrow to gravel. The trees that moving them would give up turn blue, and the panel has the figures.
 - **Print the driver's sheet.** It has numbered stops, directions, the order to load the truck in, and the pallets left aboard after each stop.
 
-The plan is kept in the browser, and can be saved to a file. Press `?` for the keys. Drawing needs a mouse, a pen or a finger.
+The plan is kept in the browser, and can be saved to a file. If you open another, *Reopen the last plan* in the *Plan* menu brings it back.
+
+Without a mouse, Alt and the arrows move a pointer over the map, Alt+Enter clicks or lets go, and `M` takes hold of the selected drop or the next handle. Press `?` for all the keys.
 
 ## The rules
 
@@ -22,7 +24,7 @@ The plan is kept in the browser, and can be saved to a file. Press `?` for the k
 These hold for every call that returns. That nothing panics or hangs is only tested.
 
 - **Pallets stay whole, and those placed plus those on the truck equal the load,** in every plan that the page can hold.
-- **A drop is accepted just when it's beside a track that's connected to a gate, and outside every buffer,** provided the truck has the pallets. A drop that's refused changes nothing. "Connected" means by any chain of tracks that meet. Measuring whether two tracks meet, or whether a drop or a gate is close enough to one, is only tested.
+- **A drop is accepted just when it's beside a track that's connected to a gate, not on any track, and outside every buffer,** provided the truck has the pallets. A drop that's refused changes nothing. "Connected" means by any chain of tracks that meet. Measuring whether two tracks meet, or how close a drop or a gate is to one, is only tested.
 - When the orchard is redrawn, just the drops that it no longer allows go back on the truck.
 - Setting down, picking up, moving and redrawing leave the load, the foraging range and the hives per pallet alone.
 - A plan that's saved and read back is accepted, and is the same plan. That the page saves each change, and gets the text to and from storage or a file, is only tested.
@@ -31,32 +33,36 @@ These hold for every call that returns. That nothing panics or hangs is only tes
 - The trees that moving to gravel gives up are just those with bees before and none after. The coverage after is the coverage before, less those, plus those gained. The cost of one move alone is the change that it makes to the count of covered trees, and the orders that are listed are just those whose hives change.
 - A drop counts toward the nearest block within 50 m, or the later drawn of two that are as near. Each block's tally is the hives of just those drops, and no pallet is lost or counted twice. Measuring the distance to a block is only tested.
 - Filling the orders takes nothing from a drop, adds nothing to a filled block, and in the rain adds nothing where it would be stranded. It gives no block a pallet more than it needs, and leaves pallets aboard only if no short block has a free spot. Which block and spot come first is only tested.
-- A tree counts as bare just when no drop's bees reach it, and coverage never rounds up to 100%. The formula for reach, and where the trees are, is only tested.
+- A tree counts as bare just when no drop's bees reach it, and a percentage is rounded down, so it's never 100% with a tree left out. The formula for reach, and where the trees are, is only tested.
 - The route stops once at every drop. What's left aboard after a stop is the load less all that's been set down, is never negative, and ends at the number of spare pallets.
 
 ### Only tested
 
 - **Switching the rain on and off never moves anything.** The compiler checks that the function behind the switch and its key never saves the plan, as every edit does. That doesn't cover the code around it, so page tests switch the rain both ways on randomly drawn orchards, in the middle of drags, and with a shape half drawn.
-- The driver's directions. A test follows them on randomly drawn orchards. Each drive has to start where the last ended, keep to the named tracks with the stated bearings and distances, and end beside its stop. The round has to start and end at a gate, and take the public road only between tracks that don't join. That it's short is tested by examples.
+- The driver's directions. A test follows them on randomly drawn orchards. Each drive has to start where the last ended, keep to the named tracks with the stated bearings and distances, leave out no turning, and end with its drop on the stated side. The round has to start and end at a gate, and take the public road only between tracks that don't join. That it's short is tested by examples.
 - All that the page draws and prints, including that it shows the proved figures and arrows. Page tests compare these with answers that were worked out by hand for a small orchard.
-- Dragging, drawing, snapping and undo.
+- Dragging, drawing, snapping, the keys and undo.
 
 ## What the brief left open
 
-Two of these are worth the owner's second look.
+These are worth the owner's second look.
 
 - **Can a pallet be set down by a dirt track while the rain switch is on?** Here it can, and it's marked as stranded at once. The switch is about pickup, so delivery and the driver's sheet always assume a dry night.
-- **What happens to a drop when its track is deleted, or a buffer grows over it?** Here its pallets go back on the truck, the page says so, and Undo restores them.
+- **What happens to a drop when its track is deleted, or a buffer or a track comes to cover it?** Here its pallets go back on the truck, the page says so, and Undo restores them.
+- **Is it enough for the browser to keep two plans?** Here it keeps the one that's open and the one that was last replaced. Older ones have to be saved to files. The steps to undo, a half-drawn shape and a number that hasn't been entered are lost at a reload. The alternative is a list of named plans.
+- **Should moving to gravel keep as much coverage as it can?** Here each drop goes to the nearest place, so the cost that's shown may be more than she'd give up by choosing the places herself.
 
 The rest are the builder's choices.
 
 - The map is 900 by 600 m, with a tree every 10 m. A load is up to 200 pallets, of 1 to 8 hives each.
-- "Beside" is within 20 m of the middle of a track. Tracks and gates join within 6 m. A buffer is measured from the middle of its house, and includes its edge.
+- "Beside" is within 20 m of the middle of a track, and "on" is within 7 m. Tracks and gates join within 6 m. A buffer is measured from the middle of its house, and includes its edge.
+- A saved plan that has a drop on a track opens with those pallets on the truck. If the browser's plan can't be read at all, the sample opens, and the text is kept in storage as `plan.unread`. The page says so in both cases.
 - One pallet's bees work a circle whose radius is the foraging range. Each further pallet at the drop adds as much ground again, so four reach twice as far. Separate drops don't add to each other, and the hives per pallet make no difference. It's a planning aid, and not bee science.
 - A drop counts toward the order of the nearest block, if that's within 50 m. The distance is to the block's edge, to within a meter, and a tie goes to the block that was drawn later.
-- When the page chooses a place, it takes a drop that's there already, or a *spot*. Spots are about every 10 m along both sides of a track, 16 m from its middle, outside the buffers, and over 12 m from every track. One is *free* if no drop is within 20 m.
+- When the page chooses a place, it takes a drop that's there already, or a *spot*. Spots are about every 10 m along both sides of a track, 16 m from its middle, outside the buffers, and over 12 m from every track. Where one is blocked, the first clear ground each way is taken, so only a gap of under 4 m can be missed. One is *free* if no drop is within 20 m.
 - A stranded drop moves to the nearest gravel that serves the same block, or else to the nearest gravel. Drops are moved in the order of their letters, so a later one can join an earlier one.
 - The stops make a short round, though not always the shortest. The truck uses whichever gates suit, can turn round anywhere, and only takes the public road between tracks that don't join.
+- A direction gives the bearing to set off on, and the driver follows that track round its bends. Hops of up to 7 m are left out, and a drop that's straight ahead has no side.
 
 ## The code
 

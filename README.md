@@ -45,12 +45,16 @@ These hold for every call that returns. That nothing panics or hangs is only tes
 
 ## What the brief left open
 
-These are worth the owner's second look.
+The owner has settled these.
 
-- **Can a pallet be set down by a dirt track while the rain switch is on?** Here it can, and it's marked as stranded at once. The switch is about pickup, so delivery and the driver's sheet always assume a dry night.
-- **What happens to a drop when its track is deleted, or a buffer or a track comes to cover it?** Here its pallets go back on the truck, the page says so, and Undo restores them.
-- **Is it enough for the browser to keep two plans?** Here it keeps the one that's open and the one that was last replaced. Older ones have to be saved to files. The steps to undo, a half-drawn shape and a number that hasn't been entered are lost at a reload. The alternative is a list of named plans.
-- **Should moving to gravel keep as much coverage as it can?** Here each drop goes to the nearest place, so the cost that's shown may be more than she'd give up by choosing the places herself.
+- With the rain on, a drop beside dirt is accepted, and marked stranded. The switch is about pickup, so delivery and the driver's sheet always assume a dry night.
+- A drop that redrawing disallows goes back on the truck. The page says so, and Undo restores it.
+- The browser keeps two plans: the one that's open, and the one that was last replaced. Others go in files. The steps to undo, a half-drawn shape and a number that hasn't been entered are lost at a reload.
+- A stranded drop moves to the nearest place, even if another would keep more coverage.
+- "Nowhere to move them" means that there's no safe drop and no spot, on any gravel that a truck can reach in the rain. The page doesn't look for scraps of legal ground away from its spots.
+- When two or more drops can be moved, the rain report gives their net figure, which is just the change that *Move all to gravel* makes to the count of covered trees. It says that their bees overlap just when that isn't the sum of the single figures.
+- The driver's plate has a key to gravel, dirt, the route, a drop, a gate and a buffer. Its tracks' names are at least as large as its gates', with no line through them.
+- Every drop on the map shows its number of pallets, even if that's 1.
 
 The rest are the builder's choices.
 

@@ -17,12 +17,23 @@ pub fn small_plan(drops: [Point]) -> Plan {
   plan
 }
 
-pub fn open_plan(plan: Plan) -> BrowserTab {
+// A saved plan in which the block, the gate and the first of two tracks have blank names.
+pub const nameless_plan = `{"orchard":{"name":"","blocks":[{"name":"   ","corners":[`
+  + `{"x":50,"y":50},{"x":380,"y":50},{"x":380,"y":280},{"x":50,"y":280}],"order":12}],"tracks":[`
+  + `{"name":"","surface":"gravel","points":[{"x":0,"y":300},{"x":600,"y":300}]},`
+  + `{"name":"Track 1","surface":"dirt","points":[{"x":400,"y":300},{"x":400,"y":50}]}],`
+  + `"gates":[{"name":"","at":{"x":0,"y":300}}],"houses":[]},`
+  + `"load":8,"hives_per_pallet":4,"range":80,`
+  + `"drops":[{"at":{"x":200,"y":284},"pallets":2},{"at":{"x":384,"y":100},"pallets":3}]}`
+
+pub fn open_stored(text: Str) -> BrowserTab {
   tab = open_blank_tab()
-  tab.store(:local, "plan", json.encode(SavedPlan(plan)))
+  tab.store(:local, "plan", text)
   tab.visit("/")
   tab
 }
+
+pub fn open_plan(plan: Plan) -> BrowserTab { open_stored(json.encode(SavedPlan(plan))) }
 
 pub fn open_small(drops: [Point] = []) -> BrowserTab { open_plan(small_plan(drops)) }
 

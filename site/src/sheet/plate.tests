@@ -67,3 +67,13 @@ test "a buffer that has just been typed is on the sheet that's printed" {
   expect tab.texts(css(".buffer-size")) == ["150 m"]
   expect tab.texts(css(".left-aboard")) == ["5", "4"]
 }
+
+test "a gate whose name was cleared is still named in the directions" {
+  tab = test_tabs.open_tab("/")
+  steps.click_at(tab, Point(24, 330))
+  tab.type("Name", "")
+  tab.click("Driver's sheet")
+  expect tab.texts(css(".plate tbody tr:has(.balloon)"))[0]
+    == "1 In at West gate → Packhouse Road 87 m east Gala, on the left 2 22"
+  expect tab.is_disabled("Undo")
+}

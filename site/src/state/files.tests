@@ -92,3 +92,26 @@ test "however a plan is replaced, and its steps to undo are lost, it can be reop
   choose(tab, "Reopen the last plan")
   expect tab.stored(:local, "plan") == before
 }
+
+test "a plan that was saved with blank names opens with names, wherever it was kept" {
+  tab = open_small()
+  match each(0..4) {
+    0 => open_text(tab, steps.nameless_plan)
+    1 => tab.store(:local, "plan", steps.nameless_plan)
+    2 => {
+      tab.store(:local, "plan", steps.nameless_plan, is_heard: false)
+      tab.reload()
+    }
+    else => {
+      tab.store(:local, "last-plan", steps.nameless_plan)
+      choose(tab, "Reopen the last plan")
+    }
+  }
+
+  expect balance(tab) == "5 placed + 3 aboard = 8" and tab.value("Orchard's name") == ""
+  tab.click("Driver's sheet")
+  expect tab.texts(css(".plate tbody tr:has(.balloon)")) == [
+    "1 In at Gate 1 → Track 2 200 m east Block 1, on the left 2 6",
+    "2 Track 2 200 m east → Track 1 200 m north Block 1, on the left 3 3",
+  ]
+}

@@ -1,4 +1,4 @@
-import test_tabs { css }
+import test_tabs { BrowserTab, css }
 import ./steps { balance, click_at, has_drop, open_small }
 
 with test_tabs
@@ -77,16 +77,7 @@ test "a drop can be dragged straight after typing a number" {
 
 type Departure = print | click_map | tap_map | tap_sheet | drag_by_mouse | drag_by_finger
 
-test "a number that's typed is kept, however its field is left" {
-  (piece, field, saved) = each(
-    (Point(80, 360), "Buffer in meters", `"buffer":70`),
-    (Point(150, 200), "Hives ordered", `"order":70`),
-    (Point(700, 500), "Pallets in the load", `"load":70`),
-  )
-  tab = open_small()
-  click_at(tab, piece)
-  tab.type(field, "70")
-  departure = Departure.all[each(0..Departure.all.size)]
+fn leave_field(tab: BrowserTab, departure: Departure) {
   match departure {
     :print => tab.set_printing(true)
     :click_map => click_at(tab, Point(450, 300))
@@ -99,7 +90,108 @@ test "a number that's typed is kept, however its field is left" {
       tab.finger_up()
     }
   }
+}
 
+test "a number that's typed is kept, however its field is left" {
+  (piece, field, saved) = each(
+    (Point(80, 360), "Buffer in meters", `"buffer":70`),
+    (Point(150, 200), "Hives ordered", `"order":70`),
+    (Point(700, 500), "Pallets in the load", `"load":70`),
+  )
+  tab = open_small()
+  click_at(tab, piece)
+  tab.type(field, "70")
+  departure = Departure.all[each(0..Departure.all.size)]
+  leave_field(tab, departure)
   expect (tab.stored(:local, "plan") else "").contains(saved)
   if departure is :drag_by_mouse | :drag_by_finger { expect tab.count(css(".drop")) == 1 }
+}
+
+// On the way to being blank, the name is each of its own beginnings.
+fn erase_name(tab: BrowserTab) {
+  tab.press_in("Name", "end")
+  for _ in tab.value("Name").chars { tab.press("backspace") }
+
+  expect tab.value("Name") == ""
+}
+
+test "while a piece's Name field is blank, the piece is shown and saved as it was" {
+  // The N key selects these in turn.
+  (presses, name) = each((1, "Front"), (4, "Apples"), (6, "West gate"), (7, "Cottage"))
+  blank = each("", "  ", "\u{a0}\u{3000}")
+  tab = open_small()
+  for _ in 0..presses { tab.press("n") }
+
+  (shown, saved) = (tab.texts(css("#map text, .order")), tab.stored(:local, "plan"))
+  tab.type("Name", "Envy")
+  tab.type("Name", blank)
+  expect tab.value("Name") == blank
+  expect tab.texts(css("#map text, .order")) == shown and tab.stored(:local, "plan") == saved
+  tab.press(each("tab", "enter"))
+  expect tab.value("Name") == name and tab.is_disabled("Undo")
+}
+
+test "a name that's left blank is as it was, however its field is left" {
+  tab = open_small()
+  click_at(tab, Point(150, 200))
+  erase_name(tab)
+  departure = Departure.all[each(0..Departure.all.size)]
+  leave_field(tab, departure)
+  tab.set_printing(false)
+  expect tab.texts(css(".plaque-name")) == ["Apples", "Pears"]
+  if departure is :drag_by_mouse | :drag_by_finger { tab.click("Undo") }
+  expect tab.is_disabled("Undo")
+}
+
+test "a name that's blank when its field is taken away is as it was" {
+  tab = open_small()
+  tab.click(css(".order", showing: "Apples"))
+  erase_name(tab)
+  match each(0..3) {
+    0 => tab.press("escape")
+    1 => tab.reload()
+    else => test_tabs.open_tab("/").type("Foraging range", "100")
+  }
+
+  expect not tab.is_visible("Name") and tab.is_disabled("Undo")
+  tab.click(css(".order", showing: "Apples"))
+  expect tab.value("Name") == "Apples"
+}
+
+test "a name that's left blank doesn't take back an earlier renaming, or the step to redo it" {
+  tab = open_small()
+  tab.press("n")
+  tab.type("Name", "Lane")
+  tab.press(each("enter", "tab", "escape"))
+  if not tab.is_visible("Name") { tab.press("n") }
+  erase_name(tab)
+  tab.press("tab")
+  expect tab.value("Name") == "Lane"
+  tab.click("Undo")
+  tab.press("n")
+  erase_name(tab)
+  tab.press("tab")
+  expect tab.value("Name") == "Front" and tab.is_disabled("Undo")
+  tab.click("Redo")
+  expect tab.texts(css(".track-name")) == ["Lane", "Middle", "Back"]
+}
+
+test "a name that's deleted a letter at a time comes back whole, and a new one is one step to undo" {
+  tab = test_tabs.open_tab("/")
+  (gala, fuji) = (Point(100, 120), Point(450, 100))
+  click_at(tab, gala)
+  erase_name(tab)
+  for _ in 0..2 { tab.press("space") }
+
+  click_at(tab, fuji)
+  expect tab.texts(css(".plaque-name"))[..2] == ["Gala", "Fuji"] and tab.is_disabled("Undo")
+  tab.reload()
+  click_at(tab, gala)
+  expect tab.value("Name") == "Gala"
+  erase_name(tab)
+  tab.type("Name", "Envy")
+  click_at(tab, fuji)
+  expect tab.texts(css(".plaque-name"))[..2] == ["Envy", "Fuji"]
+  tab.click("Undo")
+  expect tab.texts(css(".plaque-name"))[..2] == ["Gala", "Fuji"] and tab.is_disabled("Undo")
 }

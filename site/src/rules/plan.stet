@@ -1,6 +1,7 @@
 // The plan for one night: an orchard, a load of pallets, and where they go.
 import ./access { Obstacle, is_allowed }
 import ./geometry { Point }
+import ./names
 import ./orchard { Orchard, track_edge }
 
 // More than the largest truck carries.
@@ -28,6 +29,8 @@ pub type Plan {
   claim every at, _ in @drops {
     every track in @orchard.tracks { not track.is_within(track_edge, at) }
   }
+  // The map, the reports, the driver's directions and the saved plan all take their names from here.
+  claim names.is_named(@orchard)
 
 // These are the numbers that the contractor types in, which no work on the map should change.
 pub spec fn has_same_settings(a: Plan, b: Plan) -> Bool {

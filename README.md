@@ -27,6 +27,7 @@ These hold for every call that returns. That nothing panics or hangs is only tes
 - **A drop is accepted just when it's beside a track that's connected to a gate, not on any track, and outside every buffer,** provided the truck has the pallets. A drop that's refused changes nothing. "Connected" means by any chain of tracks that meet. Measuring whether two tracks meet, or how close a drop or a gate is to one, is only tested.
 - When the orchard is redrawn, just the drops that it no longer allows go back on the truck.
 - Setting down, picking up, moving and redrawing leave the load, the foraging range and the hives per pallet alone.
+- **No block, track, gate or house has a blank name,** in any plan that the page can hold, and so in none that it saves.
 - A plan that's saved and read back is accepted, and is the same plan. That the page saves each change, and gets the text to and from storage or a file, is only tested.
 - The rain report lists just the drops with no all-gravel way to a gate, once each. Moving them all puts each drop's pallets where its arrow points, which is beside such gravel, and changes nothing else.
 - A stranded drop goes to the nearest safe drop or free spot on gravel that serves the same block, or else to the nearest of any. It has nowhere to go only if the gravel that a truck can reach has no drop and no spot. Laying the spots out along a track, clear of wheels, is only tested.
@@ -41,6 +42,7 @@ These hold for every call that returns. That nothing panics or hangs is only tes
 - **Switching the rain on and off never moves anything.** The compiler checks that the function behind the switch and its key never saves the plan, as every edit does. That doesn't cover the code around it, so page tests switch the rain both ways on randomly drawn orchards, in the middle of drags, and with a shape half drawn.
 - The driver's directions. A test follows them on randomly drawn orchards. Each drive has to start where the last ended, keep to the named tracks with the stated bearings and distances, leave out no turning, and end with its drop on the stated side. The round has to start and end at a gate, and take the public road only between tracks that don't join. That it's short is tested by examples.
 - All that the page draws and prints, including that it shows the proved figures and arrows. Page tests compare these with answers that were worked out by hand for a small orchard.
+- Which name a piece gets in place of a blank one, and that a plan that was saved with blank names opens with all its drops.
 - Dragging, drawing, snapping, the keys and undo.
 
 ## What the brief left open
@@ -52,6 +54,8 @@ The owner has settled these.
 - The browser keeps two plans: the one that's open, and the one that was last replaced. Others go in files. The steps to undo, a half-drawn shape and a number that hasn't been entered are lost at a reload.
 - A stranded drop moves to the nearest place, even if another would keep more coverage.
 - "Nowhere to move them" means that there's no safe drop and no spot, on any gravel that a truck can reach in the rain. The page doesn't look for scraps of legal ground away from its spots.
+- A name is blank if it's empty or only white space. While its Name field is blank, and if that's left blank, a piece has the name that it had before the typing began, and there's no new step to undo. Printing counts as leaving the field, and so does Enter. The orchard's own title may be blank.
+- A plan that was saved with blank names still opens. Each of them, in the order drawn, becomes its kind and the lowest number from 1 that gives a name that no other piece of that kind has, such as "Track 2".
 - When two or more drops can be moved, the rain report gives their net figure, which is just the change that *Move all to gravel* makes to the count of covered trees. It says that their bees overlap just when that isn't the sum of the single figures.
 - The driver's plate has a key to gravel, dirt, the route, a drop, a gate and a buffer. Its tracks' names are at least as large as its gates', with no line through them.
 - Every drop on the map shows its number of pallets, even if that's 1.

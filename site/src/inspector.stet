@@ -1,6 +1,7 @@
 // The strip above the map, which explains the tool or changes the selected piece.
 import icons { Icon }
 import ./rules/geometry { Point }
+import ./rules/names { Name }
 import ./rules/orchard { Surface }
 import ./rules/pieces { Feature }
 import ./rules/tally
@@ -75,16 +76,7 @@ view FeatureFields(feature: Feature) {
   name = feature.name_in(document.current.orchard) else return
 
   <h2>{kind(feature)}</h2>
-  <input
-    class="name"
-    aria-label="Name"
-    maxlength="24"
-    value={name}
-    on.input={document.adjust(
-      it => it.change_orchard(orchard => feature.rename(edit orchard, value))
-    )}
-    on.change={document.finish_adjusting()}
-  />
+  <NameField feature={feature} name={name}/>
   match feature {
     :block(index) => <OrderField index={index}/>
     :track(index) => <SurfaceField index={index}/>
@@ -101,6 +93,40 @@ table kind(feature: Feature) -> Str {
   :track(_) => "Track"
   :gate(_)  => "Gate"
   :house(_) => "House"
+}
+
+// The piece takes each name as it's typed. While the field is blank, the piece has the name that it
+// had before, so nothing is left to put right if the field is taken away.
+view NameField(feature: Feature, name: Name) {
+  var typed: Text? = none
+  var name_before: Name = name
+
+  fn type_in(text: Str) {
+    if @typed is none {
+      // A field that was taken away never ended its step.
+      document.finish_adjusting()
+      @name_before = name
+    }
+
+    @typed = text
+    next = Name.of(text) else @name_before
+    document.adjust(it => it.change_orchard(orchard => feature.rename(edit orchard, next)))
+  }
+
+  fn finish() {
+    @typed = none
+    document.finish_adjusting()
+  }
+
+  <input
+    class="name"
+    aria-label="Name"
+    maxlength="24"
+    value={@typed else name}
+    on.input={type_in(value)}
+    on.change={finish()}
+    on.blur={finish()}
+  />
 }
 
 view OrderField(index: Size) {

@@ -1,5 +1,6 @@
 // The things on the map that can be picked out.
 import ./geometry { Meters, Point }
+import ./names { Name }
 import ./orchard { Orchard }
 import ./outline
 import ./plan { Plan, has_same_settings }
@@ -54,7 +55,7 @@ pub fn Feature.name_in(self, orchard: Orchard) -> Text? {
   }
 }
 
-pub fn Feature.rename(self, edit orchard: Orchard, name: Str) {
+pub fn Feature.rename(self, edit orchard: Orchard, name: Name) {
   match self {
     :block(i) => orchard.blocks[i].name = name
     :track(i) => orchard.tracks[i].name = name

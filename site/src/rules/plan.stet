@@ -29,7 +29,7 @@ pub type Plan {
   claim every at, _ in @drops {
     every track in @orchard.tracks { not track.is_within(track_edge, at) }
   }
-  // The map, the reports, the driver's directions and the saved plan all take their names from here.
+  // No name is blank. The map, the reports, the sheet and what's saved all take theirs from here.
   claim names.is_named(@orchard)
 
 // These are the numbers that the contractor types in, which no work on the map should change.
@@ -38,6 +38,8 @@ pub spec fn has_same_settings(a: Plan, b: Plan) -> Bool {
 }
 
 pub fn Plan.new(take orchard: Orchard, load: Pallets) -> Plan {
+  proved require names.is_named(orchard)
+
   Plan { orchard, load, aboard: load }
 }
 
@@ -122,6 +124,7 @@ pub fn Plan.set_load(edit self, load: Pallets) {
 
 // Replaces the orchard. The drops that the new one doesn't allow go back on the truck.
 pub fn Plan.redraw(edit self, take orchard: Orchard) {
+  proved require names.is_named(orchard)
   claim identical(self, Plan { ..old self, orchard: old orchard, drops: @drops, aboard: @aboard })
   claim every at: Point {
     @pallets_at(at) == if is_allowed(@orchard, at) { (old self).pallets_at(at) } else { 0 }

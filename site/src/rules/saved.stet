@@ -1,6 +1,7 @@
 // A plan as it's kept in the browser or in a file, where anyone could have changed it.
 import json { Json }
 import ./geometry { Point }
+import ./names
 import ./orchard { Orchard }
 import ./plan { HivesPerPallet, Pallets, Plan, Range }
 
@@ -43,7 +44,7 @@ fn on_tracks(orchard: Orchard, drops: [SavedDrop]) -> Int {
 }
 
 // Sets each drop down afresh, so this fails if the saved plan breaks a rule. Pallets that it has on
-// a track stay on the truck.
+// a track stay on the truck, and its blank names are filled in.
 pub fn SavedPlan.restore(self) -> Plan {
   // A plan that was saved is never refused, and comes back the same.
   claim every original: Plan {
@@ -57,8 +58,12 @@ pub fn SavedPlan.restore(self) -> Plan {
   }
 
   proof maps_go_by_entries()
-  var plan = Plan(@orchard, @load)
+  var plan = @with_all_aboard()
   (plan.hives_per_pallet, plan.range) = (@hives_per_pallet, @range)
+  prove every original: Plan {
+    if is_record_of(self, original) { identical(plan.orchard, original.orchard) }
+  }
+
   for done, drop in @drops {
     invariant every original: Plan {
       if is_record_of(self, original) {
@@ -90,6 +95,9 @@ pub fn SavedPlan.restore(self) -> Plan {
 
   plan
 }
+
+// This is kept out of `restore`, since a Plan's rules may not rest on `maps_go_by_entries`.
+fn SavedPlan.with_all_aboard(self) -> Plan { Plan(names.fill_blanks(@orchard), @load) }
 
 // Reads a plan from JSON, if it's one that can be restored.
 pub fn parse(text: Str) -> SavedPlan? {

@@ -1,3 +1,5 @@
+import ./drawn { drawn_plan }
+
 const file = `{"orchard":{"name":"Quince Hill","blocks":[],`
   + `"tracks":[{"name":"Lane","surface":"dirt","points":[{"x":0,"y":50},{"x":300,"y":50}]}],`
   + `"gates":[{"name":"Gate","at":{"x":0,"y":50}}],"houses":[]},`
@@ -26,4 +28,15 @@ test "a file is refused if it has part of a pallet, too many, or a drop that bre
 
 test "a place that a file lists twice gets the pallets of both" {
   expect opened(file.replace(`"x":200`, `"x":100`)).drops.values() == [5]
+}
+
+test "any drawn plan that was saved with blank names opens with all its drops" (seed: u32) {
+  plan = drawn_plan(seed)
+  var older = SavedPlan(plan)
+  for edit track in older.orchard.tracks { track.name = "" }
+  for edit gate in older.orchard.gates { gate.name = " " }
+  for edit house in older.orchard.houses { house.name = "\t" }
+
+  // The drawing tools number each kind from 1 too.
+  expect opened(json.encode(older)) == plan
 }

@@ -19,14 +19,16 @@ pub var current = stored_plan()
 
 var history = undo.History<Plan>.new(max_steps: 200)
 
-// Whether a slider or a text field is partway through a change, all of which is one step to undo.
-var is_adjusting = false
+// The plan from before a slider or a text field began its change, all of which is one step to undo.
+// The step isn't recorded until it's over, since it may end where it began.
+var before_adjusting: Plan? = none
+live is_adjusted = @before_adjusting is some(before) and before != @current
 
 // How many times the plan has been swapped for another, as by Undo.
 pub var jumps = 0
 
-pub live can_undo = @history.can_undo()
-pub live can_redo = @history.can_redo()
+pub live can_undo = @is_adjusted or @history.can_undo()
+pub live can_redo = not @is_adjusted and @history.can_redo()
 
 task explain_at_start { explain_stored_plan() }
 
@@ -68,7 +70,7 @@ pub fn change_orchard(make_change: fn(edit Orchard)) {
 }
 
 fn commit(take next: Plan) {
-  @is_adjusting = false
+  finish_adjusting()
   if next == @current { return }
   @history.record(@current)
   @current = next
@@ -77,13 +79,14 @@ fn commit(take next: Plan) {
 
 // Makes one of a run of small changes, which lasts until `finish_adjusting`.
 pub fn adjust(make_change: fn(edit Plan)) {
-  if not @is_adjusting { @history.record(@current) }
-  @is_adjusting = true
+  if @before_adjusting is none { @before_adjusting = @current }
   make_change(edit @current)
   save()
 }
 
-pub fn finish_adjusting() { @is_adjusting = false }
+pub fn finish_adjusting() {
+  if @before_adjusting.take() is some(before) and before != @current { @history.record(before) }
+}
 
 pub fn replace_with(next: Plan) {
   commit(next)
@@ -91,19 +94,18 @@ pub fn replace_with(next: Plan) {
 }
 
 pub fn step_back() {
+  finish_adjusting()
   if @history.undo(edit @current) { save() }
   note_jump()
 }
 
 pub fn step_forward() {
+  finish_adjusting()
   if @history.redo(edit @current) { save() }
   note_jump()
 }
 
-fn note_jump() {
-  @is_adjusting = false
-  @jumps += 1
-}
+fn note_jump() { @jumps += 1 }
 
 fn save() { @slot.set(SavedPlan(@current)) }
 
@@ -114,6 +116,7 @@ fn stored_plan() -> Plan {
 // Another tab has saved. The history goes, or Undo would erase that tab's work.
 fn read_again() {
   note_jump()
+  @before_adjusting = none
   @history.clear()
   @current = stored_plan()
   explain_stored_plan()

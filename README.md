@@ -31,7 +31,7 @@ These hold for every call that returns. That nothing panics or hangs is only tes
 - A plan that's saved and read back is accepted, and is the same plan. That the page saves each change, and gets the text to and from storage or a file, is only tested.
 - The rain report lists just the drops with no all-gravel way to a gate, once each. Moving them all puts each drop's pallets where its arrow points, which is beside such gravel, and changes nothing else.
 - A stranded drop goes to the nearest safe drop or free spot on gravel that serves the same block, or else to the nearest of any. It has nowhere to go only if the gravel that a truck can reach has no drop and no spot. Laying the spots out along a track, clear of wheels, is only tested.
-- The trees that moving to gravel gives up are just those with bees before and none after. The coverage after is the coverage before, less those, plus those gained. The cost of one move alone is the change that it makes to the count of covered trees, and the orders that are listed are just those whose hives change.
+- The trees that moving to gravel gives up are just those with bees before and none after. The coverage after is the coverage before, less those, plus those gained. The figure for one move alone, or for all of them together, is the change that this makes to the count of covered trees, and the orders that are listed are just those whose hives change.
 - A drop counts toward the nearest block within 50 m, or the later drawn of two that are as near. Each block's tally is the hives of just those drops, and no pallet is lost or counted twice. Measuring the distance to a block is only tested.
 - Filling the orders takes nothing from a drop, adds nothing to a filled block, and in the rain adds nothing where it would be stranded. It gives no block a pallet more than it needs, and leaves pallets aboard only if no short block has a free spot. Which block and spot come first is only tested.
 - A tree counts as bare just when no drop's bees reach it, and a percentage is rounded down, so it's never 100% with a tree left out. The formula for reach, and where the trees are, is only tested.

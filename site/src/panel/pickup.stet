@@ -37,26 +37,37 @@ pub view Pickup() {
 view Stranded() {
   live moves = weather.rescue.moves
   live pallets = @moves.sum(move => Int(survey.plan.pallets_at(move.from)))
+  live gains = @moves.map(move => tradeoff.gain_from(move, survey.trees, survey.plan))
+  live movable = @moves.count(move => move.to is not none)
 
   <p id="stranded">
     "{words.pallets(@pallets)} at {@moves.size.with_noun("drop", "drops")} would be stranded."
   </p>
   <ul>
-    for i, move in @moves key move.from { <StrandedDrop letter={words.letter(i)} move={move}/> }
+    for i, move in @moves key move.from {
+      <StrandedDrop letter={words.letter(i)} move={move} gain={@gains[i]}/>
+    }
   </ul>
-  if @moves.all(move => move.to is none) {
+  if @movable == 0 {
     <p id="cost">
       "There's no room beside gravel that leads to a gate, so there's nowhere to move them."
     </p>
   } else {
+    if @movable >= 2 {
+      <Together moves={@movable} sum_of_singles={@gains.sum()}/>
+    }
     <Cost/>
-    <button on.click={document.replace_with(rain.rescue(document.current).after)}>
+    // While something is held, the figures are for a plan that doesn't exist yet.
+    <button
+      disabled={survey.plan != document.current}
+      on.click={document.replace_with(rain.rescue(document.current).after)}
+    >
       "Move all to gravel"
     </button>
   }
 }
 
-view StrandedDrop(letter: Str, move: Move) {
+view StrandedDrop(letter: Str, move: Move, gain: Int) {
   live plan = survey.plan
 
   <li>
@@ -66,7 +77,7 @@ view StrandedDrop(letter: Str, move: Move) {
         "{words.pallets(@plan.pallets_at(move.from))} · {tally.name_of_block_served(@plan.orchard.blocks, move.from)}"
       </b>
       if move.to is not none {
-        <small>{effect(tradeoff.gain_from(move, survey.trees, @plan))}</small>
+        <small>{effect(gain)}</small>
       }
     </div>
     if move.to is some(to) {
@@ -84,6 +95,22 @@ view StrandedDrop(letter: Str, move: Move) {
 fn effect(gain: Int) -> Text {
   if gain == 0 { return "This move alone costs no coverage" }
   "This move alone {if gain < 0 { "costs" } else { "gains" }} {words.trees(gain.abs())}"
+}
+
+view Together(moves: Int, sum_of_singles: Int) {
+  live gain = weather.cost.net_gain()
+
+  <p id="together">
+    "Together, the {moves} moves {joint_effect(@gain)}."
+    if @gain != sum_of_singles {
+      " Their bees overlap, so the single moves don't add up to this."
+    }
+  </p>
+}
+
+fn joint_effect(gain: Int) -> Text {
+  if gain == 0 { return "cost no coverage" }
+  "{if gain < 0 { "cost" } else { "gain" }} {words.trees(gain.abs())}"
 }
 
 view Cost() {

@@ -1,4 +1,6 @@
-import test_tabs { css }
+import test_tabs { BrowserTab, css }
+import ../rules/drawn { drawn_plan }
+import ../rules/fixtures
 import ../rules/geometry { Point }
 import ../rules/orchard { Gate }
 import ../steps { balance, has_drop, open_small }
@@ -59,7 +61,7 @@ test "an orchard whose gate is on dirt has nowhere to move to" {
   tab.click("Rain at pickup")
   expect tab.texts(css("#stranded")) == ["4 pallets at 3 drops would be stranded."]
   expect tab.has_text(css("#cost"), "nowhere to move them")
-    and tab.count(css(".raining button")) == 0
+    and tab.count(css(".raining button, #together")) == 0
 }
 
 test "the trees that a move reaches are set against those that it gives up" {
@@ -88,4 +90,70 @@ test "each drop ends up where its own arrow points, whether it's moved alone or 
 
   expect has_drop(tab, Point(300, 284)) and balance(tab) == "3 placed + 3 aboard = 6"
   expect tab.texts(css(".drop[transform='translate(600 316)']")) == ["2"]
+}
+
+const overlap = " Their bees overlap, so the single moves don't add up to this."
+
+expect [1, 0, -1200].map(gain => joint_effect(gain))
+  == ["gain 1 tree", "cost no coverage", "cost 1,200 trees"]
+
+test "the sample's moves cost more together than singly, and the panel says why" {
+  tab = test_tabs.open_tab("/")
+  tab.click("Rain at pickup")
+  expect tab.texts(css(".raining li small"))
+    == ["gains 17", "gains 25", "costs 257", "costs 127"].map(it => "This move alone {it} trees")
+  expect tab.texts(css("#together")) == ["Together, the 4 moves cost 634 trees.{overlap}"]
+  expect covered(tab) == 1764
+  tab.click("Move all to gravel")
+  expect covered(tab) == 1130
+}
+
+test "one move has no figure together, and moves that add up have no word of overlap" {
+  tab = steps.open_stored(steps.nameless_plan)
+  tab.click("Rain at pickup")
+  expect tab.texts(css(".raining li small")) == ["This move alone costs 111 trees"]
+  expect tab.count(css("#together")) == 0
+  tab.click(css(".order"))
+  for button in ["Delete", "Pallet"] { tab.click(button) }
+
+  steps.click_at(tab, Point(416, 200))
+  expect tab.texts(css("#together")) == ["Together, the 2 moves cost no coverage."]
+}
+
+test "on a drawn orchard, the figure together is what moving them all does" {
+  var plan = drawn_plan(u32(each(0..24)))
+  plan.change_orchard(
+    it => it.blocks.push(fixtures.rectangle("Apples", Point(150, 100), Point(750, 500), 40))
+  )
+  tab = steps.open_plan(plan)
+  tab.click("Rain at pickup")
+  (singles, together) = (tab.texts(css(".raining li small")), tab.texts(css("#together")))
+  expect together.is_empty() == (singles.size < 2)
+  said = together.first() else return
+  expect said.starts_with("Together, the {singles.size} moves ")
+  expect said.ends_with(overlap) == (gain_in(said) != singles.sum(single => gain_in(single)))
+  before = covered(tab)
+  tab.click("Move all to gravel")
+  expect covered(tab) - before == gain_in(said)
+}
+
+test "the moves can't all be made while the figures are for a drop that's still held" {
+  tab = open_small(drops)
+  for key in ["r", "n", "n", "m", "alt+right"] { tab.press(key) }
+
+  expect tab.is_disabled("Move all to gravel")
+  tab.press(each("escape", "alt+enter"))
+  expect tab.is_enabled("Move all to gravel")
+}
+
+fn numbers_in(text: Str) -> List<Int> {
+  text.replace(",", "").split(' ').list().filter_map(word => word.to_int())
+}
+
+fn covered(tab: BrowserTab) -> Int { numbers_in(tab.texts(css("#coverage"))[0])[0] }
+
+fn gain_in(sentence: Str) -> Int {
+  if sentence.contains("no coverage") { return 0 }
+  trees = numbers_in(sentence).last() else panic("the sentence has no figure")
+  if sentence.contains("gain") { trees } else { -trees }
 }

@@ -12,6 +12,8 @@ pub data OrderChange { block: Text, before: Int, after: Int, order: Int }
 
 pub data Tradeoff { lost: List<Tree>, gained: Size, covered_after: Size, orders: List<OrderChange> }
 
+pub fn Tradeoff.net_gain(self) -> Int { @gained - @lost.size }
+
 spec fn describes(change: OrderChange, before: Plan, after: Plan, index: Int) -> Bool {
   block = before.orchard.blocks.get(index) else return false
   change.block == block.name
@@ -32,6 +34,8 @@ pub fn compare(trees: [Tree], before: Plan, after: Plan) -> Tradeoff {
   claim result.lost == trees.filter(tree => has_bees(before, tree) and not has_bees(after, tree))
   claim result.gained == trees.count(tree => has_bees(after, tree) and not has_bees(before, tree))
   claim result.covered_after == trees.count(tree => has_bees(after, tree))
+  claim result.net_gain()
+    == trees.count(tree => has_bees(after, tree)) - trees.count(tree => has_bees(before, tree))
 
   // The figures that the panel shows side by side add up.
   claim result.covered_after

@@ -13,6 +13,10 @@ test "the page opens on the sample orchard" {
   ]
 }
 
+test "every drop shows its number of pallets, even if that's 1" {
+  expect open_tab("/").texts(css(".drop .count")) == ["2", "2", "2", "2", "2", "2", "2", "2", "1"]
+}
+
 test "both screens fit a phone, and the map has room" {
   tab = open_tab("/")
   tab.resize(390, 800)

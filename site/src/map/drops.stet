@@ -4,15 +4,15 @@ import ../rules/geometry { Point }
 import ../rules/plan { Plan }
 import ./paths
 
-// A pallet seen from above, centered on the origin. A stack of them shows its number.
-pub view Pallet(count: Int = 1) {
-  if count > 1 {
+// A pallet seen from above, centered on the origin. It has no count until it's at a drop.
+pub view Pallet(count: Int? = none) {
+  if count is some(pallets) and pallets > 1 {
     <rect class="boards" x="-7" y="-7" width="20" height="20" rx="2.5"/>
   }
   <rect class="boards" x="-10" y="-10" width="20" height="20" rx="2.5"/>
   <rect class="hives" x="-8" y="-8" width="16" height="16" rx="1"/>
-  if count > 1 {
-    <text class="count" class.long={count > 9}>"{count}"</text>
+  if count is some(pallets) {
+    <text class="count" class.long={pallets > 9}>"{pallets}"</text>
   } else {
     <path class="gaps" d="M0 -8V8M-8 0H8"/>
   }

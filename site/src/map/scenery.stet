@@ -59,6 +59,12 @@ pub view Tracks(orchard: Orchard, weather: Weather, children: view()) {
   }
 }
 
+// A short length of track through the origin, for a key.
+pub view TrackSwatch(surface: Surface) {
+  <path class="track-edge {surface.name}" d="M-16 0H16"/>
+  <path class="track {surface.name}" d="M-16 0H16"/>
+}
+
 view TrackName(track: Track, weather: Weather, is_connected: Bool) {
   longest = track.segments().max_by(it => it.from.squared_distance(it.to)) else return
   upright = paths.heading(longest) + if longest.to.x < longest.from.x { 180.0 } else { 0.0 }
@@ -90,7 +96,7 @@ pub view Landmarks(orchard: Orchard) {
 
 view HouseMark(house: House) {
   <g class="house" transform={paths.move_to(house.at)}>
-    <circle class="buffer" r={house.buffer}/>
+    <BufferRing radius={house.buffer}/>
     <path class="walls" d="M-9 -1V10H9V-1M-2.5 10V3H2.5V10"/>
     <path class="roof" d="M-13 -1L0 -12L13 -1Z"/>
     <text class="caption" y="25">{house.name}</text>
@@ -98,17 +104,23 @@ view HouseMark(house: House) {
   </g>
 }
 
+pub view BufferRing(radius: Int) { <circle class="buffer" r={radius}/> }
+
 view GateMark(gate: Gate, heading: F64) {
   // The name is kept on the map, though gates tend to be at its edges.
   live name_x = Int(gate.at.x).clamp(34, map_width - 34) - gate.at.x
   live name_y = if gate.at.y > map_height - 26 { -18 } else { 22 }
 
   <g class="gate" transform={paths.move_to(gate.at)}>
-    <g transform="rotate({heading})">
-      <path class="walls" d="M-3 -9H3V9H-3ZL3 9M3 -9L-3 9"/>
-      <path class="posts" d="M0 -10v.01M0 10v.01"/>
-    </g>
+    <GateBars heading={heading}/>
     <text class="caption" x={@name_x} y={@name_y}>{gate.name}</text>
+  </g>
+}
+
+pub view GateBars(heading: F64) {
+  <g transform="rotate({heading})">
+    <path class="walls" d="M-3 -9H3V9H-3ZL3 9M3 -9L-3 9"/>
+    <path class="posts" d="M0 -10v.01M0 10v.01"/>
   </g>
 }
 

@@ -53,22 +53,44 @@ fn label_box(middle: Point) -> List<Segment> {
 view Way(drive: Drive) {
   for i, run in drive.runs key i { <path class="way" d={paths.line(run)}/> }
   if drive.steps().last_where(step => step.length() > 14.0) is some(step) {
-    <path
-      class="arrow"
-      transform="{paths.move_to(step.to)} rotate({paths.heading(step)})"
-      d="M2 0L-13 -4.5V4.5Z"
-    />
+    <Arrowhead at={step.to} heading={paths.heading(step)}/>
   }
+}
+
+view Arrowhead(at: Point, heading: F64) {
+  <path class="arrow" transform="{paths.move_to(at)} rotate({heading})" d="M2 0L-13 -4.5V4.5Z"/>
+}
+
+view Pallet(at: Point) {
+  <path class="pallet" transform={paths.move_to(at)} d="M-7 -7H7V7H-7ZM0 -7V7M-7 0H7"/>
 }
 
 view Callout(number: Int, at: Point, balloon: Point, is_stranded: Bool) {
   <g class="callout">
     <path class="leader" d={paths.line([at, balloon])}/>
-    <path class="pallet" transform={paths.move_to(at)} d="M-7 -7H7V7H-7ZM0 -7V7M-7 0H7"/>
+    <Pallet at={at}/>
     if is_stranded {
       <circle class="wet-ring" cx={balloon.x} cy={balloon.y} r="15"/>
     }
     <circle cx={balloon.x} cy={balloon.y} r="12"/>
     <text x={balloon.x} y={balloon.y}>"{number}"</text>
   </g>
+}
+
+pub view Key() {
+  <ul class="key" aria-label="Key">
+    <KeyEntry label="Gravel"><scenery.TrackSwatch surface={:gravel}/></KeyEntry>
+    <KeyEntry label="Dirt"><scenery.TrackSwatch surface={:dirt}/></KeyEntry>
+    <KeyEntry label="Route">
+      <path class="way" d="M-16 0H12"/>
+      <Arrowhead at={Point(14, 0)} heading={0.0}/>
+    </KeyEntry>
+    <KeyEntry label="Drop"><Pallet at={Point(0, 0)}/></KeyEntry>
+    <KeyEntry label="Gate"><scenery.GateBars heading={90.0}/></KeyEntry>
+    <KeyEntry label="Buffer"><scenery.BufferRing radius={8}/></KeyEntry>
+  </ul>
+}
+
+view KeyEntry(label: Str, children: view()) {
+  <li><svg viewBox="-16 -9 32 18" aria-hidden="true">children()</svg>{label}</li>
 }

@@ -48,6 +48,9 @@ figcaption { margin: 2px 0 0; color: inherit; font-size: 11.5px; font-style: ita
 figcaption b { font-style: normal; }
 p { margin: 0; }
 
+/* The key shares the caption's line where it can, so that it pushes no stop onto another page. */
+.keyed { display: flex; flex-wrap: wrap; align-items: center; justify-content: space-around; gap: 2px 12px; }
+
 .details { display: grid; grid-template-columns: 1.35fr 1fr 1fr; border-top: var(--rule); break-inside: avoid; }
 .notes { display: grid; gap: 4px; align-content: start; padding: 7px 10px; border-inline: var(--rule); }
 

@@ -6,7 +6,7 @@ import ../rules/rain
 import ../rules/route { Route }
 import ../rules/words
 import ../state/survey
-import ./figure { Figure }
+import ./figure { Figure, Key }
 import ./schedule { Schedule }
 
 pub view DriversSheet() {
@@ -32,8 +32,9 @@ view Plate(plan: Plan) {
     </header>
     <figure>
       <Figure route={@route} stranded={@stranded}/>
-      <figcaption>
-        <b>"Fig. 1. "</b>"Location of hive drops, numbered in order of delivery."
+      <figcaption class="keyed">
+        <p><b>"Fig. 1. "</b>"Location of hive drops, numbered in order of delivery."</p>
+        <Key/>
       </figcaption>
     </figure>
     <div class="details">

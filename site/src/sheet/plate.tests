@@ -35,6 +35,17 @@ test "each callout points at its own drop, and the truck is loaded in reverse" {
     and tab.count(css(".plate .hives")) == 2
 }
 
+test "the key names six marks, and draws each as the figure does" {
+  tab = test_tabs.open_tab("/")
+  tab.set_printing(true)
+  expect tab.texts(css(".plate .key li")) == ["Gravel", "Dirt", "Route", "Drop", "Gate", "Buffer"]
+  marks = [".track-edge.gravel", ".track-edge.dirt", ".arrow", ".pallet", ".posts", ".buffer"]
+  for i, mark in marks {
+    expect tab.count(css(".key li:nth-child({i + 1}) {mark}")) == 1
+    expect tab.count(css(".plate figure > svg {mark}")) > 0
+  }
+}
+
 test "a sheet with no stops says so" {
   tab = open_small()
   tab.click("Driver's sheet")

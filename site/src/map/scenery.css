@@ -23,16 +23,8 @@ text { fill: var(--ink); text-anchor: middle; }
 .track.dirt { stroke: var(--dirt); }
 .track.closed { stroke: #6a6d73; }
 .track.closed.dirt { stroke: light-dark(#5d4630, #35261a); }
-.track-name.reversed { fill: #fff; stroke: none; }
-.track-name {
-  font-size: 9px;
-  letter-spacing: 0.04em;
-  dominant-baseline: central;
-  stroke: var(--paper);
-  stroke-width: var(--name-halo, 0);
-  stroke-linejoin: round;
-  paint-order: stroke;
-}
+.track-name { font-size: 9px; letter-spacing: 0.04em; dominant-baseline: central; }
+.track-name.reversed { fill: #fff; }
 
 .buffer { fill: var(--buffer); stroke: var(--alarm); stroke-width: 0.9; stroke-dasharray: 9 3 1.5 3; }
 .walls, .roof { fill: var(--paper); stroke: var(--ink); stroke-width: 1; }

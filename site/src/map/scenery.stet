@@ -35,8 +35,7 @@ pub view Trees(trees: List<Tree>, bare: List<Tree>) {
 }
 
 // All the edges are drawn before any of the surfaces, so that tracks merge where they join.
-// Any children are drawn on the tracks, under their names.
-pub view Tracks(orchard: Orchard, weather: Weather, children: view()) {
+pub view Tracks(orchard: Orchard, weather: Weather, shows_names: Bool = true) {
   live connected = access.connections(orchard, weather)
 
   for i, track in orchard.tracks key i {
@@ -53,9 +52,10 @@ pub view Tracks(orchard: Orchard, weather: Weather, children: view()) {
       }
     }
   }
-  children()
-  for i, track in orchard.tracks key i {
-    <TrackName track={track} weather={weather} is_connected={@connected[i]}/>
+  if shows_names {
+    for i, track in orchard.tracks key i {
+      <TrackName track={track} weather={weather} is_connected={@connected[i]}/>
+    }
   }
 }
 
@@ -67,21 +67,14 @@ pub view TrackSwatch(surface: Surface) {
 
 view TrackName(track: Track, weather: Weather, is_connected: Bool) {
   longest = track.segments().max_by(it => it.from.squared_distance(it.to)) else return
-  upright = paths.heading(longest) + if longest.to.x < longest.from.x { 180.0 } else { 0.0 }
 
   <text
     class="track-name"
     class.reversed={not is_connected}
-    transform="{paths.move_to(longest.point_at(0.5))} rotate({upright})"
+    transform="{paths.move_to(longest.point_at(0.5))} rotate({labels.upright(longest)})"
   >
-    if is_connected { {track.name} } else { "{track.name} · {why_closed(weather, track.surface)}" }
+    {labels.track_text(track, weather, is_connected)}
   </text>
-}
-
-table why_closed(weather: Weather, surface: Surface) -> Str {
-  :dry  | _       => "no gate"
-  :rain | :dirt   => "closed"
-  :rain | :gravel => "cut off"
 }
 
 pub view Landmarks(orchard: Orchard) {
@@ -107,13 +100,11 @@ view HouseMark(house: House) {
 pub view BufferRing(radius: Int) { <circle class="buffer" r={radius}/> }
 
 view GateMark(gate: Gate, heading: F64) {
-  // The name is kept on the map, though gates tend to be at its edges.
-  live name_x = Int(gate.at.x).clamp(34, map_width - 34) - gate.at.x
-  live name_y = if gate.at.y > map_height - 26 { -18 } else { 22 }
+  live name_at = labels.gate_name_place(gate.at)
 
   <g class="gate" transform={paths.move_to(gate.at)}>
     <GateBars heading={heading}/>
-    <text class="caption" x={@name_x} y={@name_y}>{gate.name}</text>
+    <text class="caption" x={@name_at.x - gate.at.x} y={@name_at.y - gate.at.y}>{gate.name}</text>
   </g>
 }
 

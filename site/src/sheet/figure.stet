@@ -7,9 +7,14 @@ import ../rules/outline
 import ../rules/route { Drive, Route }
 import ../state/survey
 import ./callouts
+import ./lettering
 
 pub view Figure(route: Route, stranded: List<Point>) {
-  live balloons = callouts.place(route.stops.map(stop => stop.at), obstacles())
+  live drops = route.stops.map(stop => stop.at)
+  live tracks = survey.orchard.tracks.flat_map(track => track.segments())
+  live captions = caption_boxes()
+  live names = lettering.place(survey.orchard, @drops, @captions)
+  live balloons = callouts.place(@drops, @tracks + @captions + @names.flat_map(it => it.obstacles()))
 
   <svg
     viewBox="0 0 {map_width} {map_height}"
@@ -18,9 +23,8 @@ pub view Figure(route: Route, stranded: List<Point>) {
   >
     <scenery.Blocks orchard={survey.orchard}/>
     <scenery.Trees trees={survey.trees} bare={[]}/>
-    <scenery.Tracks orchard={survey.orchard} weather={:dry}>
-      for i, drive in route.drives key i { <Way drive={drive}/> }
-    </scenery.Tracks>
+    <scenery.Tracks orchard={survey.orchard} weather={:dry} shows_names={false}/>
+    for i, drive in route.drives key i { <Way drive={drive}/> }
     <scenery.Landmarks orchard={survey.orchard}/>
     <scenery.ScaleAndCompass/>
     <scenery.Plaques orchard={survey.orchard} trees={survey.trees} tallies={survey.tallies}/>
@@ -32,21 +36,34 @@ pub view Figure(route: Route, stranded: List<Point>) {
         is_stranded={stranded.has(stop.at)}
       />
     }
+    // These come last, so that no line is drawn through them.
+    for i, name in @names key i {
+      <text class="track-name" transform="{paths.move_to(name.middle)} rotate({name.degrees})">
+        {name.text}
+      </text>
+    }
   </svg>
 }
 
-// What a balloon shouldn't cover: the tracks, and a box around each label.
-fn obstacles() -> List<Segment> {
+// A box around the name of each block, gate and house, which nothing else should cover.
+fn caption_boxes() -> List<Segment> {
   orchard = survey.orchard
-  labeled = labels.plaque_places(orchard, survey.trees).filter_map(place => place)
-    + orchard.gates.map(gate => gate.at.shifted(0.0, 10.0))
-    + orchard.houses.map(house => house.at.shifted(0.0, 10.0))
-  orchard.tracks.flat_map(track => track.segments()) + labeled.flat_map(at => label_box(at))
+  var lines = List<Segment>()
+  for i, place in labels.plaque_places(orchard, survey.trees) {
+    lines += label_box(place else continue, orchard.blocks[i].name)
+  }
+
+  for gate in orchard.gates {
+    lines += label_box(Segment(gate.at, labels.gate_name_place(gate.at)).point_at(0.5), gate.name)
+  }
+
+  lines + orchard.houses.flat_map(house => label_box(house.at.shifted(0.0, 10.0), house.name))
 }
 
-fn label_box(middle: Point) -> List<Segment> {
-  outline.sides(outline.rectangle(middle.shifted(-46.0, -18.0), middle.shifted(46.0, 18.0)))
-    + [Segment(middle.shifted(-46.0, 0.0), middle.shifted(46.0, 0.0))]
+fn label_box(middle: Point, name: Str) -> List<Segment> {
+  half = max(46.0, F64(name.char_count()) * 4.0 + 7.0)
+  outline.sides(outline.rectangle(middle.shifted(-half, -18.0), middle.shifted(half, 18.0)))
+    + [Segment(middle.shifted(-half, 0.0), middle.shifted(half, 0.0))]
 }
 
 // The arrowhead is on the last step that has room for one.

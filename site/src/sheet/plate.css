@@ -14,7 +14,6 @@
   --alarm: #111;
   --buffer: none;
   --tree-size: 1.3px;
-  --name-halo: 4px;
   --rule: 0.5px solid var(--ink);
 
   border: 4px double var(--ink);

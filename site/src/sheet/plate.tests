@@ -1,4 +1,4 @@
-import test_tabs { css }
+import test_tabs { BrowserTab, css }
 import ../rules/geometry { Point }
 import ../steps { open_small }
 
@@ -87,4 +87,40 @@ test "a gate whose name was cleared is still named in the directions" {
   expect tab.texts(css(".plate tbody tr:has(.balloon)"))[0]
     == "1 In at West gate → Packhouse Road 87 m east Gala, on the left 2 22"
   expect tab.is_disabled("Undo")
+}
+
+// How tall a line of words is, given the upright box around it and how far it's turned.
+fn line_height(tab: BrowserTab, target: Str) -> F64 {
+  box = tab.bounding_box(target)
+  turn = (tab.attribute(target, "transform") else "").cut_text("rotate(").1 else "0"
+  angle = (turn.replace(")", "").to_float() else panic("that isn't an angle")).to_radians()
+  (cos, sin) = (angle.cos().abs(), angle.sin().abs())
+  (box.height * cos - box.width * sin) / (cos * cos - sin * sin)
+}
+
+test "the tracks' names are printed as large as a gate's, over every line and clear of other marks" {
+  tab = test_tabs.open_tab("/")
+  tab.set_printing(true)
+  names = tab.texts(css(".track-name"))
+  expect names
+    == ["Packhouse Road", "Mill Lane", "Ridge Track", "Sump Track", "Creek Crossing", "Pump Spur"]
+  gate_height = line_height(tab, css(".caption", text: "West gate"))
+  marks = tab.bounding_boxes(css(".callout > *, .plaque, .caption, .track-name"))
+  for name in names {
+    target = css(".track-name", text: name)
+    expect line_height(tab, target) >= gate_height
+    box = tab.bounding_box(target)
+    expect marks.filter(mark => mark.overlaps(box)) == [box]
+  }
+
+  expect tab.count(css(".track-name ~ :not(.track-name)")) == 0
+}
+
+test "the sample's plate fits on one page, of Letter or A4" {
+  // These are in pixels, inside the margins.
+  (width, height) = each((740, 980), (718, 1046))
+  tab = test_tabs.open_tab("/")
+  tab.resize(width, height)
+  tab.set_printing(true)
+  expect tab.bounding_box(css(".plate")).height <= F64(height)
 }

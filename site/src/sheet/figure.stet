@@ -14,7 +14,8 @@ pub view Figure(route: Route, stranded: List<Point>) {
   live tracks = survey.orchard.tracks.flat_map(track => track.segments())
   live captions = caption_boxes()
   live names = lettering.place(survey.orchard, @drops, @captions)
-  live balloons = callouts.place(@drops, @tracks + @captions + @names.flat_map(it => it.obstacles()))
+  live balloons =
+    callouts.place(@drops, @tracks + @captions + @names.flat_map(it => it.obstacles()))
 
   <svg
     viewBox="0 0 {map_width} {map_height}"

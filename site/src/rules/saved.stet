@@ -1,5 +1,6 @@
 // A plan as it's kept in the browser or in a file, where anyone could have changed it.
 import json { Json }
+import ./access { is_allowed }
 import ./geometry { Point }
 import ./names
 import ./orchard { Orchard }
@@ -90,7 +91,17 @@ pub fn SavedPlan.restore(self) -> Plan {
       }
     }
 
+    prove every original: Plan {
+      if is_record_of(self, original) { is_allowed(plan.orchard, drop.at) }
+    }
+
     if not @orchard.has_track_at(drop.at) { plan.set_down(drop.at, drop.pallets) }
+  }
+
+  prove every original: Plan {
+    if is_record_of(self, original) { identical(plan.drops, original.drops) }
+  } by {
+    prove plan.drops.entry_list() == original.drops.entry_list()
   }
 
   plan

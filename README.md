@@ -59,6 +59,17 @@ The owner has settled these.
 - When two or more drops can be moved, the rain report gives their net figure, which is just the change that *Move all to gravel* makes to the count of covered trees. It says that their bees overlap just when that isn't the sum of the single figures.
 - The driver's plate has a key to gravel, dirt, the route, a drop, a gate and a buffer. Its tracks' names are at least as large as its gates', with no line through them.
 - Every drop on the map shows its number of pallets, even if that's 1.
+- A closed track's name can be read whatever it lies over, and the delivery's Fig. 2 grows for a large load.
+
+They've settled the pickup too.
+
+- Every placed pallet is either collected, whole and just once, or listed as left behind. No trip carries more than the limit, and a wet pickup never drives on dirt. Switching the rain, changing the limit, and viewing or printing a sheet never move a pallet.
+- A dry pickup collects every drop, in the delivery's order. A wet one collects those that aren't stranded, in the order of a delivery to them alone if the dirt tracks weren't there. So it pulls up on gravel even where dirt is nearer, and takes the public road between gravel that only dirt joins.
+- *Pallets per trip* is a whole number from 1 to 200, or empty for no limit, and other numbers are refused with a notice. It's saved with the plan, a change is one step to undo, and no other edit changes it. It's empty on the sample, on an empty map and in older saved plans.
+- Each trip starts empty, takes all that it can at each stop, and ends just when the truck is full or nothing's left. The limit never changes the order. If the truck fills partway through a drop, the next trip starts there, and the drop keeps its number and its one callout.
+- A trip takes the shortest open drive from any gate to its first stop, and from its last stop to any gate.
+- The pickup's plate always balances what's collected and left behind against what's placed. In the rain it lists and marks each stranded drop, by its letter from the rain report.
+- Printing gives the sheet that's showing, or from the map the delivery's. Neither the rain nor the limit changes the delivery's sheet.
 
 The rest are the builder's choices.
 

@@ -9,6 +9,7 @@ pub const max_load = 200
 
 pub type Pallets = Int where 0 <= it <= max_load, "A load is from 0 to 200 pallets."
 pub type HivesPerPallet = Int where 1 <= it <= 8, "A pallet holds from 1 to 8 hives."
+pub type TripLimit = Int where 1 <= it <= max_load, "A trip takes from 1 to 200 whole pallets."
 pub type Range = Int where 30 <= it <= 200
 
 pub type Refusal = blocked(Obstacle) | too_few_aboard | no_such_drop | already_placed(Int)
@@ -20,6 +21,8 @@ pub type Plan {
   pub readonly drops: Map<Point, Pallets> = Map(),
   pub hives_per_pallet: HivesPerPallet = 4,
   pub range: Range = 80,
+  // The most that the truck takes away at once, at pickup. It's none for no limit.
+  pub pallets_per_trip: TripLimit? = none,
 }
   // The pallets that are placed and those on the truck always add up to the load.
   claim @drops.values().sum() + @aboard == @load
@@ -34,7 +37,10 @@ pub type Plan {
 
 // These are the numbers that the contractor types in, which no work on the map should change.
 pub spec fn has_same_settings(a: Plan, b: Plan) -> Bool {
-  a.load == b.load and a.hives_per_pallet == b.hives_per_pallet and a.range == b.range
+  a.load == b.load
+    and a.hives_per_pallet == b.hives_per_pallet
+    and a.range == b.range
+    and a.pallets_per_trip == b.pallets_per_trip
 }
 
 pub fn Plan.new(take orchard: Orchard, load: Pallets) -> Plan {

@@ -4,7 +4,7 @@ import ./access { is_allowed }
 import ./geometry { Point }
 import ./names
 import ./orchard { Orchard }
-import ./plan { HivesPerPallet, Pallets, Plan, Range }
+import ./plan { HivesPerPallet, Pallets, Plan, Range, TripLimit }
 
 pub data SavedDrop { at: Point, pallets: Pallets } where pallets >= 1
 
@@ -13,6 +13,7 @@ pub data SavedPlan is Json {
   load: Pallets,
   hives_per_pallet: HivesPerPallet,
   range: Range,
+  pallets_per_trip: TripLimit? = none,
   drops: List<SavedDrop>,
 }
 
@@ -21,6 +22,7 @@ spec fn is_record_of(saved: SavedPlan, plan: Plan) -> Bool {
   identical(saved.orchard, plan.orchard)
     and (saved.load, saved.hives_per_pallet, saved.range)
       == (plan.load, plan.hives_per_pallet, plan.range)
+    and saved.pallets_per_trip == plan.pallets_per_trip
     and saved.drops.map(drop => drop.at) == plan.drops.keys()
     and saved.drops.map(drop => drop.pallets) == plan.drops.values()
 }
@@ -33,6 +35,7 @@ pub fn SavedPlan.new(plan: Plan) -> SavedPlan {
     load: plan.load,
     hives_per_pallet: plan.hives_per_pallet,
     range: plan.range,
+    pallets_per_trip: plan.pallets_per_trip,
     drops: plan.drops.map((at, pallets) => SavedDrop { at, pallets }),
   }
 }
@@ -61,6 +64,7 @@ pub fn SavedPlan.restore(self) -> Plan {
   proof maps_go_by_entries()
   var plan = @with_all_aboard()
   (plan.hives_per_pallet, plan.range) = (@hives_per_pallet, @range)
+  plan.pallets_per_trip = @pallets_per_trip
   prove every original: Plan {
     if is_record_of(self, original) { identical(plan.orchard, original.orchard) }
   }

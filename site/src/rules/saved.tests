@@ -26,6 +26,21 @@ test "a file is refused if it has part of a pallet, too many, or a drop that bre
   expect parse(file.replace(good, bad)) is none
 }
 
+fn with_limit(limit: Str) -> Text {
+  file.replace(`"drops"`, `"pallets_per_trip":` + limit + `,"drops"`)
+}
+
+test "a file keeps its pallets per trip, and an older one has no limit" {
+  limit = each(1, 5, 200)
+  plan = opened(with_limit("{limit}"))
+  expect plan.pallets_per_trip == limit and json.encode(SavedPlan(plan)) == with_limit("{limit}")
+  expect opened(file).pallets_per_trip is none
+}
+
+test "a file is refused if its pallets per trip isn't a whole number from 1 to 200" {
+  expect parse(with_limit(each("0", "201", "2.5"))) is none
+}
+
 test "a place that a file lists twice gets the pallets of both" {
   expect opened(file.replace(`"x":200`, `"x":100`)).drops.values() == [5]
 }

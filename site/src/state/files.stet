@@ -26,6 +26,7 @@ pub fn reopen_last() {
 pub fn start_empty() {
   var emptied = copy document.current
   emptied.redraw(Orchard {})
+  emptied.pallets_per_trip = none
   replace_plan(emptied, "Started an empty map.")
 }
 

@@ -65,6 +65,16 @@ test "an empty map keeps the hives per pallet and the range" {
   expect (tab.value("Hives per pallet"), tab.value("Foraging range")) == ("6", "30")
 }
 
+test "an empty map and the sample have no limit on a trip, and Undo brings it back" {
+  var limited = small_plan([])
+  limited.pallets_per_trip = 5
+  tab = steps.open_plan(limited)
+  choose(tab, each("Start an empty map", "Open the sample orchard"))
+  expect not (tab.stored(:local, "plan") else "").contains("pallets_per_trip")
+  tab.click("Undo")
+  expect (tab.stored(:local, "plan") else "").contains(`"pallets_per_trip":5`)
+}
+
 test "a plan that the sample replaced can be had back after a reload" {
   tab = open_small([Point(150, 284)])
   choose(tab, "Open the sample orchard")

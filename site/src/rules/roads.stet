@@ -1,7 +1,7 @@
 // The tracks as a graph, for finding the shortest drive between two places.
 import ./access
 import ./geometry { Point, Segment }
-import ./orchard { Orchard, joining_distance }
+import ./orchard { Orchard, Weather, joining_distance }
 
 // The graph's first node stands for the public road, which leads to every gate.
 pub const public_road = 0
@@ -32,11 +32,12 @@ pub type Roads {
   stretches: List<Stretch>,
 }
 
-// Every drop has to be one that the orchard allows.
-pub fn Roads.new(orchard: Orchard, drops: [Point]) -> Roads {
+// It has just the tracks that a truck can get onto in this weather, and every drop has to be beside
+// one of those.
+pub fn Roads.new(orchard: Orchard, weather: Weather, drops: [Point]) -> Roads {
   var roads = Roads {
     nodes: [Node { at: Point(0, 0), track: 0, stretch: 0 }],
-    stretches: stretches(orchard),
+    stretches: stretches(orchard, weather),
   }
 
   roads.join_stretches()
@@ -46,9 +47,9 @@ pub fn Roads.new(orchard: Orchard, drops: [Point]) -> Roads {
   roads
 }
 
-fn stretches(orchard: Orchard) -> List<Stretch> {
+fn stretches(orchard: Orchard, weather: Weather) -> List<Stretch> {
   var found = List<Stretch>()
-  for track, is_connected in access.connections(orchard, :dry) {
+  for track, is_connected in access.connections(orchard, weather) {
     if not is_connected { continue }
     var milepost = 0.0
     for segment in orchard.tracks[track].segments() {

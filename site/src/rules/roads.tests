@@ -2,7 +2,7 @@ import ./fixtures { small_orchard, straight }
 import ./orchard { Gate }
 
 fn drive(orchard: Orchard, from: Point, to: Point) -> F64 {
-  roads = Roads(orchard, [from, to])
+  roads = Roads(orchard, :dry, [from, to])
   roads.ways_from(roads.halts[0]).costs[roads.halts[1]]
 }
 
@@ -30,7 +30,7 @@ test "whatever is sketched, the truck has a way to every drop that's allowed" (
   }
 
   drops = lines.map(line => line.point_at(0.6, right: 16.0))
-  roads = Roads(orchard, drops.filter(at => access.can_reach(orchard, :dry, at)))
+  roads = Roads(orchard, :dry, drops.filter(at => access.can_reach(orchard, :dry, at)))
   ways = roads.ways_from(public_road)
   expect not roads.halts.is_empty()
   expect roads.halts.all(halt => ways.path_to(halt)[0] == public_road)

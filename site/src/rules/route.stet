@@ -1,8 +1,8 @@
 // The driver's round: in at a gate, a stop at each drop, and out again.
 import ./geometry { Bearing, Point, Segment }
-import ./orchard { Orchard, joining_distance }
+import ./orchard { Orchard, Weather, joining_distance }
 import ./plan { Plan }
-import ./roads { Node, Roads, public_road }
+import ./roads { Node, Roads, Ways, public_road }
 import ./tour
 
 // A step that's no longer than this may be a sideways hop between two tracks that nearly touch, so
@@ -46,19 +46,45 @@ pub fn Route.new(plan: Plan) -> Route {
   claim every stop in result.stops { stop.left_aboard >= 0 }
   claim if result.stops.last() is some(last) { last.left_aboard == plan.aboard }
 
+  round = Round(plan.orchard, :dry, plan.drops.keys())
+  Route {
+    stops: count_down(plan, round.stops),
+    drives: round.drives(plan.orchard, List.filled_by(round.stops.size, stop => stop)),
+  }
+}
+
+// Some drops in the order to visit them, and the ways between them.
+pub type Round {
+  pub readonly stops: List<Point>,
+  roads: Roads,
+  // The nodes where the truck pulls up, and last of all the public road.
+  places: List<Size>,
+  // The ways from each of those places.
+  ways: List<Ways>,
+  // The place that each stop is at.
+  order: List<Int>,
+}
+
+// A truck has to be able to reach each drop in this weather.
+pub fn Round.new(orchard: Orchard, weather: Weather, drops: [Point]) -> Round {
+  claim is_permutation(result.stops, drops)
+
   // Sorting makes the route depend on where the drops are, and not on which was made first.
-  drops = plan.drops.keys().sorted_by(at => (at.x, at.y))
-  roads = Roads(plan.orchard, drops)
-  places = List.filled_by(drops.size + 1, i => roads.halts.get(i) else public_road)
+  sorted = drops.sorted_by(at => (at.x, at.y))
+  roads = Roads(orchard, weather, sorted)
+  places = List.filled_by(sorted.size + 1, i => roads.halts.get(i) else public_road)
   ways = places.map(node => roads.ways_from(node))
   order = tour.order(ways.map(from => places.map(node => from.costs[node])))
+  Round { stops: arranged(sorted, order), roads, places, ways, order }
+}
 
-  trip = [Int(drops.size)] + order + [Int(drops.size)]
-  paths = List.filled_by(order.size + 1, i => ways[trip[i]].path_to(places[trip[i + 1]]))
-  Route {
-    stops: count_down(plan, arranged(drops, order)),
-    drives: paths.map(path => Drive.along(path, roads, plan.orchard)),
-  }
+// The shortest drive to each of these stops in turn, in from any gate, and then one out to any
+// gate.
+pub fn Round.drives(self, orchard: Orchard, stops: [Size]) -> List<Drive> {
+  outside = @places.size - 1
+  trip = [outside] + stops.map(stop => @order[stop]) + [outside]
+  paths = List.filled_by(stops.size + 1, i => @ways[trip[i]].path_to(@places[trip[i + 1]]))
+  paths.map(path => Drive.along(path, @roads, orchard))
 }
 
 fn arranged(drops: [Point], order: [Int]) -> List<Point> {
@@ -140,16 +166,20 @@ fn Drive.follow(edit self, name: Str, roads: Roads, from: Node, to: Node, edit p
 
 pub fn Drive.steps(self) -> List<Segment> { @runs.flat_map(run => geometry.segments(run)) }
 
-pub fn Route.meters(self) -> F64 {
-  @drives.flat_map(drive => drive.steps()).sum(step => step.length())
+pub fn length(drives: [Drive]) -> F64 {
+  drives.flat_map(drive => drive.steps()).sum(step => step.length())
 }
 
-// Which side of the truck a stop's drop is on. It's none if the drop is straight ahead, or the
-// truck isn't far enough in to have a heading.
-pub fn Route.side(self, stop: Size) -> Side? {
-  moved = try @drives[..stop + 1].last_where(drive => drive.directions.any(it => not it.is_hop()))
+pub fn Route.meters(self) -> F64 { length(@drives) }
+
+// Which side of the truck a drop is on after these drives. It's none if the drop is straight ahead,
+// or the truck isn't far enough in to have a heading.
+pub fn side_after(drives: [Drive], drop: Point) -> Side? {
+  moved = try drives.last_where(drive => drive.directions.any(it => not it.is_hop()))
   facing = try moved.facing
-  meters_right = F64(facing.rightward(@stops[stop].at)) / facing.length()
+  meters_right = F64(facing.rightward(drop)) / facing.length()
   if meters_right.abs() <= longest_hop { return none }
   if meters_right > 0.0 { :right } else { :left }
 }
+
+pub fn Route.side(self, stop: Size) -> Side? { side_after(@drives[..stop + 1], @stops[stop].at) }

@@ -100,3 +100,24 @@ test "a drop that's just round a bend is on the side that it's on after the bend
 test "a drop that's straight ahead has no side" {
   expect side_at_a_bend(each(Point(800, 500), Point(800, 100)), Point(816, 300)) is none
 }
+
+test "in the rain, the truck pulls up on gravel even where dirt is nearer" {
+  var orchard = small_orchard()
+  orchard.tracks.push(straight("Cut", :dirt, Point(200, 300), Point(200, 100)))
+  (weather, last) = each(
+    (Weather.dry, Direction.follow("Cut", :north, 18.0)),
+    (Weather.rain, Direction.follow("Front", :east, 209.0)),
+  )
+  round = Round(orchard, weather, [Point(209, 282)])
+  expect round.drives(orchard, [0])[0].directions.last() == last
+}
+
+test "a drive to just some of the stops starts and ends at a gate" {
+  orchard = small_orchard()
+  round = Round(orchard, :dry, [Point(250, 284), Point(50, 284), Point(150, 284)])
+  expect round.drives(orchard, [1, 2]).map(drive => drive.directions) == [
+    [:enter("West gate"), :follow("Front", :east, 150.0)],
+    [:follow("Front", :east, 100.0)],
+    [:follow("Front", :west, 250.0), :leave("West gate")],
+  ]
+}

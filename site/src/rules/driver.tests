@@ -1,9 +1,11 @@
 // A driver who has only the orchard and the route, and checks each direction by following it.
 import ./access
 import ./drawn { drawn_plan }
+import ./fixtures { gravel_only }
 import ./geometry { Bearing, Point, Segment }
-import ./orchard { Gate, Orchard, Track }
-import ./plan { Plan }
+import ./orchard { Gate, Orchard, Track, Weather }
+import ./pickup { Pickup }
+import ./plan { Plan, TripLimit }
 import ./route { Drive, Route, Side }
 import ./sample
 
@@ -13,23 +15,28 @@ const beside = 21
 
 fn check_round(plan: Plan) {
   round = Route(plan)
-  expect round.drives.size == round.stops.size + 1
+  sides = List.filled_by(round.stops.size, i => round.side(i))
+  check_drives(round.drives, round.stops.map(stop => stop.at), sides, plan.orchard)
+}
+
+fn check_drives(drives: [Drive], stops: [Point], sides: [Side?], orchard: Orchard) {
+  expect drives.size == stops.size + 1
 
   // This is none while the truck is on the public road.
   var truck: Point? = none
   var headings = List<Segment>()
-  for i, drive in round.drives {
-    follow_drive(edit truck, edit headings, drive, plan.orchard)
-    if round.stops.get(i) is some(stop) {
-      expect truck is some(at) and at.is_within(beside, stop.at)
-      check_side(round.side(i), stop.at, headings, drive)
+  for i, drive in drives {
+    follow_drive(edit truck, edit headings, drive, orchard)
+    if stops.get(i) is some(stop) {
+      expect truck is some(at) and at.is_within(beside, stop)
+      check_side(sides[i], stop, headings, drive)
     }
   }
 
   expect truck is none
 
   // It only goes round by the public road between tracks that don't join.
-  expect entries(round) == networks_used(round, plan.orchard.tracks)
+  expect entries(drives) == networks_used(drives, orchard.tracks)
 }
 
 // The directions and the line that's drawn for them have to tell the same story. `headings` has
@@ -165,14 +172,14 @@ fn heads(step: Segment, straight: Segment, bearing: Bearing) -> Bool {
   F64(progress) >= way.length() / 2.0
 }
 
-fn entries(round: Route) -> Int {
-  round.drives.sum(drive => drive.directions.count(direction => direction is :enter(_)))
+fn entries(drives: [Drive]) -> Int {
+  drives.sum(drive => drive.directions.count(direction => direction is :enter(_)))
 }
 
 // Counts the separate networks of track that the round uses, by giving each one a single gate.
-fn networks_used(round: Route, tracks: [Track]) -> Int {
+fn networks_used(drives: [Drive], tracks: [Track]) -> Int {
   var seen = Orchard { tracks }
-  for run in round.drives.flat_map(drive => drive.runs) {
+  for run in drives.flat_map(drive => drive.runs) {
     track = tracks.find_where(it => it.is_within(1, run[0])) else panic("a run starts on a track")
     if not access.connections(seen, :dry)[track] {
       seen.gates.push(Gate { name: "", at: tracks[track].points[0] })
@@ -185,7 +192,7 @@ fn networks_used(round: Route, tracks: [Track]) -> Int {
 test "the drawn orchards have long rounds, and tracks that don't join" {
   plans = List.filled_by(40, seed => drawn_plan(u32(seed)))
   expect plans.count(it => it.drops.size >= 6) >= 20
-  expect plans.count(it => entries(Route(it)) > 1) >= 4
+  expect plans.count(it => entries(Route(it).drives) > 1) >= 4
 }
 
 test "the sample's round can be driven" { check_round(sample.sample_plan()) }
@@ -194,6 +201,22 @@ test "on any drawn orchard, the directions lead from a gate, past each stop, to 
   seed: u32,
 ) {
   check_round(drawn_plan(seed))
+}
+
+// In the rain, the driver's map has no dirt tracks at all.
+test "on any drawn orchard, each trip of a pickup can be driven, and a wet one keeps to gravel" (
+  seed: u32,
+  weather: Weather,
+) {
+  var plan = drawn_plan(seed)
+  plan.pallets_per_trip = TripLimit.of(seed % 6)
+  open = if weather == :rain { gravel_only(plan.orchard) } else { plan.orchard }
+  pickup = Pickup(plan, weather)
+  for trip in pickup.trips {
+    stops = trip.lifts.map(lift => pickup.stops[lift.stop])
+    sides = List.filled_by(stops.size, i => route.side_after(trip.drives[..i + 1], stops[i]))
+    check_drives(trip.drives, stops, sides, open)
+  }
 }
 
 fn bearings_and_distances(plan: Plan) -> List<(Bearing, F64)> {

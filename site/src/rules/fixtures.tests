@@ -30,3 +30,7 @@ pub fn small_orchard() -> Orchard {
     houses: [House { name: "Cottage", at: Point(80, 360), buffer: 60 }],
   }
 }
+
+pub fn gravel_only(orchard: Orchard) -> Orchard {
+  Orchard { ..orchard, tracks: orchard.tracks.filter(track => track.surface == :gravel) }
+}

@@ -27,7 +27,7 @@ pub spec fn is_trip(lifts: [Lift], limit: Int) -> Bool {
 
 // What a trip says that it leaves at a stop is what's still there, and it never goes on to a stop
 // while an earlier one has pallets. `so_far` ends with this trip.
-spec fn keeps_order(lifts: [Lift], pallets: [Pallets], so_far: [List<Lift>]) -> Bool {
+pub spec fn keeps_order(lifts: [Lift], pallets: [Pallets], so_far: [List<Lift>]) -> Bool {
   every lift in lifts {
     lift.stop < pallets.size
       and lift.left_for_later == pallets[lift.stop] - collected_from(lift.stop, so_far)

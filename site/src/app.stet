@@ -14,7 +14,7 @@ import ./panel/pickup { Pickup }
 import ./rules/plan { Plan }
 import ./rules/sample
 import ./rules/saved { SavedPlan }
-import ./sheet/plate { DriversSheet }
+import ./sheet/plate { DriversSheet, PickupSheet }
 import ./state/screens
 import ./toolbar { Toolbar }
 
@@ -28,6 +28,7 @@ view Page() {
       match screens.current {
         :map => <Planner/>
         :sheet => <DriversSheet/>
+        :pickup => <PickupSheet/>
       }
     </tabs.Panel>
     <keyboard.Help/>

@@ -17,13 +17,22 @@ test "every drop shows its number of pallets, even if that's 1" {
   expect open_tab("/").texts(css(".drop .count")) == ["2", "2", "2", "2", "2", "2", "2", "2", "1"]
 }
 
-test "both screens fit a phone, and the map has room" {
+test "every screen fits a phone, and the map has room" {
   tab = open_tab("/")
   tab.resize(390, 800)
   expect tab.bounding_box(css("#map")).width > 340.0
   expect not tab.overflows_horizontally(css("html"))
-  tab.click("Driver's sheet")
-  expect not tab.overflows_horizontally(css("html, .schedule"))
+  for sheet in ["Driver's sheet", "Pickup sheet"] {
+    tab.click(sheet)
+    expect not tab.overflows_horizontally(css("html, .schedule"))
+  }
+}
+
+test "the tabs keep clear of the buttons, and leave room for the orchard's name" {
+  tab = open_tab("/")
+  tab.resize(each(320, 390, 700, 780), 800)
+  expect not tab.bounding_box("Pickup sheet").overlaps(tab.bounding_box("Undo"))
+  expect tab.bounding_box("Orchard's name").width > 100.0
 }
 
 test "clicking and typing at random breaks nothing" {

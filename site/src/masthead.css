@@ -16,12 +16,13 @@ input:not(:hover, :focus) { border-color: transparent; background: none; box-sha
 .screens { margin: 0 0 0 auto; border: none; box-shadow: none; }
 .actions { display: flex; align-items: center; gap: 2px; }
 
-@media (max-width: 640px) {
-  .masthead { display: grid; grid-template-columns: auto minmax(0, 1fr); column-gap: 8px; }
+/* The name fills the first row, so that the tabs start the second. */
+@media (max-width: 760px) {
+  .masthead { column-gap: 4px; }
   h1 { font-size: 17px; }
-  input { width: 100%; font-size: 16px; }
-  .screens { margin: 0; }
-  .actions { justify-content: end; }
+  input { flex-basis: calc(100% - 200px); max-width: none; font-size: 16px; }
+  .screens { gap: 10px; margin: 0; }
+  .actions { gap: 0; margin-inline-start: auto; }
 }
 
 @media print {

@@ -2,7 +2,6 @@ section { outline: none; }
 .raining { background: light-dark(#e9f0f7, #18222e); }
 h2 { display: flex; flex: 1; align-items: center; gap: 6px; }
 h2 label { flex: 1; font: inherit; cursor: pointer; }
-input { align-self: center; }
 
 #stranded { color: var(--alarm); font-weight: 600; }
 #stranded.safe { color: var(--good); }

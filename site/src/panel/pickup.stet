@@ -9,6 +9,7 @@ import ../state/document
 import ../state/survey
 import ../state/tools
 import ../state/weather
+import ./rain_switch { RainSwitch }
 
 pub view Pickup() {
   live is_raining = weather.sky == :rain
@@ -16,13 +17,7 @@ pub view Pickup() {
   <section aria-label="Pickup" class.raining={@is_raining} tabindex="-1">
     <header>
       <h2><Icon name={icons.cloud_rain}/><label for="rain">"Rain at pickup"</label></h2>
-      <input
-        id="rain"
-        type="checkbox"
-        role="switch"
-        checked={@is_raining}
-        on.change={weather.toggle()}
-      />
+      <RainSwitch/>
     </header>
     if not @is_raining {
       <p class="note">"Close the dirt tracks, and see what would be stranded."</p>

@@ -5,6 +5,7 @@ import ./route { Direction, Drive }
 pub fn pallets(count: Int) -> Text { count.with_noun("pallet", "pallets") }
 pub fn hives(count: Int) -> Text { count.with_noun("hive", "hives") }
 pub fn trees(count: Int) -> Text { count.with_noun("tree", "trees") }
+pub fn km_of_track(meters: F64) -> Text { "{(meters / 1000.0).to_fixed(1)} km of track" }
 
 pub fn reason(refusal: Refusal) -> Text {
   match refusal {

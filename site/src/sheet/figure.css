@@ -5,7 +5,7 @@ svg { display: block; width: 100%; height: auto; }
 
 .leader { stroke: var(--ink); stroke-width: 0.8; }
 .pallet { fill: var(--ink); stroke: var(--paper); stroke-width: 1; }
-circle { fill: var(--paper); stroke: var(--ink); stroke-width: 1; }
+circle, rect { fill: var(--paper); stroke: var(--ink); stroke-width: 1; }
 text { fill: var(--ink); font: bold 15px var(--font-heading); text-anchor: middle; dominant-baseline: central; }
 
 /* The paper around each letter is wide enough to close the gaps between words, in any font. */

@@ -4,13 +4,18 @@ import ../map/paths
 import ../map/scenery
 import ../rules/geometry { Point, Segment, map_height, map_width }
 import ../rules/outline
-import ../rules/route { Drive, Route }
+import ../rules/route { Drive }
 import ../state/survey
 import ./callouts
 import ./lettering
 
-pub view Figure(route: Route, stranded: List<Point>) {
-  live drops = route.stops.map(stop => stop.at)
+pub type Balloon = ring | double_ring | square
+
+// A drop, and what its callout says.
+pub data Mark { at: Point, text: Text, balloon: Balloon }
+
+pub view Figure(drives: List<Drive>, marks: List<Mark>) {
+  live drops = marks.map(mark => mark.at)
   live tracks = survey.orchard.tracks.flat_map(track => track.segments())
   live captions = caption_boxes()
   live names = lettering.place(survey.orchard, @drops, @captions)
@@ -25,18 +30,11 @@ pub view Figure(route: Route, stranded: List<Point>) {
     <scenery.Blocks orchard={survey.orchard}/>
     <scenery.Trees trees={survey.trees} bare={[]}/>
     <scenery.Tracks orchard={survey.orchard} weather={:dry} shows_names={false}/>
-    for i, drive in route.drives key i { <Way drive={drive}/> }
+    for i, drive in drives key i { <Way drive={drive}/> }
     <scenery.Landmarks orchard={survey.orchard}/>
     <scenery.ScaleAndCompass/>
     <scenery.Plaques orchard={survey.orchard} trees={survey.trees} tallies={survey.tallies}/>
-    for i, stop in route.stops key stop.at {
-      <Callout
-        number={i + 1}
-        at={stop.at}
-        balloon={@balloons[i]}
-        is_stranded={stranded.has(stop.at)}
-      />
-    }
+    for i, mark in marks key mark.at { <Callout mark={mark} middle={@balloons[i]}/> }
     // These come last, so that no line is drawn through them.
     for i, name in @names key i {
       <text class="track-name" transform="{paths.move_to(name.middle)} rotate({name.degrees})">
@@ -83,15 +81,19 @@ view Pallet(at: Point) {
   <path class="pallet" transform={paths.move_to(at)} d="M-7 -7H7V7H-7ZM0 -7V7M-7 0H7"/>
 }
 
-view Callout(number: Int, at: Point, balloon: Point, is_stranded: Bool) {
+view Callout(mark: Mark, middle: Point) {
   <g class="callout">
-    <path class="leader" d={paths.line([at, balloon])}/>
-    <Pallet at={at}/>
-    if is_stranded {
-      <circle class="wet-ring" cx={balloon.x} cy={balloon.y} r="15"/>
+    <path class="leader" d={paths.line([mark.at, middle])}/>
+    <Pallet at={mark.at}/>
+    if mark.balloon == :double_ring {
+      <circle class="wet-ring" cx={middle.x} cy={middle.y} r="15"/>
     }
-    <circle cx={balloon.x} cy={balloon.y} r="12"/>
-    <text x={balloon.x} y={balloon.y}>"{number}"</text>
+    if mark.balloon == :square {
+      <rect x={middle.x - 13} y={middle.y - 11} width="26" height="22"/>
+    } else {
+      <circle cx={middle.x} cy={middle.y} r="12"/>
+    }
+    <text x={middle.x} y={middle.y}>{mark.text}</text>
   </g>
 }
 

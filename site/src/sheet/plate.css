@@ -57,7 +57,20 @@ dl { display: grid; grid-template-columns: auto 1fr; grid-auto-rows: 1fr; gap: 0
 dt, dd { display: flex; align-items: center; align-self: stretch; margin: 0; padding: 2px 7px; }
 dt:not(:first-of-type), dd:not(:first-of-type) { border-top: var(--rule); }
 
-#way-out { padding: 5px 8px; border-top: var(--rule); }
+.way-out, #no-trips { padding: 5px 8px; border-top: var(--rule); }
+
+.summary { display: grid; gap: 8px; place-content: center; padding: 7px 10px; font-size: 14px; text-align: center; }
+.summary h3, section h3 { font-weight: bold; letter-spacing: 0.03em; text-transform: none; }
+.summary h3 { font-size: 17px; }
+
+/* A page never ends between a heading and its rows, or just before a way out. */
+section { margin: 0; border-top: 1.5px solid var(--ink); }
+section h3 { padding: 3px 8px; font-size: 13px; break-after: avoid; }
+.trip .way-out { break-before: avoid; }
+
+ul { display: grid; grid-template-columns: repeat(auto-fill, minmax(160px, 1fr)); gap: 3px 8px; margin: 0; padding: 0 8px 7px; list-style: none; }
+li { margin: 0; break-inside: avoid; }
+.letter { display: inline-block; min-width: 19px; border: 1px solid; font-size: 11px; line-height: 15px; text-align: center; }
 
 @media screen {
   .drawing-board {
@@ -69,7 +82,9 @@ dt:not(:first-of-type), dd:not(:first-of-type) { border-top: var(--rule); }
     padding: 12px 20px 56px;
     background: var(--muted);
   }
-  .print { justify-self: end; }
+  .controls { display: flex; flex-wrap: wrap; align-items: center; gap: 8px 24px; }
+  .controls label { display: flex; align-items: center; gap: 8px; margin: 0; }
+  .print { margin-inline-start: auto; }
   .plate { box-shadow: 0 0 0 16px #fff, 0 6px 20px 16px #0003; }
 }
 
@@ -79,5 +94,5 @@ dt:not(:first-of-type), dd:not(:first-of-type) { border-top: var(--rule); }
 }
 
 @media print {
-  .print { display: none; }
+  .controls { display: none; }
 }

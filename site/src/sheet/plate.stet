@@ -1,42 +1,78 @@
-// The driver's sheet, laid out like a plate in a workshop manual.
+// The driver's two sheets, each laid out like a plate in a workshop manual.
 import icons { Icon }
 import ../map/truck { Berth, Truck }
+import ../panel/rain_switch { RainSwitch }
+import ../rules/geometry { Point }
+import ../rules/orchard { Weather }
+import ../rules/pickup { Pickup }
 import ../rules/plan { Plan }
 import ../rules/rain
-import ../rules/route { Route }
+import ../rules/route { Drive, Route }
+import ../rules/tally
 import ../rules/words
 import ../state/survey
-import ./figure { Figure, Key }
-import ./schedule { Schedule }
+import ../state/weather
+import ./figure { Figure, Key, Mark }
+import ./schedule { Schedule, TripSchedule }
 
 pub view DriversSheet() {
   <main class="drawing-board">
-    <button class="primary print" on.click={Window.print()}>
-      <Icon name={icons.printer}/>"Print"
-    </button>
-    <Plate plan={survey.plan}/>
+    <div class="controls"><PrintButton/></div>
+    <DeliveryPlate plan={survey.plan}/>
   </main>
 }
 
-view Plate(plan: Plan) {
-  live route = Route(plan)
-  live stranded = rain.stranded(plan)
+pub view PickupSheet() {
+  <main class="drawing-board">
+    <div class="controls">
+      <label><RainSwitch/>"Rain at pickup"</label>
+      <PrintButton/>
+    </div>
+    <PickupPlate plan={survey.plan} sky={weather.sky}/>
+  </main>
+}
 
+view PrintButton() {
+  <button class="primary print" on.click={Window.print()}>
+    <Icon name={icons.printer}/>"Print"
+  </button>
+}
+
+view Plate(number: Int, title: Str, children: view()) {
   <article class="plate light">
     <header>
-      <span>"Plate 1"</span>
+      <span>"Plate {number}"</span>
       <h2>
-        if plan.orchard.name.is_blank() { "Hive drops" } else { {plan.orchard.name} }
+        if title.is_blank() { "Hive drops" } else { {title} }
       </h2>
       <span>"Driver's copy"</span>
     </header>
-    <figure>
-      <Figure route={@route} stranded={@stranded}/>
-      <figcaption class="keyed">
-        <p><b>"Fig. 1. "</b>"Location of hive drops, numbered in order of delivery."</p>
-        <Key/>
-      </figcaption>
-    </figure>
+    children()
+  </article>
+}
+
+view KeyedFigure(drives: List<Drive>, marks: List<Mark>, job: Str) {
+  <figure>
+    <Figure drives={drives} marks={marks}/>
+    <figcaption class="keyed">
+      <p><b>"Fig. 1. "</b>"Location of hive drops, numbered in order of {job}."</p>
+      <Key/>
+    </figcaption>
+  </figure>
+}
+
+view WayOut(drive: Drive, aboard: Int, ...p) {
+  <p class="way-out" ...>
+    <b>"Way out. "</b>"{words.directions(drive)}, with {words.pallets(aboard)} aboard."
+  </p>
+}
+
+view DeliveryPlate(plan: Plan) {
+  live route = Route(plan)
+  live stranded = rain.stranded(plan)
+
+  <Plate number={1} title={plan.orchard.name}>
+    <KeyedFigure drives={@route.drives} marks={delivery_marks(@route, @stranded)} job="delivery"/>
     <div class="details">
       <figure>
         <Truck berths={berths(plan, @route)} label="The load, with each pallet's stop"/>
@@ -47,11 +83,16 @@ view Plate(plan: Plan) {
     </div>
     <Schedule route={@route} blocks={plan.orchard.blocks} stranded={@stranded}/>
     if not @route.stops.is_empty() and @route.drives.last() is some(way_out) {
-      <p id="way-out">
-        <b>"Way out. "</b>"{words.directions(way_out)}, with {words.pallets(plan.aboard)} aboard."
-      </p>
+      <WayOut id="way-out" drive={way_out} aboard={plan.aboard}/>
     }
-  </article>
+  </Plate>
+}
+
+fn delivery_marks(route: Route, stranded: [Point]) -> List<Mark> {
+  List.filled_by(route.stops.size, i => {
+    at = route.stops[i].at
+    Mark { at, text: "{i + 1}", balloon: if stranded.has(at) { :double_ring } else { :ring } }
+  })
 }
 
 // The spares ride next to the cab, and the first stop's pallets at the tail.
@@ -77,8 +118,87 @@ view TitleBlock(plan: Plan, route: Route) {
     <dt>"Load"</dt>
     <dd>"{words.pallets(plan.load)}, {words.hives(plan.load * plan.hives_per_pallet)}"</dd>
     <dt>"Stops"</dt><dd>"{route.stops.size}"</dd>
-    <dt>"Round"</dt><dd>"{(route.meters() / 1000.0).to_fixed(1)} km of track"</dd>
-    <dt>"Night of"</dt><dd></dd>
-    <dt>"Driver"</dt><dd></dd>
+    <dt>"Round"</dt><dd>{words.km_of_track(route.meters())}</dd>
+    <Blanks/>
   </dl>
+}
+
+// These are filled in by hand.
+view Blanks() {
+  <dt>"Night of"</dt><dd></dd>
+  <dt>"Driver"</dt><dd></dd>
+}
+
+view PickupPlate(plan: Plan, sky: Weather) {
+  live round = Pickup(plan, sky)
+
+  <Plate number={2} title={plan.orchard.name}>
+    <KeyedFigure drives={@round.drives()} marks={pickup_marks(@round)} job="pickup"/>
+    <div class="details">
+      <div class="summary">
+        <h3>
+          if sky == :rain { "Wet pickup, gravel only" } else { "Dry pickup" }
+        </h3>
+        <p id="pickup-balance">
+          "{@round.collected()} collected + {@round.uncollected()} left behind = {plan.placed()} placed"
+        </p>
+      </div>
+      <div class="notes">
+        <h3>"Notes"</h3>
+        <p>"Counts are in pallets. Start each trip empty."</p>
+        if not @round.left_behind.is_empty() {
+          <p><b>"Caution. "</b>"A drop with a letter can't be reached in the rain."</p>
+        }
+      </div>
+      <dl>
+        <dt>"Stops"</dt><dd>"{@round.stops.size}"</dd>
+        <dt>"Trips"</dt><dd>"{@round.trips.size}"</dd>
+        <dt>"Distance"</dt><dd>{words.km_of_track(route.length(@round.drives()))}</dd>
+        <Blanks/>
+      </dl>
+    </div>
+    if plan.drops.is_empty() {
+      <p id="no-trips">"There's nothing to collect."</p>
+    } else if @round.stops.is_empty() {
+      <p id="no-trips">"Nothing can be reached in the rain."</p>
+    }
+    for i, trip in @round.trips key i {
+      heading = "Trip {i + 1} of {@round.trips.size}"
+      <section class="trip">
+        <h3>{heading}</h3>
+        <TripSchedule
+          trip={trip}
+          stops={@round.stops}
+          blocks={plan.orchard.blocks}
+          label={heading}
+        />
+        <WayOut drive={trip.drives[trip.lifts.size]} aboard={trip.pallets()}/>
+      </section>
+    }
+    if not @round.left_behind.is_empty() {
+      <section id="left-behind">
+        <h3>"Left behind"</h3>
+        <ul>
+          for i, drop in @round.left_behind key drop.at {
+            <li>
+              <b class="letter">{words.letter(i)}</b>
+              " {tally.name_of_block_served(plan.orchard.blocks, drop.at)}, {words.pallets(drop.pallets)}"
+            </li>
+          }
+        </ul>
+      </section>
+    }
+  </Plate>
+}
+
+fn pickup_marks(round: Pickup) -> List<Mark> {
+  stops = List.filled_by(round.stops.size, i => Mark {
+    at: round.stops[i],
+    text: "{i + 1}",
+    balloon: :ring,
+  })
+
+  stops + List.filled_by(round.left_behind.size, i => {
+    Mark { at: round.left_behind[i].at, text: words.letter(i), balloon: :square }
+  })
 }

@@ -24,7 +24,8 @@
   text-align: center;
 }
 .balloon.wet { outline: 1px solid; outline-offset: 1px; }
-.left-aboard { font-size: 14px; }
+.left-aboard, .aboard { font-size: 14px; }
+.later { display: block; }
 .tick-box { display: block; width: 12px; height: 12px; margin: auto; border: 1px solid; }
 
 /* On a phone the columns give up their set widths, so that the counts stay in sight. */

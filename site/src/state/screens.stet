@@ -1,10 +1,11 @@
-// Whether the page shows the map or the driver's sheet.
+// Whether the page shows the map or one of the driver's sheets.
 import ./hand
 import ./typing
 
 pub table Screen | label: Str {
   map            | "Map"
   sheet          | "Driver's sheet"
+  pickup         | "Pickup sheet"
 }
 
 pub var current = Screen.map
@@ -14,12 +15,12 @@ pub fn show(screen: Screen) {
   @current = screen
 }
 
-// The browser's own Print command gets the sheet too.
+// The browser's own Print command gets the sheet that's showing, or from the map the delivery's.
 task show_sheet_to_print {
   loop {
     await Window.wait_for(["beforeprint"])
     typing.finish()
     await next_draw()
-    show(:sheet)
+    if @current == :map { show(:sheet) }
   }
 }

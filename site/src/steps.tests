@@ -37,6 +37,17 @@ pub fn open_plan(plan: Plan) -> BrowserTab { open_stored(json.encode(SavedPlan(p
 
 pub fn open_small(drops: [Point] = []) -> BrowserTab { open_plan(small_plan(drops)) }
 
+pub fn choose(tab: BrowserTab, item: Str) {
+  tab.click("Plan")
+  tab.click(item)
+}
+
+pub fn open_text(tab: BrowserTab, text: Str) {
+  tab.add_file("old.json", "application/json", text.bytes)
+  choose(tab, "Open a file…")
+  tab.drop_files(css(".drop-zone"), ["old.json"])
+}
+
 pub fn balance(tab: BrowserTab) -> Text { tab.texts(css("#balance")).join("") }
 
 pub fn point_at(tab: BrowserTab, at: Point) { tab.point_at(css("#map"), F64(at.x), F64(at.y)) }

@@ -4,7 +4,8 @@ import ../rules/fixtures { straight }
 import ../rules/geometry { Point }
 import ../rules/orchard { Gate, Orchard, Surface, Weather }
 import ../rules/plan { Plan }
-import ../steps { open_plan }
+import ../rules/sample
+import ../steps { choose, has_drop, open_plan, open_text }
 
 with test_tabs
 
@@ -12,6 +13,13 @@ fn show_pickup(tab: BrowserTab, weather: Weather) -> BrowserTab {
   tab.click("Pickup sheet")
   if weather == :rain { tab.click("Rain at pickup") }
   tab
+}
+
+const limit = "Pallets per trip"
+
+fn set_limit(tab: BrowserTab, text: Str) {
+  tab.type(limit, text)
+  tab.press("enter")
 }
 
 // Two roads, each with its own gate, that only a dirt track joins.
@@ -135,4 +143,136 @@ test "an empty map has nothing to collect, wet or dry" {
   expect summary(tab)[1..]
     == ["0 collected + 0 left behind = 0 placed", "There's nothing to collect."]
   expect trips(tab).is_empty() and left_behind(tab).is_empty()
+}
+
+test "a limit that the whole pickup fits in changes nothing" {
+  tab = show_pickup(open_tab("/"), :dry)
+  unlimited = tab.texts(css(".plate"))
+  set_limit(tab, each("17", "200"))
+  expect not tab.is_disabled("Undo") and tab.texts(css(".plate")) == unlimited
+}
+
+test "a lower limit adds trips, but no stops" {
+  tab = show_pickup(open_tab("/"), :dry)
+  set_limit(tab, "16")
+  expect trips(tab)[9..] == [
+    "9 Mill Lane 91 m south Bartlett, on the right 1 Leave 1 for later 16",
+    "Way out. Mill Lane 91 m south → Out at Mill gate, with 16 pallets aboard.",
+    "Trip 2 of 2",
+    "9 In at Mill gate → Mill Lane 91 m north Bartlett, on the left 1 1",
+    "Way out. Mill Lane 91 m south → Out at Mill gate, with 1 pallet aboard.",
+  ]
+  set_limit(tab, "1")
+  expect title_block(tab)[..2] == ["9", "17"] and tab.count(css(".trip")) == 17
+  expect tab.texts(css(".callout")) == List.filled_by(9, i => "{i + 1}")
+}
+
+const wet_trips_of_five: List<Text> = [
+  "Trip 1 of 2",
+  "1 In at West gate → Packhouse Road 87 m east Gala, on the left 2 2",
+  "2 Packhouse Road 321 m east Bartlett, on the right 2 4",
+  "3 Packhouse Road 68 m east Fuji, on the left 1 Leave 1 for later 5",
+  "Way out. Packhouse Road 92 m east → Mill Lane 263 m south → Out at Mill gate, with 5 pallets aboard.",
+  "Trip 2 of 2",
+  "3 In at Mill gate → Mill Lane 263 m north → Packhouse Road 92 m west Fuji, on the right 1 1",
+  "4 Packhouse Road 92 m east → Mill Lane 81 m south Pink Lady, on the left 1 2",
+  "5 Mill Lane 91 m south Bartlett, on the right 2 4",
+  "Way out. Mill Lane 91 m south → Out at Mill gate, with 4 pallets aboard.",
+]
+
+test "the next trip starts at the drop where the truck filled, and the delivery is as it was" {
+  tab = open_tab("/")
+  tab.click("Driver's sheet")
+  delivery = tab.texts(css(".plate"))
+  set_limit(show_pickup(tab, :rain), "5")
+  expect title_block(tab) == ["5", "2", "1.5 km of track"] and trips(tab) == wet_trips_of_five
+  tab.click("Driver's sheet")
+  expect tab.texts(css(".plate")) == delivery
+  expect column(tab, 5) == ["22", "20", "18", "16", "14", "12", "10", "9", "7"]
+}
+
+test "each trip comes in by the gate for its own first stop, and is on the map" {
+  tab = show_pickup(open_plan(two_roads(:gravel)), :rain)
+  set_limit(tab, "4")
+  expect trips(tab) == [
+    "Trip 1 of 2",
+    "1 In at South gate → South Road 200 m east No block, on the right 4 4",
+    "Way out. South Road 200 m west → Out at South gate, with 4 pallets aboard.",
+    "Trip 2 of 2",
+    "2 In at North gate → North Road 390 m east No block, on the right 3 3",
+    "Way out. North Road 390 m west → Out at North gate, with 3 pallets aboard.",
+  ]
+  ways = ["M0 400L200 400", "M200 400L0 400", "M0 100L390 100", "M390 100L0 100"]
+  expect ways.all(way => tab.count(css(".way[d='{way}']")) == 1)
+  expect tab.count(css("figure > svg .way")) == 4
+
+  set_limit(tab, "3")
+  expect title_block(tab) == ["2", "3", "2.4 km of track"]
+  expect column(tab, 1) == ["1", "1", "2", "2"] and column(tab, 5) == ["3", "1", "3", "1"]
+  expect column(tab, 4) == ["3 Leave 1 for later", "1", "2 Leave 1 for later", "1"]
+}
+
+test "a limit that isn't a whole number from 1 to 200 is refused, and a change is one step to undo" {
+  tab = show_pickup(open_tab("/"), :dry)
+  expect tab.value(limit) == "" and not tab.is_visible("Dismiss")
+  set_limit(tab, "5")
+  tab.type(limit, each("0", "201", "2.5", "-1"))
+  key = each("enter", "tab")
+  tab.press(key)
+  expect tab.is_focused(limit) == (key == "enter")
+  expect tab.has_text(css("body"), "Pallets per trip: ") and tab.is_visible("Dismiss")
+  expect tab.value(limit) == "5" and title_block(tab)[1] == "4"
+  tab.click("Undo")
+  expect tab.value(limit) == "" and title_block(tab)[1] == "1" and tab.is_disabled("Undo")
+  tab.click("Redo")
+  expect tab.value(limit) == "5" and title_block(tab)[1] == "4"
+}
+
+test "the limit outlasts other edits, a reload and a file, until it's emptied" {
+  tab = show_pickup(open_tab("/"), :dry)
+  set_limit(tab, "5")
+  tab.click("Map")
+  tab.type("Pallets in the load", "30")
+  tab.press("enter")
+  tab.click("Fill the orders for me")
+  tab.reload()
+  expect show_pickup(tab, :dry).value(limit) == "5"
+
+  choose(tab, "Save to a file")
+  choose(tab, each("Start an empty map", "Open the sample orchard"))
+  expect tab.value(limit) == ""
+  open_text(tab, tab.downloads()[0].text())
+  expect tab.value(limit) == "5" and title_block(tab)[1] == "5"
+  set_limit(tab, "")
+  expect tab.texts(css(".trip h3")) == ["Trip 1 of 1"]
+}
+
+test "a plan that was saved before there was a limit opens with all its drops, and none" {
+  tab = show_pickup(steps.open_stored(steps.nameless_plan), :dry)
+  expect tab.value(limit) == "" and column(tab, 4) == ["2", "3"]
+}
+
+test "printing gives the pickup's plate alone, with a limit that has just been typed" {
+  tab = show_pickup(open_tab("/"), :rain)
+  tab.type(limit, "5")
+  expect [limit, "Rain at pickup", "Print", "Undo"].all(control => tab.is_visible(control))
+  tab.set_printing(true)
+  expect trips(tab) == wet_trips_of_five and tab.count(css(".plate")) == 1
+  expect [limit, "Rain at pickup", "Print", "Undo"].all(control => not tab.is_visible(control))
+
+  tab.set_printing(false)
+  tab.click("Map")
+  expect tab.is_checked("Rain at pickup") and tab.count(css(".drop")) == 9
+  expect sample.sample_plan().drops.all((at, _) => has_drop(tab, at))
+  tab.set_printing(true)
+  expect tab.texts(css(".plate header > *"))[0] == "Plate 1" and column(tab, 1).size == 9
+}
+
+test "the sample's pickup in one trip fits on one page, of Letter or A4" {
+  // These are in pixels, inside the margins.
+  (width, height) = each((740, 980), (718, 1046))
+  tab = show_pickup(open_tab("/"), each(Weather.dry, Weather.rain))
+  tab.resize(width, height)
+  tab.set_printing(true)
+  expect tab.bounding_box(css(".plate")).height <= F64(height)
 }

@@ -84,6 +84,7 @@ li { margin: 0; break-inside: avoid; }
   }
   .controls { display: flex; flex-wrap: wrap; align-items: center; gap: 8px 24px; }
   .controls label { display: flex; align-items: center; gap: 8px; margin: 0; }
+  .controls input { width: 7.5em; }
   .print { margin-inline-start: auto; }
   .plate { box-shadow: 0 0 0 16px #fff, 0 6px 20px 16px #0003; }
 }

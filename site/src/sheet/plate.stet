@@ -1,5 +1,6 @@
 // The driver's two sheets, each laid out like a plate in a workshop manual.
 import icons { Icon }
+import page
 import ../map/truck { Berth, Truck }
 import ../panel/rain_switch { RainSwitch }
 import ../rules/geometry { Point }
@@ -10,6 +11,7 @@ import ../rules/rain
 import ../rules/route { Drive, Route }
 import ../rules/tally
 import ../rules/words
+import ../state/document
 import ../state/survey
 import ../state/weather
 import ./figure { Figure, Key, Mark }
@@ -26,10 +28,37 @@ pub view PickupSheet() {
   <main class="drawing-board">
     <div class="controls">
       <label><RainSwitch/>"Rain at pickup"</label>
+      <TripLimitField/>
       <PrintButton/>
     </div>
     <PickupPlate plan={survey.plan} sky={weather.sky}/>
   </main>
+}
+
+view TripLimitField() {
+  var refusals = 0
+
+  // A refused number would stay until the field was left. A new key puts the limit back at once.
+  fn enter() {
+    if not page.exists("#pallets-per-trip:invalid") { return }
+    @refusals += 1
+    Window.focus("pallets-per-trip")
+  }
+
+  <label>
+    "Pallets per trip"
+    <input
+      id="pallets-per-trip"
+      key={@refusals}
+      type="number"
+      min="1"
+      max="200"
+      placeholder="No limit"
+      value={document.current.pallets_per_trip}
+      on.change={document.change(it => it.pallets_per_trip = value)}
+      on.keyup.enter={enter()}
+    />
+  </label>
 }
 
 view PrintButton() {

@@ -1,19 +1,8 @@
-import test_tabs { BrowserTab, css }
+import test_tabs { css }
 import ../rules/geometry { Point }
-import ../steps { balance, open_small, small_plan }
+import ../steps { balance, choose, open_small, open_text, small_plan }
 
 with test_tabs
-
-fn choose(tab: BrowserTab, item: Str) {
-  tab.click("Plan")
-  tab.click(item)
-}
-
-fn open_text(tab: BrowserTab, text: Str) {
-  tab.add_file("old.json", "application/json", text.bytes)
-  choose(tab, "Open a file…")
-  tab.drop_files(css(".drop-zone"), ["old.json"])
-}
 
 test "a plan comes back from its file" {
   tab = open_small([Point(150, 284), Point(150, 284), Point(450, 284)])

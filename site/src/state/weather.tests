@@ -1,7 +1,9 @@
 // Switching the rain on and off never moves anything, whatever the contractor is in the middle of.
+import json
 import test_tabs { BrowserTab, css, open_tab }
 import ../rules/drawn { drawn_plan }
 import ../rules/geometry { Point }
+import ../rules/saved { SavedPlan }
 import ../steps { balance, carry, click_at, has_drop, open_plan, open_small, point_at }
 
 with test_tabs
@@ -28,6 +30,18 @@ test "on any drawn orchard, neither the key nor the switch moves a pallet" (seed
     expect tab.texts(css(".drop, #balance")) == counts
     expect tab.stored(:local, "plan") == saved and tab.is_disabled("Undo")
   }
+}
+
+test "on any drawn orchard, nothing that's done on the pickup sheet moves a pallet" (seed: u32) {
+  set_time_limit(120s)
+  var drawn = drawn_plan(seed)
+  tab = open_plan(drawn)
+  tab.click("Pickup sheet")
+  tab.click("Rain at pickup")
+  tab.type("Pallets per trip", "5")
+  tab.click("Rain at pickup")
+  drawn.pallets_per_trip = 5
+  expect tab.stored(:local, "plan") == json.encode(SavedPlan(drawn))
 }
 
 test "the coverage, the tallies and the driver's sheet are the same in the rain" {

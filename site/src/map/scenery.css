@@ -24,7 +24,9 @@ text { fill: var(--ink); text-anchor: middle; }
 .track.closed { stroke: #6a6d73; }
 .track.closed.dirt { stroke: light-dark(#5d4630, #35261a); }
 .track-name { font-size: 9px; letter-spacing: 0.04em; dominant-baseline: central; }
-.track-name.reversed { fill: #fff; }
+
+/* A name can be longer than its closed track, so it carries its own dark ground. */
+.track-name.reversed { fill: #fff; stroke: #35261a; stroke-width: 4; stroke-linejoin: round; paint-order: stroke; }
 
 .buffer { fill: var(--buffer); stroke: var(--alarm); stroke-width: 0.9; stroke-dasharray: 9 3 1.5 3; }
 .walls, .roof { fill: var(--paper); stroke: var(--ink); stroke-width: 1; }

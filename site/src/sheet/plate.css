@@ -52,6 +52,9 @@ p { margin: 0; }
 
 .details { display: grid; grid-template-columns: 1.35fr 1fr 1fr; border-top: var(--rule); break-inside: avoid; }
 .notes { display: grid; gap: 4px; align-content: start; padding: 7px 10px; border-inline: var(--rule); }
+.large-load { grid-template-columns: 1fr 1fr; }
+.large-load figure { grid-column: 1 / -1; border-bottom: var(--rule); }
+.large-load .notes { border-top: none; border-inline-start: none; }
 
 dl { display: grid; grid-template-columns: auto 1fr; grid-auto-rows: 1fr; gap: 0; margin: 0; }
 dt, dd { display: flex; align-items: center; align-self: stretch; margin: 0; padding: 2px 7px; }

@@ -17,6 +17,9 @@ import ../state/weather
 import ./figure { Figure, Key, Mark }
 import ./schedule { Schedule, TripSchedule }
 
+// A larger load is stacked over four high, and needs the plate's whole width for its numbers.
+const largest_small_load = 48
+
 pub view DriversSheet() {
   <main class="drawing-board">
     <div class="controls"><PrintButton/></div>
@@ -102,7 +105,7 @@ view DeliveryPlate(plan: Plan) {
 
   <Plate number={1} title={plan.orchard.name}>
     <KeyedFigure drives={@route.drives} marks={delivery_marks(@route, @stranded)} job="delivery"/>
-    <div class="details">
+    <div class="details" class.large-load={plan.load > largest_small_load}>
       <figure>
         <Truck berths={berths(plan, @route)} label="The load, with each pallet's stop"/>
         <figcaption><b>"Fig. 2. "</b>"The load, marked by stop."</figcaption>

@@ -124,3 +124,14 @@ test "the sample's plate fits on one page, of Letter or A4" {
   tab.set_printing(true)
   expect tab.bounding_box(css(".plate")).height <= F64(height)
 }
+
+test "the numbers on the truck are large enough to read in print, whatever the load" {
+  load = each(24, 48, 49, 112, 200)
+  var plan = Plan(steps.small_plan([]).orchard, load)
+  plan.set_down(Point(150, 284), load)
+  tab = steps.open_plan(plan)
+  tab.resize(718, 1046)
+  tab.set_printing(true)
+  numbers = tab.bounding_boxes(css(".berth-number"))
+  expect numbers.size == load and numbers.all(number => number.height >= 9.5)
+}

@@ -268,11 +268,26 @@ test "printing gives the pickup's plate alone, with a limit that has just been t
   expect tab.texts(css(".plate header > *"))[0] == "Plate 1" and column(tab, 1).size == 9
 }
 
-test "the sample's pickup in one trip fits on one page, of Letter or A4" {
+test "the sample's pickup fits on one page, of Letter or A4" {
   // These are in pixels, inside the margins.
   (width, height) = each((740, 980), (718, 1046))
-  tab = show_pickup(open_tab("/"), each(Weather.dry, Weather.rain))
+  (weather, pallets) = each((Weather.dry, ""), (Weather.rain, "5"))
+  tab = show_pickup(open_tab("/"), weather)
+  set_limit(tab, pallets)
   tab.resize(width, height)
   tab.set_printing(true)
   expect tab.bounding_box(css(".plate")).height <= F64(height)
+}
+
+test "the largest load, a pallet at a time, has every one of its trips on the sheet" {
+  set_time_limit(120s)
+  var plan = Plan(steps.small_plan([]).orchard, 200)
+  for i in 0..200 { plan.set_down(Point(200 + i * 3, 284)) }
+
+  tab = show_pickup(open_plan(plan), :dry)
+  numbers = List.filled_by(200, i => "{i + 1}")
+  expect column(tab, 5) == numbers
+  set_limit(tab, "1")
+  expect column(tab, 1) == numbers and column(tab, 5) == List.filled(200, "1")
+  expect tab.texts(css(".trip h3")) == numbers.map(number => "Trip {number} of 200")
 }

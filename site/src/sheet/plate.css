@@ -66,12 +66,15 @@ dt:not(:first-of-type), dd:not(:first-of-type) { border-top: var(--rule); }
 .summary h3, section h3 { font-weight: bold; letter-spacing: 0.03em; text-transform: none; }
 .summary h3 { font-size: 17px; }
 
-/* A page never ends between a heading and its rows, or just before a way out. */
 section { margin: 0; border-top: 1.5px solid var(--ink); }
-section h3 { padding: 3px 8px; font-size: 13px; break-after: avoid; }
-.trip .way-out { break-before: avoid; }
+section h3 { padding: 3px 8px; font-size: 13px; }
+.trip .way-out { padding-block: 3px; break-before: avoid; }
 
-ul { display: grid; grid-template-columns: repeat(auto-fill, minmax(160px, 1fr)); gap: 3px 8px; margin: 0; padding: 0 8px 7px; list-style: none; }
+/* A later trip starts a new page if it won't fit on this one. */
+.trip + .trip { break-inside: avoid; }
+
+#left-behind { display: grid; grid-template-columns: auto 1fr; align-items: baseline; }
+ul { display: grid; grid-template-columns: repeat(auto-fill, minmax(144px, 1fr)); gap: 3px 6px; margin: 0; padding: 4px 8px; list-style: none; }
 li { margin: 0; break-inside: avoid; }
 .letter { display: inline-block; min-width: 19px; border: 1px solid; font-size: 11px; line-height: 15px; text-align: center; }
 

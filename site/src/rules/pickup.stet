@@ -41,18 +41,32 @@ pub fn Pickup.new(plan: Plan, weather: Weather) -> Pickup {
   stranded: List<Point> = if weather == :rain { rain.stranded(plan) } else { [] }
   round = Round(plan.orchard, weather, plan.drops.keys().filter(at => not stranded.has(at)))
   pallets = round.stops.map(at => plan.pallets_at(at))
+  prove is_permutation(round.stops + stranded, plan.drops.keys())
+  prove (round.stops + stranded).sum(at => Int(plan.pallets_at(at))) == plan.placed()
+  prove pallets.sum(count => Int(count)) + stranded.sum(at => Int(plan.pallets_at(at)))
+    == plan.placed()
+
+  shares = trips.split(pallets, plan.pallets_per_trip else max_load)
   Pickup {
     stops: round.stops,
-    trips: trips.split(pallets, plan.pallets_per_trip else max_load).map(lifts => {
+    trips: shares.map(lifts => {
       Trip { lifts, drives: round.drives(plan.orchard, lifts.map(lift => lift.stop)) }
     }),
     left_behind: stranded.map(at => LeftBehind { at, pallets: plan.pallets_at(at) }),
   }
 }
 
-pub fn Trip.pallets(self) -> Int { @lifts.sum(lift => lift.pallets) }
+pub fn Trip.pallets(self) -> Int {
+  claim result == total(@lifts)
 
-pub fn Pickup.collected(self) -> Int { @trips.sum(trip => trip.pallets()) }
+  @lifts.sum(lift => lift.pallets)
+}
+
+pub fn Pickup.collected(self) -> Int {
+  claim result == @trips.map(trip => trip.lifts).sum(lifts => total(lifts))
+
+  @trips.sum(trip => trip.pallets())
+}
 
 pub fn Pickup.uncollected(self) -> Int { @left_behind.sum(drop => drop.pallets) }
 

@@ -46,6 +46,9 @@ pub fn split(pallets: [Pallets], limit: TripLimit) -> List<List<Lift>> {
   claim every i in 0..result.size - 1 { total(result[i]) == limit }
   claim every i, lifts in result { keeps_order(lifts, pallets, result[..i + 1]) }
 
+  // What fits on the truck takes one trip.
+  claim result.size <= 1 or pallets.sum(count => Int(count)) > limit
+
   var waiting = pallets.map(count => Int(count)), trips = List<List<Lift>>()
   while waiting.sum() > 0 {
     invariant waiting.size == pallets.size
@@ -54,6 +57,8 @@ pub fn split(pallets: [Pallets], limit: TripLimit) -> List<List<Lift>> {
     }
 
     invariant trips.sum(lifts => total(lifts)) + waiting.sum() == pallets.sum(count => Int(count))
+    invariant trips.is_empty() or waiting.sum() == 0 or trips.sum(lifts => total(lifts)) >= limit
+    invariant trips.size <= 1 or pallets.sum(count => Int(count)) > limit
     invariant every lifts in trips { is_trip(lifts, limit) }
     invariant every i, lifts in trips {
       total(lifts) == limit or (i == trips.size - 1 and waiting.sum() == 0)

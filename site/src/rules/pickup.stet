@@ -5,7 +5,7 @@ import ./geometry { Point }
 import ./orchard { Weather }
 import ./plan { Plan, max_load }
 import ./rain
-import ./route { Drive, Round }
+import ./route { Drive, Round, keeps_off_wet_dirt }
 import ./trips { Lift, collected_from, is_trip, keeps_order, total }
 
 // There's a drive to each lift, and then one to the way out.
@@ -38,6 +38,11 @@ pub fn Pickup.new(plan: Plan, weather: Weather) -> Pickup {
     keeps_order(lifts, result.stops.map(at => plan.pallets_at(at)), loads[..i + 1])
   }
 
+  claim every trip in result.trips {
+    trip.drives.size == trip.lifts.size + 1
+      and every drive in trip.drives { keeps_off_wet_dirt(drive, plan.orchard, weather) }
+  }
+
   stranded: List<Point> = if weather == :rain { rain.stranded(plan) } else { [] }
   round = Round(plan.orchard, weather, plan.drops.keys().filter(at => not stranded.has(at)))
   pallets = round.stops.map(at => plan.pallets_at(at))
@@ -50,7 +55,7 @@ pub fn Pickup.new(plan: Plan, weather: Weather) -> Pickup {
   Pickup {
     stops: round.stops,
     trips: shares.map(lifts => {
-      Trip { lifts, drives: round.drives(plan.orchard, lifts.map(lift => lift.stop)) }
+      Trip { lifts, drives: round.drives(lifts.map(lift => lift.stop)) }
     }),
     left_behind: stranded.map(at => LeftBehind { at, pallets: plan.pallets_at(at) }),
   }

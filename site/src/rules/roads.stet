@@ -1,5 +1,5 @@
 // The tracks as a graph, for finding the shortest drive between two places.
-import ./access
+import ./access { is_connected }
 import ./geometry { Point, Segment }
 import ./orchard { Orchard, Weather, joining_distance }
 
@@ -24,6 +24,8 @@ pub type Node {
 }
 
 pub type Roads {
+  pub readonly orchard: Orchard,
+  pub readonly weather: Weather,
   pub readonly nodes: List<Node>,
   // For each drop, the node where the truck pulls up.
   pub readonly halts: List<Size> = [],
@@ -31,11 +33,19 @@ pub type Roads {
   pub readonly gates: Map<Size, Size> = Map(),
   stretches: List<Stretch>,
 }
+  // It has nothing but the public road and the tracks that a truck can get onto in this weather.
+  claim every stretch in @stretches { is_connected(@orchard, @weather, stretch.track) }
+  claim every i, node in @nodes {
+    i == public_road or is_connected(@orchard, @weather, node.track)
+  }
 
-// It has just the tracks that a truck can get onto in this weather, and every drop has to be beside
-// one of those.
+// A truck has to be able to reach each drop in this weather.
 pub fn Roads.new(orchard: Orchard, weather: Weather, drops: [Point]) -> Roads {
+  claim identical(result.orchard, orchard) and result.weather == weather
+
   var roads = Roads {
+    orchard,
+    weather,
     nodes: [Node { at: Point(0, 0), track: 0, stretch: 0 }],
     stretches: stretches(orchard, weather),
   }
@@ -49,8 +59,8 @@ pub fn Roads.new(orchard: Orchard, weather: Weather, drops: [Point]) -> Roads {
 
 fn stretches(orchard: Orchard, weather: Weather) -> List<Stretch> {
   var found = List<Stretch>()
-  for track, is_connected in access.connections(orchard, weather) {
-    if not is_connected { continue }
+  for track, is_reached in access.connections(orchard, weather) {
+    if not is_reached { continue }
     var milepost = 0.0
     for segment in orchard.tracks[track].segments() {
       found.push(Stretch { track, milepost, segment })

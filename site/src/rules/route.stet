@@ -30,6 +30,15 @@ pub data Drive {
   facing: Segment? = none,
 }
 
+// In the rain, every track that the driver is told to follow is gravel.
+pub spec fn keeps_off_wet_dirt(drive: Drive, orchard: Orchard, weather: Weather) -> Bool {
+  weather == :dry or every direction in drive.directions {
+    if direction is :follow(name, _, _) {
+      any track in orchard.tracks { track.name == name and track.surface == :gravel }
+    }
+  }
+}
+
 // There's a drive to each stop, and then one to the way out.
 pub data Route { stops: List<Stop>, drives: List<Drive> }
 
@@ -49,14 +58,14 @@ pub fn Route.new(plan: Plan) -> Route {
   round = Round(plan.orchard, :dry, plan.drops.keys())
   Route {
     stops: count_down(plan, round.stops),
-    drives: round.drives(plan.orchard, List.filled_by(round.stops.size, stop => stop)),
+    drives: round.drives(List.filled_by(round.stops.size, stop => stop)),
   }
 }
 
 // Some drops in the order to visit them, and the ways between them.
 pub type Round {
   pub readonly stops: List<Point>,
-  roads: Roads,
+  pub readonly roads: Roads,
   // The nodes where the truck pulls up, and last of all the public road.
   places: List<Size>,
   // The ways from each of those places.
@@ -68,6 +77,7 @@ pub type Round {
 // A truck has to be able to reach each drop in this weather.
 pub fn Round.new(orchard: Orchard, weather: Weather, drops: [Point]) -> Round {
   claim is_permutation(result.stops, drops)
+  claim identical(result.roads.orchard, orchard) and result.roads.weather == weather
 
   // Sorting makes the route depend on where the drops are, and not on which was made first.
   sorted = drops.sorted_by(at => (at.x, at.y))
@@ -80,11 +90,14 @@ pub fn Round.new(orchard: Orchard, weather: Weather, drops: [Point]) -> Round {
 
 // The shortest drive to each of these stops in turn, in from any gate, and then one out to any
 // gate.
-pub fn Round.drives(self, orchard: Orchard, stops: [Size]) -> List<Drive> {
+pub fn Round.drives(self, stops: [Size]) -> List<Drive> {
+  claim result.size == stops.size + 1
+  claim every drive in result { keeps_off_wet_dirt(drive, @roads.orchard, @roads.weather) }
+
   outside = @places.size - 1
   trip = [outside] + stops.map(stop => @order[stop]) + [outside]
   paths = List.filled_by(stops.size + 1, i => @ways[trip[i]].path_to(@places[trip[i + 1]]))
-  paths.map(path => Drive.along(path, @roads, orchard))
+  paths.map(path => Drive.along(path, @roads))
 }
 
 fn arranged(drops: [Point], order: [Int]) -> List<Point> {
@@ -123,7 +136,10 @@ fn count_down(plan: Plan, drops: [Point]) -> List<Stop> {
 // hops, since there can be several in a row at a junction.
 type Progress { track: Size = 0, milepost: F64 = 0.0, on_track: F64 = 0.0 }
 
-fn Drive.along(path: [Size], roads: Roads, orchard: Orchard) -> Drive {
+fn Drive.along(path: [Size], roads: Roads) -> Drive {
+  claim keeps_off_wet_dirt(result, roads.orchard, roads.weather)
+
+  orchard = roads.orchard
   var drive = Drive {}, progress = Progress {}
   for i in 1..path.size {
     (from, to) = (roads.nodes[path[i - 1]], roads.nodes[path[i]])

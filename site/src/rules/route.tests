@@ -109,13 +109,12 @@ test "in the rain, the truck pulls up on gravel even where dirt is nearer" {
     (Weather.rain, Direction.follow("Front", :east, 209.0)),
   )
   round = Round(orchard, weather, [Point(209, 282)])
-  expect round.drives(orchard, [0])[0].directions.last() == last
+  expect round.drives([0])[0].directions.last() == last
 }
 
 test "a drive to just some of the stops starts and ends at a gate" {
-  orchard = small_orchard()
-  round = Round(orchard, :dry, [Point(250, 284), Point(50, 284), Point(150, 284)])
-  expect round.drives(orchard, [1, 2]).map(drive => drive.directions) == [
+  round = Round(small_orchard(), :dry, [Point(250, 284), Point(50, 284), Point(150, 284)])
+  expect round.drives([1, 2]).map(drive => drive.directions) == [
     [:enter("West gate"), :follow("Front", :east, 150.0)],
     [:follow("Front", :east, 100.0)],
     [:follow("Front", :west, 250.0), :leave("West gate")],

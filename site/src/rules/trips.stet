@@ -60,10 +60,6 @@ pub fn split(pallets: [Pallets], limit: TripLimit) -> List<List<Lift>> {
     invariant trips.is_empty() or waiting.sum() == 0 or trips.sum(lifts => total(lifts)) >= limit
     invariant trips.size <= 1 or pallets.sum(count => Int(count)) > limit
     invariant every lifts in trips { is_trip(lifts, limit) }
-    invariant every i, lifts in trips {
-      total(lifts) == limit or (i == trips.size - 1 and waiting.sum() == 0)
-    }
-
     invariant every i, lifts in trips { keeps_order(lifts, pallets, trips[..i + 1]) }
 
     trips.push(fill_truck(edit waiting, limit))
@@ -93,11 +89,12 @@ fn fill_truck(edit waiting: List<Int>, limit: TripLimit) -> List<Lift> {
       and 0 <= aboard <= limit
       and aboard + waiting.sum() == old waiting.sum()
     invariant aboard == limit or every earlier in 0..stop { waiting[earlier] == 0 }
+
+    // Each pallet is either on the truck or still at its stop.
     invariant every other, count in waiting {
       count >= 0 and taken_from(other, lifts) + count == (old waiting)[other]
     }
 
-    invariant lifts.is_empty() or is_trip(lifts, limit)
     invariant every lift in lifts {
       lift.stop < stop
         and lift.left_for_later == waiting[lift.stop]

@@ -1,6 +1,6 @@
 # Orchard Hive Drop Planner
 
-A map on which a pollination contractor settles every drop of hives before the truck leaves. It shows which trees the bees cover and which pallets rain would strand, and prints a sheet for the driver. It runs in the browser, with no server. It's written in Stet, whose pages are experimental, and has only been tried in Chromium.
+A map on which a pollination contractor settles every drop of hives before the truck leaves. It shows which trees the bees cover and which pallets rain would strand, and prints the driver's sheets for delivery and pickup. It runs in the browser, with no server. It's written in Stet, whose pages are experimental, and has only been tried in Chromium.
 
     stet run --watch    # serves the page, and prints its address
     stet test           # runs the tests, some of which need Chromium
@@ -12,6 +12,7 @@ A map on which a pollination contractor settles every drop of hives before the t
 - **Sketch.** Draw blocks, gravel and dirt tracks, gates and houses, on the sample orchard or on an empty map from the *Plan* menu. Click one to rename, reshape or delete it, or to set its order, surface or buffer.
 - **Switch on the rain.** Stranded drops get a letter, and an arrow to gravel. The trees that moving them would give up turn blue, and the panel has the figures.
 - **Print the driver's sheet.** It has numbered stops, directions, the order to load the truck in, and the pallets left aboard after each stop.
+- **Print the pickup sheet,** dry or wet. Set *Pallets per trip* if the truck can't take them all at once. In the rain it keeps to gravel, and lists what's left behind.
 
 The plan is kept in the browser, and can be saved to a file. If you open another, *Reopen the last plan* in the *Plan* menu brings it back.
 
@@ -26,7 +27,7 @@ These hold for every call that returns. That nothing panics or hangs is only tes
 - **Pallets stay whole, and those placed plus those on the truck equal the load,** in every plan that the page can hold.
 - **A drop is accepted just when it's beside a track that's connected to a gate, not on any track, and outside every buffer,** provided the truck has the pallets. A drop that's refused changes nothing. "Connected" means by any chain of tracks that meet. Measuring whether two tracks meet, or how close a drop or a gate is to one, is only tested.
 - When the orchard is redrawn, just the drops that it no longer allows go back on the truck.
-- Setting down, picking up, moving and redrawing leave the load, the foraging range and the hives per pallet alone.
+- Setting down, picking up, moving and redrawing leave the load, the foraging range, the hives per pallet and the pallets per trip alone. Filling the orders and moving to gravel do too.
 - **No block, track, gate or house has a blank name,** in any plan that the page can hold, and so in none that it saves.
 - A plan that's saved and read back is accepted, and is the same plan. That the page saves each change, and gets the text to and from storage or a file, is only tested.
 - The rain report lists just the drops with no all-gravel way to a gate, once each. Moving them all puts each drop's pallets where its arrow points, which is beside such gravel, and changes nothing else.
@@ -36,12 +37,16 @@ These hold for every call that returns. That nothing panics or hangs is only tes
 - Filling the orders takes nothing from a drop, adds nothing to a filled block, and in the rain adds nothing where it would be stranded. It gives no block a pallet more than it needs, and leaves pallets aboard only if no short block has a free spot. Which block and spot come first is only tested.
 - A tree counts as bare just when no drop's bees reach it, and a percentage is rounded down, so it's never 100% with a tree left out. The formula for reach, and where the trees are, is only tested.
 - The route stops once at every drop. What's left aboard after a stop is the load less all that's been set down, is never negative, and ends at the number of spare pallets.
+- **At pickup, every placed pallet is either collected just once, or listed as left behind,** so the balance adds up. A drop is left behind just when it's raining and has no all-gravel way to a gate.
+- **No trip carries more than the limit.** None is empty, each but the last is full, and with no limit there's at most one. The trips clear the stops in order, and leave pallets for later only when the truck is full. What's aboard, and what's left for later, are the true counts. Which order the stops are in is only tested.
+- **In the rain, every track that the pickup's directions name is gravel.** This goes by name, so for a dirt track that shares a gravel one's name, and for the line on the plate's map, it's only tested.
 
 ### Only tested
 
-- **Switching the rain on and off never moves anything.** The compiler checks that the function behind the switch and its key never saves the plan, as every edit does. That doesn't cover the code around it, so page tests switch the rain both ways on randomly drawn orchards, in the middle of drags, and with a shape half drawn.
-- The driver's directions. A test follows them on randomly drawn orchards. Each drive has to start where the last ended, keep to the named tracks with the stated bearings and distances, leave out no turning, and end with its drop on the stated side. The round has to start and end at a gate, and take the public road only between tracks that don't join. That it's short is tested by examples.
-- All that the page draws and prints, including that it shows the proved figures and arrows. Page tests compare these with answers that were worked out by hand for a small orchard.
+- **Switching the rain on and off never moves anything.** The compiler checks that the function behind the switch and its key never saves the plan, as every edit does. That doesn't cover the code around it, so page tests switch the rain both ways on randomly drawn orchards, in the middle of drags, and with a shape half drawn. Page tests also check that changing the limit, and viewing or printing a sheet, move nothing.
+- The driver's directions, for the delivery and for each trip of a pickup. A test follows them on randomly drawn orchards, and in the rain its map has no dirt tracks. Each drive has to start where the last ended, keep to the named tracks with the stated bearings and distances, leave out no turning, and end with its drop on the stated side. The round has to start and end at a gate, and take the public road only between tracks that don't join. That it's short is tested by examples.
+- That a dry pickup goes the way that the delivery does, that a wet one goes the way that a delivery would without the dirt, that the limit doesn't change the order, and that the letters are the rain report's. These are compared on randomly drawn orchards.
+- All that the page draws and prints, including that it shows the proved figures and arrows. Page tests compare these with answers that were worked out by hand for a small orchard. That a closed track's name can be read, and where printed pages break, were only checked by eye.
 - Which name a piece gets in place of a blank one, and that a plan that was saved with blank names opens with all its drops.
 - Dragging, drawing, snapping, the keys and undo.
 
@@ -84,6 +89,9 @@ The rest are the builder's choices.
 - On the plate, a track's name lies alongside it, where it hides least, and is drawn over everything else. So on a crowded plate it may cover part of a drop, a balloon or another name.
 - *Move all to gravel* can't be pressed partway through a drag, when the figures are for what letting go would do.
 - A direction gives the bearing to set off on, and the driver follows that track round its bends. Hops of up to 7 m are left out, and a drop that's straight ahead has no side.
+- *Start an empty map* empties *Pallets per trip*, though it keeps the other numbers. Undo brings it back.
+- The pickup's plate has no picture of the load, and no double rings. A drop that's left behind has its letter in a box. In print, a later trip starts a new page if it won't fit on the one before.
+- The delivery's Fig. 2 takes the plate's whole width once the load is over 48 pallets.
 
 ## The code
 
@@ -93,4 +101,4 @@ The page uses Stet's look, icons, zoomable, data_table, undo, uploads, tabs, men
 
 - extra/panes: the map has a fixed shape and the panel a fixed width, so a divider would gain little.
 - extra/sortable's lists: the order of the stops is worked out, and isn't set by hand.
-- extra/data_table for the orders: each is a button with a bar in a narrow panel, with nothing to sort or filter. The driver's stops do use it.
+- extra/data_table for the orders: each is a button with a bar in a narrow panel, with nothing to sort or filter. The stops on both sheets do use it. What's left behind is a short list, with no columns.

@@ -6,6 +6,16 @@ A map on which a pollination contractor settles every drop of hives before the t
     stet test           # runs the tests, some of which need Chromium
     stet prove          # proves the claims
 
+## An open question for the owner
+
+**What should happen when a lock would leave a drop with no unlocked gate,** as locking both of the sample's gates would? The ticket doesn't say. The sheets have to stop at every drop, may not use a locked gate, and the rest of the plan is to be left as it is, so something has to give. For now:
+
+- That lock is refused, with a notice, and nothing changes. She can move those pallets or open another way in, and then lock the gate.
+- A locked gate doesn't count as a way in for the rest of the page either, or it would plan drops that no sheet could reach. So a new drop is refused on a track that has only locked gates, and deleting a drop's last unlocked gate sends it back to the truck.
+- In the rain, a drop whose gravel leads only to locked gates is stranded, on the map and on the pickup sheet alike. A lock that does only that is accepted.
+
+The other way would be to allow such drops, and have both sheets list them as out of reach.
+
 ## Using it
 
 - **Place pallets.** Drag them from the truck to the roadside, onto a drop to stack them, or back to the truck. Hatched trees are too far from any bees. *Fill the orders for me* places pallets where they're short.
@@ -75,6 +85,14 @@ They've settled the pickup too.
 - A trip takes the shortest open drive from any gate to its first stop, and from its last stop to any gate.
 - The pickup's plate always balances what's collected and left behind against what's placed. In the rain it lists and marks each stranded drop, by its letter from the rain report.
 - Printing gives the sheet that's showing, or from the map the delivery's. Neither the rain nor the limit changes the delivery's sheet.
+- *Start an empty map* empties *Pallets per trip*, though it keeps the other numbers. Undo brings it back.
+
+And they've settled locked gates, apart from the open question above.
+
+- No sheet ever sends the driver through a gate that's *Locked at night*: to come in, to go out, or to go round by the public road. The order of the stops, the drives and the distances are worked out from the other gates. The truck may still drive past it on the track.
+- A locked gate stays on the map and on both plates, labeled as in "West gate · locked". The whole label can be read, even at the map's edge.
+- Ticking or clearing the box is one step to undo, and leaves the rest of the plan as it is. The lock is saved with the plan, and stays through moving or renaming the gate, and through the rain switch.
+- Gates are unlocked when they're drawn, on the sample, and in older saved plans.
 
 The rest are the builder's choices.
 
@@ -89,7 +107,6 @@ The rest are the builder's choices.
 - On the plate, a track's name lies alongside it, where it hides least, and is drawn over everything else. So on a crowded plate it may cover part of a drop, a balloon or another name.
 - *Move all to gravel* can't be pressed partway through a drag, when the figures are for what letting go would do.
 - A direction gives the bearing to set off on, and the driver follows that track round its bends. Hops of up to 7 m are left out, and a drop that's straight ahead has no side.
-- *Start an empty map* empties *Pallets per trip*, though it keeps the other numbers. Undo brings it back.
 - The pickup's plate has no picture of the load, and no double rings. A drop that's left behind has its letter in a box. In print, a later trip starts a new page if it won't fit on the one before.
 - The delivery's Fig. 2 takes the plate's whole width once the load is over 48 pallets.
 

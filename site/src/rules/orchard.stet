@@ -19,8 +19,11 @@ pub type Weather = dry | rain
 
 pub data Block { name: Text, corners: List<Point>, order: Order }
 pub data Track { name: Text, surface: Surface, points: List<Point> }
-pub data Gate { name: Text, at: Point }
 pub data House { name: Text, at: Point, buffer: Buffer }
+
+// A lock only shuts the way to and from the public road. The truck can still drive past the gate.
+pub data Gate { name: Text, at: Point, is_locked: Bool = false }
+pub Gate is Json { omits_defaults = true }
 
 pub data Orchard is Json {
   name: Text = "",

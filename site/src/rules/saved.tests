@@ -55,3 +55,14 @@ test "any drawn plan that was saved with blank names opens with all its drops" (
   // The drawing tools number each kind from 1 too.
   expect opened(json.encode(older)) == plan
 }
+
+test "a file keeps a gate's lock, and an older one has none" {
+  locked = file.replace(
+    `}}],"houses"`,
+    `}},{"name":"Back","at":{"x":300,"y":50},"is_locked":true}],"houses"`,
+  )
+  plan = opened(locked)
+  expect plan.orchard.gates.map(gate => gate.is_locked) == [false, true]
+  expect json.encode(SavedPlan(plan)) == locked
+  expect opened(file).orchard.gates.map(gate => gate.is_locked) == [false]
+}

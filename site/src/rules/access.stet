@@ -11,12 +11,15 @@ pub type Obstacle = in_buffer | on_track | no_track | no_gate
 
 pub spec data Turns { count: Int }
 
-// A truck can get onto an open track through a gate, or from another track that it can get onto.
+// A truck can get onto an open track through an unlocked gate, or from another track that it can
+// get onto.
 pub spec fn is_reached(orchard: Orchard, weather: Weather, track: Int, turns: Int) -> Bool {
   if not (0 <= track < orchard.tracks.size) { return false }
   if weather == :rain and orchard.tracks[track].surface == :dirt { return false }
   if turns <= 0 {
-    return any gate in orchard.gates { orchard.tracks[track].is_within(joining_distance, gate.at) }
+    return any gate in orchard.gates {
+      not gate.is_locked and orchard.tracks[track].is_within(joining_distance, gate.at)
+    }
   }
 
   any last in 0..orchard.tracks.size {
@@ -43,7 +46,7 @@ pub spec fn is_allowed(orchard: Orchard, point: Point) -> Bool {
   }
 }
 
-// Says of each track whether a truck can get onto it from a gate.
+// Says of each track whether a truck can get onto it from an unlocked gate.
 pub fn connections(orchard: Orchard, weather: Weather) -> List<Bool> {
   claim result.size == orchard.tracks.size
   claim every track in 0..result.size { result[track] == is_connected(orchard, weather, track) }
@@ -77,7 +80,7 @@ fn can_enter(orchard: Orchard, weather: Weather, reached: [Bool], index: Int) ->
 
   track = orchard.tracks[index]
   if not track.is_open(weather) { return false }
-  if track.has_gate(orchard.gates) { return true }
+  if track.has_unlocked_gate(orchard.gates) { return true }
   for last in 0..reached.size {
     if reached[last] and orchard.tracks[last].meets(track) { return true }
   }

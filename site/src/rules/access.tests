@@ -12,6 +12,14 @@ test "a second gate opens the far gravel" {
   expect connections(orchard, :rain) == [true, false, true]
 }
 
+test "a locked gate opens nothing, and doesn't block the track that it's on" {
+  var orchard = small_orchard()
+  orchard.gates.push(Gate { name: "Side gate", at: Point(200, 300), is_locked: true })
+  orchard.gates.push(Gate { name: "East gate", at: Point(700, 306), is_locked: true })
+  expect connections(orchard, :dry) == [true, true, true]
+  expect connections(orchard, :rain) == [true, false, false]
+}
+
 test "tracks join where they cross, in whichever order they were drawn" {
   var orchard = small_orchard()
   orchard.tracks.push(straight("Crossing", :gravel, Point(250, 100), Point(250, 500)))

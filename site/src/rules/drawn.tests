@@ -18,6 +18,17 @@ pub fn drawn_plan(seed: u32) -> Plan {
   plan
 }
 
+// The same, with a few more gates, of which about half are locked.
+pub fn locked_plan(seed: u32) -> Plan {
+  var plan = drawn_plan(seed), dice = random.new(~seed)
+  plan.change_orchard(orchard => {
+    for _ in 0..2 { _ = sketch.add_gate(edit orchard, on_a_track(edit dice, orchard)) }
+    for edit gate in orchard.gates { gate.is_locked = dice.below(2) == 0 }
+  })
+
+  plan
+}
+
 fn drawn_orchard(edit dice: Rng) -> Orchard {
   var orchard = Orchard {}
   tracks = 1 + dice.below(7)

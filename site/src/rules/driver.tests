@@ -1,6 +1,6 @@
 // A driver who has only the orchard and the route, and checks each direction by following it.
 import ./access
-import ./drawn { drawn_plan }
+import ./drawn { drawn_plan, locked_plan }
 import ./fixtures { gravel_only }
 import ./geometry { Bearing, Point, Segment }
 import ./orchard { Gate, Orchard, Track, Weather }
@@ -95,9 +95,12 @@ fn check_side(side: Side?, drop: Point, headings: [Segment], drive: Drive) {
 
 fn meters_right(way: Segment, point: Point) -> F64 { F64(way.rightward(point)) / way.length() }
 
+// The driver has no key.
 fn is_at_gate(truck: Point?, name: Str, orchard: Orchard) -> Bool {
   at = truck else return false
-  orchard.gates.any(gate => gate.name == name and gate.at.is_within(joined, at))
+  orchard.gates.any(
+    gate => gate.name == name and not gate.is_locked and gate.at.is_within(joined, at)
+  )
 }
 
 fn take_leg(edit steps: List<Segment>, meters: F64) -> List<Segment> {
@@ -201,6 +204,7 @@ test "on any drawn orchard, the directions lead from a gate, past each stop, to 
   seed: u32,
 ) {
   check_round(drawn_plan(seed))
+  check_round(locked_plan(seed))
 }
 
 // In the rain, the driver's map has no dirt tracks at all.
@@ -208,8 +212,12 @@ test "on any drawn orchard, each trip of a pickup can be driven, and a wet one k
   seed: u32,
   weather: Weather,
 ) {
-  var plan = drawn_plan(seed)
-  plan.pallets_per_trip = TripLimit.of(seed % 6)
+  check_trips(drawn_plan(seed), weather, TripLimit.of(seed % 6))
+  check_trips(locked_plan(seed), weather, TripLimit.of(seed % 6))
+}
+
+fn check_trips(take plan: Plan, weather: Weather, limit: TripLimit?) {
+  plan.pallets_per_trip = limit
   open = if weather == :rain { gravel_only(plan.orchard) } else { plan.orchard }
   pickup = Pickup(plan, weather)
   for trip in pickup.trips {

@@ -58,8 +58,8 @@ pub fn Track.meets(self, other: Track) -> Bool {
   false
 }
 
-pub fn Track.has_gate(self, gates: [Gate]) -> Bool {
-  gates.any(gate => @is_within(joining_distance, gate.at))
+pub fn Track.has_unlocked_gate(self, gates: [Gate]) -> Bool {
+  gates.any(gate => not gate.is_locked and @is_within(joining_distance, gate.at))
 }
 
 // The buffer's edge counts as inside it.

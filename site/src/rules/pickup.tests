@@ -1,4 +1,4 @@
-import ./drawn { drawn_plan }
+import ./drawn { drawn_plan, locked_plan }
 import ./fixtures { gravel_only }
 import ./plan { TripLimit }
 import ./route { Route }
@@ -31,9 +31,35 @@ test "a wet pickup goes the way that a delivery would, if the dirt tracks weren'
 }
 
 test "what's left behind is in the order of the rain report's letters" (seed: u32) {
-  plan = drawn_plan(seed)
-  expect Pickup(plan, :rain).left_behind.map(drop => drop.at)
-    == rain.rescue(plan).moves.map(move => move.from)
+  for plan in [drawn_plan(seed), locked_plan(seed)] {
+    expect Pickup(plan, :rain).left_behind.map(drop => drop.at)
+      == rain.rescue(plan).moves.map(move => move.from)
+  }
+}
+
+fn unlocked(take plan: Plan) -> Plan {
+  plan.change_orchard(orchard => {
+    for edit gate in orchard.gates { gate.is_locked = false }
+  })
+
+  plan
+}
+
+test "the drawn locks often change the round, and sometimes strand a drop in the rain" {
+  plans = List.filled_by(100, seed => locked_plan(u32(seed)))
+  expect plans.count(it => Route(it) != Route(unlocked(it))) >= 35
+  expect plans.count(it => rain.stranded(it) != rain.stranded(unlocked(it))) >= 3
+}
+
+test "both sheets go the way that they would if the locked gates weren't there" (
+  seed: u32,
+  weather: Weather,
+) {
+  var plan = locked_plan(seed)
+  plan.pallets_per_trip = TripLimit.of(seed % 6)
+  var without = copy plan
+  without.change_orchard(orchard => orchard.gates.retain(gate => not gate.is_locked))
+  expect Route(plan) == Route(without) and Pickup(plan, weather) == Pickup(without, weather)
 }
 
 test "the limit changes neither the order of the stops nor the delivery" (

@@ -26,7 +26,7 @@ pub type Plan {
 }
   // The pallets that are placed and those on the truck always add up to the load.
   claim @drops.values().sum() + @aboard == @load
-  // Every drop is beside a track that's connected to a gate, and outside every house's buffer.
+  // Every drop is beside a track that's connected to an unlocked gate, and outside every buffer.
   claim every at, pallets in @drops { pallets >= 1 and is_allowed(@orchard, at) }
   // No hives stand where a truck drives.
   claim every at, _ in @drops {

@@ -3,7 +3,7 @@ import ./access { is_connected }
 import ./geometry { Point, Segment }
 import ./orchard { Orchard, Weather, joining_distance }
 
-// The graph's first node stands for the public road, which leads to every gate.
+// The graph's first node stands for the public road, which leads to every unlocked gate.
 pub const public_road = 0
 
 // Going through a gate costs more than any drive inside, so the truck only goes round by the public
@@ -51,7 +51,10 @@ pub fn Roads.new(orchard: Orchard, weather: Weather, drops: [Point]) -> Roads {
   }
 
   roads.join_stretches()
-  for index, gate in orchard.gates { roads.add_gate(index, gate.at) }
+  for index, gate in orchard.gates {
+    if not gate.is_locked { roads.add_gate(index, gate.at) }
+  }
+
   for drop in drops { roads.add_halt(drop) }
   roads.link_along_stretches()
   roads

@@ -14,7 +14,7 @@ h2 { margin: 0; font-size: 16px; white-space: nowrap; }
 p { flex: 1; margin: 0; font-size: 13px; line-height: 1.3; }
 
 label { display: flex; align-items: center; gap: 8px; font-weight: normal; white-space: nowrap; }
-input { width: 5.5em; }
+input[type="number"] { width: 5.5em; }
 .name { width: 12em; }
 .delete { margin-inline-start: auto; }
 

@@ -81,7 +81,7 @@ view FeatureFields(feature: Feature) {
     :block(index) => <OrderField index={index}/>
     :track(index) => <SurfaceField index={index}/>
     :house(index) => <BufferField index={index}/>
-    :gate(_) => {}
+    :gate(index) => <LockField index={index}/>
   }
   <button class="ghost danger delete" on.click={tools.remove_selection()}>
     <Icon name={icons.trash_2}/>"Delete"
@@ -156,6 +156,19 @@ view BufferField(index: Size) {
       value={house.buffer}
       on.change={document.change_orchard(it => it.houses[index].buffer = value)}
     />
+  </label>
+}
+
+view LockField(index: Size) {
+  gate = document.current.orchard.gates.get(index) else return
+
+  <label>
+    <input
+      type="checkbox"
+      checked={gate.is_locked}
+      on.change={document.change(it => it.set_lock(index, checked))}
+    />
+    "Locked at night"
   </label>
 }
 

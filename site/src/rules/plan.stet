@@ -12,7 +12,12 @@ pub type HivesPerPallet = Int where 1 <= it <= 8, "A pallet holds from 1 to 8 hi
 pub type TripLimit = Int where 1 <= it <= max_load, "A trip takes from 1 to 200 whole pallets."
 pub type Range = Int where 30 <= it <= 200
 
-pub type Refusal = blocked(Obstacle) | too_few_aboard | no_such_drop | already_placed(Int)
+pub type Refusal =
+  | blocked(Obstacle)
+  | too_few_aboard
+  | no_such_drop
+  | already_placed(Int)
+  | would_lock_out(pallets: Int)
 
 pub type Plan {
   pub readonly orchard: Orchard,
@@ -148,4 +153,19 @@ pub fn Plan.change_orchard(edit self, change: fn(edit Orchard)) {
   var orchard = @orchard
   change(edit orchard)
   @redraw(orchard)
+}
+
+// Locks or unlocks a gate. The sheets stop at every drop, so a lock that would shut one off is
+// refused.
+pub fn Plan.set_lock(edit self, gate: Size, is_locked: Bool) {
+  require gate < @orchard.gates.size
+
+  var orchard = @orchard
+  orchard.gates[gate].is_locked = is_locked
+  shut_off = @drops.keys().filter(at => not access.can_reach(orchard, :dry, at))
+  if not shut_off.is_empty() {
+    fail Refusal.would_lock_out(shut_off.sum(at => Int(@pallets_at(at))))
+  }
+
+  @orchard = orchard
 }

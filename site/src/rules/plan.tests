@@ -1,4 +1,5 @@
 import ./fixtures { small_orchard }
+import ./orchard { Gate }
 
 const by_front = Point(150, 286)
 const by_middle = Point(450, 286)
@@ -41,4 +42,25 @@ test "removing a track sends just its drops back to the truck" {
   _ = orchard.tracks.remove(1)
   plan.redraw(orchard)
   expect plan.drops.keys() == [by_front] and plan.aboard == 3
+}
+
+test "a lock that would shut a drop off is refused, and any other changes only its gate" {
+  var plan = two_drops()
+  expect plan.set_lock(0, true) fails Refusal.would_lock_out(3)
+  expect plan == two_drops()
+
+  // Only dirt leads from this gate to the drops, which will do for a delivery.
+  plan.change_orchard(it => it.gates.push(Gate { name: "East gate", at: Point(800, 300) }))
+  before = copy plan
+  plan.set_lock(0, true)
+  expect plan.orchard.gates.map(gate => gate.is_locked) == [true, false]
+  expect plan.drops == before.drops
+  plan.set_lock(0, false)
+  expect plan == before
+}
+
+test "with nothing placed, every gate can be locked, and then no drop is accepted" {
+  var plan = Plan(small_orchard(), 5)
+  plan.set_lock(0, true)
+  expect plan.set_down(by_front) fails Refusal.blocked(:no_gate)
 }

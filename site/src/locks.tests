@@ -44,6 +44,8 @@ fn delivery_distance(tab: BrowserTab) -> Text {
   title_block(tab)[2]
 }
 
+fn gate_labels(tab: BrowserTab) -> List<Text> { tab.texts(css(".gate .caption, .locked")) }
+
 fn has_sample_drops(tab: BrowserTab) -> Bool {
   tab.count(css(".drop")) == 9 and sample.sample_plan().drops.all((at, _) => has_drop(tab, at))
 }
@@ -185,6 +187,7 @@ test "a lock stays through renaming, moving, the rain, a reload and a file" {
   }
 
   expect is_ticked(tab, moved) and tab.value("Name") == "Farm gate"
+  expect gate_labels(tab) == ["Mill gate", "Farm gate · locked"]
   expect not is_ticked(tab, mill_gate) and has_sample_drops(tab)
   tab.click("Gate")
   click_at(tab, Point(380, 298))
@@ -256,4 +259,57 @@ test "gravel that has only a locked gate is cut off by rain, on the map and the 
   expect tab.texts(css("#pickup-balance, #left-behind li"))
     == ["3 collected + 4 left behind = 7 placed", "A No block, 4 pallets"]
   expect column(tab, 2) == ["In at Top gate → North Road 10 m west"]
+}
+
+// Each locked gate's label is inside the drawing, and clear of the other words and marks.
+fn expect_readable(tab: BrowserTab, screen: Str) {
+  tab.click(screen)
+  frame = tab.bounding_box(css(if screen == "Map" { "#map" } else { "figure:has(.keyed) > svg" }))
+  marks = tab.bounding_boxes(
+    css(
+      ".caption, .solid, .drop, .plaque, #board button, .callout > :not(.leader), .plate .track-name"
+    )
+  )
+  boxes = tab.bounding_boxes(css(".locked"))
+  expect not boxes.is_empty()
+  for box in boxes {
+    expect box.x >= frame.x and box.x + box.width <= frame.x + frame.width
+    expect box.y >= frame.y and box.y + box.height <= frame.y + frame.height
+    expect marks.filter(mark => mark.overlaps(box)) == [box]
+  }
+}
+
+const screens = ["Map", "Driver's sheet", "Pickup sheet"]
+
+test "the map and both plates say which gate is locked" {
+  tab = open_tab("/")
+  tick(tab, west_gate)
+  for screen in screens {
+    expect_readable(tab, screen)
+    expect gate_labels(tab) == ["Mill gate", "West gate · locked"]
+  }
+}
+
+test "a locked gate's whole label shows at any edge or corner, and beside a drop" {
+  set_time_limit(120s)
+  name = each("West gate", "W".repeat(24), "門".repeat(24))
+  var plan = long_road()
+  plan.set_lock(0, true)
+  plan.set_down(Point(30, 316))
+  plan.set_down(Point(30, 284))
+  plan.change_orchard(orchard => {
+    orchard.gates[0].name = name
+    for at in [
+      Point(0, 0), Point(450, 0), Point(900, 0), Point(900, 450), Point(0, 600), Point(450, 574),
+      Point(900, 600),
+    ] {
+      orchard.gates.push(Gate { name, at, is_locked: true })
+    }
+  })
+
+  tab = open_plan(plan)
+  for screen in screens {
+    expect_readable(tab, screen)
+    expect tab.texts(css(".locked")) == List.filled(8, "{name} · locked")
+  }
 }

@@ -8,6 +8,7 @@ import ../state/weather
 import ./carried { Landing }
 import ./draft { Crosshair, Draft }
 import ./drops
+import ./lock_labels
 import ./scenery
 import ./selection { Selection }
 import ./wet
@@ -36,6 +37,7 @@ pub view Board() {
         <drops.Drops plan={survey.plan}/>
         <wet.Strandings/>
         <Selection/>
+        <scenery.LockLabels locks={lock_labels.place(survey.orchard, survey.plan.drops.keys())}/>
         <Draft/>
         <Landing/>
         <Crosshair/>

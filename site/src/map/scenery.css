@@ -41,6 +41,9 @@ text { fill: var(--ink); text-anchor: middle; }
   stroke-linejoin: round;
   paint-order: stroke;
 }
+.locked { stroke-width: 4; }
+.locked.start { text-anchor: start; }
+.locked.end { text-anchor: end; }
 .buffer-size { fill: var(--alarm); }
 
 .plaque rect { fill: var(--paper); stroke: var(--field-edge); stroke-width: 0.6; }

@@ -5,6 +5,7 @@ import ../rules/geometry { map_height, map_width }
 import ../rules/orchard { Gate, House, Orchard, Surface, Track, Weather }
 import ../rules/tally { Tally }
 import ./labels
+import ./lock_labels { LockLabel }
 import ./paths
 
 pub view Blocks(orchard: Orchard) {
@@ -104,8 +105,18 @@ view GateMark(gate: Gate, heading: F64) {
 
   <g class="gate" transform={paths.move_to(gate.at)}>
     <GateBars heading={heading}/>
-    <text class="caption" x={@name_at.x - gate.at.x} y={@name_at.y - gate.at.y}>{gate.name}</text>
+    if not gate.is_locked {
+      <text class="caption" x={@name_at.x - gate.at.x} y={@name_at.y - gate.at.y}>{gate.name}</text>
+    }
   </g>
+}
+
+// These are apart from their gates, so that they can be drawn over the rest.
+pub view LockLabels(locks: List<LockLabel>) {
+  for i, label in locks key i {
+    (anchor, x) = label.anchor()
+    <text class="caption locked {anchor.name}" x={x} y={label.baseline()}>{label.text}</text>
+  }
 }
 
 pub view GateBars(heading: F64) {

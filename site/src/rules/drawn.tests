@@ -22,7 +22,10 @@ pub fn drawn_plan(seed: u32) -> Plan {
 pub fn locked_plan(seed: u32) -> Plan {
   var plan = drawn_plan(seed), dice = random.new(~seed)
   plan.change_orchard(orchard => {
-    for _ in 0..2 { _ = sketch.add_gate(edit orchard, on_a_track(edit dice, orchard)) }
+    for _ in 0..2 {
+      _ = sketch.add_gate(edit orchard, on_a_track(edit dice, orchard))
+    }
+
     for edit gate in orchard.gates { gate.is_locked = dice.below(2) == 0 }
   })
 

@@ -16,7 +16,8 @@ pub fn reason(refusal: Refusal) -> Text {
     :too_few_aboard => "The truck is empty."
     :no_such_drop => "That drop has gone."
     :already_placed(placed) => "The load can't be less than the {pallets(placed)} on the map."
-    :would_lock_out(count) => "That would leave {pallets(count)} with no way in. Add or unlock another gate first."
+    :would_lock_out(count) =>
+      "That would leave {pallets(count)} with no way in. Add or unlock another gate first."
   }
 }
 

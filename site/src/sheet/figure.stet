@@ -1,5 +1,6 @@
 // The orchard in ink, with the route and a numbered callout for each stop.
 import ../map/labels
+import ../map/lock_labels { Area }
 import ../map/paths
 import ../map/scenery
 import ../rules/geometry { Point, Segment, map_height, map_width }
@@ -17,7 +18,8 @@ pub data Mark { at: Point, text: Text, balloon: Balloon }
 pub view Figure(drives: List<Drive>, marks: List<Mark>) {
   live drops = marks.map(mark => mark.at)
   live tracks = survey.orchard.tracks.flat_map(track => track.segments())
-  live captions = caption_boxes()
+  live locks = lock_labels.place(survey.orchard, @drops)
+  live captions = caption_boxes() + @locks.flat_map(label => lock_box(label.area))
   live names = lettering.place(survey.orchard, @drops, @captions)
   live balloons =
     callouts.place(@drops, @tracks + @captions + @names.flat_map(it => it.obstacles()))
@@ -35,6 +37,7 @@ pub view Figure(drives: List<Drive>, marks: List<Mark>) {
     <scenery.ScaleAndCompass/>
     <scenery.Plaques orchard={survey.orchard} trees={survey.trees} tallies={survey.tallies}/>
     for i, mark in marks key mark.at { <Callout mark={mark} middle={@balloons[i]}/> }
+    <scenery.LockLabels locks={@locks}/>
     // These come last, so that no line is drawn through them.
     for i, name in @names key i {
       <text class="track-name" transform="{paths.move_to(name.middle)} rotate({name.degrees})">
@@ -44,7 +47,7 @@ pub view Figure(drives: List<Drive>, marks: List<Mark>) {
   </svg>
 }
 
-// A box around the name of each block, gate and house, which nothing else should cover.
+// A box around the name of each block, unlocked gate and house, which nothing else should cover.
 fn caption_boxes() -> List<Segment> {
   orchard = survey.orchard
   var lines = List<Segment>()
@@ -53,6 +56,7 @@ fn caption_boxes() -> List<Segment> {
   }
 
   for gate in orchard.gates {
+    if gate.is_locked { continue }
     lines += label_box(Segment(gate.at, labels.gate_name_place(gate.at)).point_at(0.5), gate.name)
   }
 
@@ -63,6 +67,11 @@ fn label_box(middle: Point, name: Str) -> List<Segment> {
   half = max(46.0, F64(name.char_count()) * 4.0 + 7.0)
   outline.sides(outline.rectangle(middle.shifted(-half, -18.0), middle.shifted(half, 18.0)))
     + [Segment(middle.shifted(-half, 0.0), middle.shifted(half, 0.0))]
+}
+
+fn lock_box(area: Area) -> List<Segment> {
+  corner = Point.closest_to(F64(area.left), F64(area.top))
+  outline.sides(outline.rectangle(corner, Point.closest_to(F64(area.right), F64(area.bottom))))
 }
 
 // The arrowhead is on the last step that has room for one.

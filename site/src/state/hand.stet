@@ -74,7 +74,10 @@ pub fn press_map(event: PointerEvent) {
 
   // A finger's press comes before a field's change, so selecting something now would lose the
   // entry. The first tap just leaves the field.
-  if (event.touch or event.pen) and page.exists("#inspector input:focus:not([type=checkbox])") { return }
+  if (event.touch or event.pen) and page.exists("#inspector input:focus:not([type=checkbox])") {
+    return
+  }
+
   at = locate(event.client_x, event.client_y)
   if tools.tool != :select { event.stop_propagation() }
   if press(at) is some(held) {

@@ -246,6 +246,29 @@ test "deleting the last unlocked gate sends its pallets back to the truck" {
   expect column(tab, 2) == ["In at South gate → South Road 200 m east"]
 }
 
+test "a track that has only a locked gate says so, and takes no drop" {
+  var plan = two_roads()
+  plan.pick_up(Point(200, 416))
+  tab = open_plan(plan)
+  tick(tab, Point(0, 400))
+  expect tab.texts(css(".track-name")) == ["North Road", "South Road · no unlocked gate"]
+  tab.click("Pallet")
+  click_at(tab, Point(200, 416))
+  expect tab.has_text(css(".toast"), "That track doesn't connect to an unlocked gate.")
+  expect balance(tab) == "3 placed + 7 aboard = 10"
+}
+
+test "a stranded drop isn't offered gravel that's behind a locked gate" {
+  var plan = steps.small_plan([Point(450, 284)])
+  plan.change_orchard(it => it.gates.push(Gate { name: "Side gate", at: Point(500, 300) }))
+  plan.set_lock(0, true)
+  tab = open_plan(plan)
+  tab.click("Rain at pickup")
+  expect tab.texts(css("#cost")) == [
+    "There's no room beside gravel that leads to an unlocked gate, so there's nowhere to move them.",
+  ]
+}
+
 test "gravel that has only a locked gate is cut off by rain, on the map and the pickup alike" {
   var plan = two_roads()
   plan.change_orchard(

@@ -33,12 +33,14 @@ pub fn upright(line: Segment) -> F64 {
   paths.heading(line) + if line.to.x < line.from.x { 180.0 } else { 0.0 }
 }
 
-pub fn track_text(track: Track, weather: Weather, is_connected: Bool) -> Text {
-  if is_connected { track.name } else { "{track.name} · {why_closed(weather, track.surface)}" }
+pub fn track_text(orchard: Orchard, track: Track, weather: Weather, is_connected: Bool) -> Text {
+  if is_connected { return track.name }
+  "{track.name} · {why_closed(weather, track.surface, orchard.has_locked_gate())}"
 }
 
-table why_closed(weather: Weather, surface: Surface) -> Str {
-  :dry  | _       => "no gate"
-  :rain | :dirt   => "closed"
-  :rain | :gravel => "cut off"
+table why_closed(weather: Weather, surface: Surface, has_locked_gate: Bool) -> Str {
+  :dry  | _       | false => "no gate"
+  :dry  | _       | true  => "no unlocked gate"
+  :rain | :dirt   | _     => "closed"
+  :rain | :gravel | _     => "cut off"
 }

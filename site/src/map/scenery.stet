@@ -55,7 +55,7 @@ pub view Tracks(orchard: Orchard, weather: Weather, shows_names: Bool = true) {
   }
   if shows_names {
     for i, track in orchard.tracks key i {
-      <TrackName track={track} weather={weather} is_connected={@connected[i]}/>
+      <TrackName orchard={orchard} track={track} weather={weather} is_connected={@connected[i]}/>
     }
   }
 }
@@ -66,7 +66,7 @@ pub view TrackSwatch(surface: Surface) {
   <path class="track {surface.name}" d="M-16 0H16"/>
 }
 
-view TrackName(track: Track, weather: Weather, is_connected: Bool) {
+view TrackName(orchard: Orchard, track: Track, weather: Weather, is_connected: Bool) {
   longest = track.segments().max_by(it => it.from.squared_distance(it.to)) else return
 
   <text
@@ -74,7 +74,7 @@ view TrackName(track: Track, weather: Weather, is_connected: Bool) {
     class.reversed={not is_connected}
     transform="{paths.move_to(longest.point_at(0.5))} rotate({labels.upright(longest)})"
   >
-    {labels.track_text(track, weather, is_connected)}
+    {labels.track_text(orchard, track, weather, is_connected)}
   </text>
 }
 

@@ -44,8 +44,9 @@ view Stranded() {
     }
   </ul>
   if @movable == 0 {
+    gate = if survey.orchard.has_locked_gate() { "an unlocked gate" } else { "a gate" }
     <p id="cost">
-      "There's no room beside gravel that leads to a gate, so there's nowhere to move them."
+      "There's no room beside gravel that leads to {gate}, so there's nowhere to move them."
     </p>
   } else {
     if @movable >= 2 {

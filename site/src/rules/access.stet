@@ -7,7 +7,7 @@ part proofs/access
 // How far from the middle of a track the truck's forklift will carry a pallet.
 pub const roadside = 20
 
-pub type Obstacle = in_buffer | on_track | no_track | no_gate
+pub type Obstacle = in_buffer | on_track | no_track | no_gate | no_unlocked_gate
 
 pub spec data Turns { count: Int }
 
@@ -130,5 +130,6 @@ pub fn obstacle(orchard: Orchard, point: Point) -> Obstacle? {
   if orchard.houses.any(house => house.forbids(point)) { return :in_buffer }
   if orchard.has_track_at(point) { return :on_track }
   if can_reach(orchard, :dry, point) { return none }
-  if orchard.tracks.any(track => track.is_within(roadside, point)) { :no_gate } else { :no_track }
+  if not orchard.tracks.any(track => track.is_within(roadside, point)) { return :no_track }
+  if orchard.has_locked_gate() { :no_unlocked_gate } else { :no_gate }
 }

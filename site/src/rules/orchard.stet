@@ -65,6 +65,8 @@ pub fn Track.has_unlocked_gate(self, gates: [Gate]) -> Bool {
 // The buffer's edge counts as inside it.
 pub fn House.forbids(self, point: Point) -> Bool { @at.is_within(@buffer, point) }
 
+pub fn Orchard.has_locked_gate(self) -> Bool { @gates.any(gate => gate.is_locked) }
+
 pub fn Orchard.has_track_at(self, point: Point) -> Bool {
   @tracks.any(track => track.is_within(track_edge, point))
 }

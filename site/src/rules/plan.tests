@@ -62,5 +62,5 @@ test "a lock that would shut a drop off is refused, and any other changes only i
 test "with nothing placed, every gate can be locked, and then no drop is accepted" {
   var plan = Plan(small_orchard(), 5)
   plan.set_lock(0, true)
-  expect plan.set_down(by_front) fails Refusal.blocked(:no_gate)
+  expect plan.set_down(by_front) fails Refusal.blocked(:no_unlocked_gate)
 }

@@ -13,6 +13,7 @@ pub fn reason(refusal: Refusal) -> Text {
     :blocked(:on_track) => "A pallet there would block a track."
     :blocked(:no_track) => "A drop has to be beside a track."
     :blocked(:no_gate) => "That track doesn't connect to a gate."
+    :blocked(:no_unlocked_gate) => "That track doesn't connect to an unlocked gate."
     :too_few_aboard => "The truck is empty."
     :no_such_drop => "That drop has gone."
     :already_placed(placed) => "The load can't be less than the {pallets(placed)} on the map."

@@ -26,7 +26,7 @@ pub fn place(orchard: Orchard, drops: [Point], captions: [Segment]) -> List<Lett
   straights = orchard.tracks.flat_map(track => track.segments())
   var clutter = Clutter { drops, captions }, placed = List<Lettering>()
   for i, track in orchard.tracks {
-    text = labels.track_text(track, :dry, connected[i])
+    text = labels.track_text(orchard, track, :dry, connected[i])
     best_at_each_distance = [near, far].filter_map(distance => {
       places_beside(track, text, distance)
         .min_by(it => (clutter.hidden_by(it), it.crowding(straights)))

@@ -5,7 +5,7 @@ import ./geometry { Point }
 import ./orchard { Weather }
 import ./plan { Plan, max_load }
 import ./rain
-import ./route { Drive, Round, keeps_off_wet_dirt }
+import ./route { Drive, Round, keeps_off_wet_dirt, needs_no_key }
 import ./trips { Lift, collected_from, is_trip, keeps_order, total }
 
 // There's a drive to each lift, and then one to the way out.
@@ -41,6 +41,10 @@ pub fn Pickup.new(plan: Plan, weather: Weather) -> Pickup {
   claim every trip in result.trips {
     trip.drives.size == trip.lifts.size + 1
       and every drive in trip.drives { keeps_off_wet_dirt(drive, plan.orchard, weather) }
+  }
+
+  claim every trip in result.trips {
+    every drive in trip.drives { needs_no_key(drive, plan.orchard) }
   }
 
   stranded: List<Point> = if weather == :rain { rain.stranded(plan) } else { [] }

@@ -155,10 +155,25 @@ pub fn Plan.change_orchard(edit self, change: fn(edit Orchard)) {
   @redraw(orchard)
 }
 
+spec fn with_lock(orchard: Orchard, gate: Size, is_locked: Bool) -> Orchard {
+  var changed = orchard
+  changed.gates[gate].is_locked = is_locked
+  changed
+}
+
 // Locks or unlocks a gate. The sheets stop at every drop, so a lock that would shut one off is
 // refused.
 pub fn Plan.set_lock(edit self, gate: Size, is_locked: Bool) {
   require gate < @orchard.gates.size
+  claim succeeds
+    == every at, _ in old @drops { is_allowed(with_lock(old @orchard, gate, is_locked), at) }
+
+  claim if fails { identical(self, old self) }
+
+  // No pallet moves, and nothing changes but that one lock.
+  claim if succeeds {
+    identical(self, Plan { ..old self, orchard: with_lock(old @orchard, gate, is_locked) })
+  }
 
   var orchard = @orchard
   orchard.gates[gate].is_locked = is_locked

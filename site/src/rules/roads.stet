@@ -38,6 +38,10 @@ pub type Roads {
   claim every i, node in @nodes {
     i == public_road or is_connected(@orchard, @weather, node.track)
   }
+  // The public road leads to no locked gate.
+  claim every _, gate in @gates {
+    gate < @orchard.gates.size and not @orchard.gates[gate].is_locked
+  }
 
 // A truck has to be able to reach each drop in this weather.
 pub fn Roads.new(orchard: Orchard, weather: Weather, drops: [Point]) -> Roads {
@@ -105,6 +109,8 @@ fn Roads.join_stretches(edit self) {
 }
 
 fn Roads.add_gate(edit self, gate: Size, at: Point) {
+  proved require gate < @orchard.gates.size and not @orchard.gates[gate].is_locked
+
   for index in 0..@stretches.size {
     if not @stretches[index].segment.is_within(joining_distance, at) { continue }
     node = @node_on(index, at)

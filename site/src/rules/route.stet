@@ -39,6 +39,15 @@ pub spec fn keeps_off_wet_dirt(drive: Drive, orchard: Orchard, weather: Weather)
   }
 }
 
+// Every gate that the driver is told to go through, either way, is unlocked.
+pub spec fn needs_no_key(drive: Drive, orchard: Orchard) -> Bool {
+  every direction in drive.directions {
+    if direction is :enter(name) | :leave(name) {
+      any gate in orchard.gates { gate.name == name and not gate.is_locked }
+    }
+  }
+}
+
 // There's a drive to each stop, and then one to the way out.
 pub data Route { stops: List<Stop>, drives: List<Drive> }
 
@@ -54,6 +63,8 @@ pub fn Route.new(plan: Plan) -> Route {
 
   claim every stop in result.stops { stop.left_aboard >= 0 }
   claim if result.stops.last() is some(last) { last.left_aboard == plan.aboard }
+
+  claim every drive in result.drives { needs_no_key(drive, plan.orchard) }
 
   round = Round(plan.orchard, :dry, plan.drops.keys())
   Route {
@@ -88,11 +99,12 @@ pub fn Round.new(orchard: Orchard, weather: Weather, drops: [Point]) -> Round {
   Round { stops: arranged(sorted, order), roads, places, ways, order }
 }
 
-// The shortest drive to each of these stops in turn, in from any gate, and then one out to any
-// gate.
+// The shortest drive to each of these stops in turn, in from any unlocked gate, and then one out to
+// any.
 pub fn Round.drives(self, stops: [Size]) -> List<Drive> {
   claim result.size == stops.size + 1
   claim every drive in result { keeps_off_wet_dirt(drive, @roads.orchard, @roads.weather) }
+  claim every drive in result { needs_no_key(drive, @roads.orchard) }
 
   outside = @places.size - 1
   trip = [outside] + stops.map(stop => @order[stop]) + [outside]
@@ -138,6 +150,7 @@ type Progress { track: Size = 0, milepost: F64 = 0.0, on_track: F64 = 0.0 }
 
 fn Drive.along(path: [Size], roads: Roads) -> Drive {
   claim keeps_off_wet_dirt(result, roads.orchard, roads.weather)
+  claim needs_no_key(result, roads.orchard)
 
   orchard = roads.orchard
   var drive = Drive {}, progress = Progress {}

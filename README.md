@@ -20,6 +20,7 @@ The other way would be to allow such drops, and have both sheets list them as ou
 
 - **Place pallets.** Drag them from the truck to the roadside, onto a drop to stack them, or back to the truck. Hatched trees are too far from any bees. *Fill the orders for me* places pallets where they're short.
 - **Sketch.** Draw blocks, gravel and dirt tracks, gates and houses, on the sample orchard or on an empty map from the *Plan* menu. Click one to rename, reshape or delete it, or to set its order, surface or buffer.
+- **Lock a gate.** Select it and tick *Locked at night*, and both sheets keep to the other gates.
 - **Switch on the rain.** Stranded drops get a letter, and an arrow to gravel. The trees that moving them would give up turn blue, and the panel has the figures.
 - **Print the driver's sheet.** It has numbered stops, directions, the order to load the truck in, and the pallets left aboard after each stop.
 - **Print the pickup sheet,** dry or wet. Set *Pallets per trip* if the truck can't take them all at once. In the rain it keeps to gravel, and lists what's left behind.
@@ -35,28 +36,31 @@ Without a mouse, Alt and the arrows move a pointer over the map, Alt+Enter click
 These hold for every call that returns. That nothing panics or hangs is only tested.
 
 - **Pallets stay whole, and those placed plus those on the truck equal the load,** in every plan that the page can hold.
-- **A drop is accepted just when it's beside a track that's connected to a gate, not on any track, and outside every buffer,** provided the truck has the pallets. A drop that's refused changes nothing. "Connected" means by any chain of tracks that meet. Measuring whether two tracks meet, or how close a drop or a gate is to one, is only tested.
+- **A drop is accepted just when it's beside a track that's connected to an unlocked gate, not on any track, and outside every buffer,** provided the truck has the pallets. A drop that's refused changes nothing. "Connected" means by any chain of tracks that meet. Measuring whether two tracks meet, or how close a drop or a gate is to one, is only tested.
 - When the orchard is redrawn, just the drops that it no longer allows go back on the truck.
 - Setting down, picking up, moving and redrawing leave the load, the foraging range, the hives per pallet and the pallets per trip alone. Filling the orders and moving to gravel do too.
 - **No block, track, gate or house has a blank name,** in any plan that the page can hold, and so in none that it saves.
-- A plan that's saved and read back is accepted, and is the same plan. That the page saves each change, and gets the text to and from storage or a file, is only tested.
-- The rain report lists just the drops with no all-gravel way to a gate, once each. Moving them all puts each drop's pallets where its arrow points, which is beside such gravel, and changes nothing else.
+- A plan that's saved and read back is accepted, and is the same plan, **with the same gates locked.** That the page saves each change, and gets the text to and from storage or a file, is only tested.
+- The rain report lists just the drops with no all-gravel way to an unlocked gate, once each. Moving them all puts each drop's pallets where its arrow points, which is beside such gravel, and changes nothing else.
 - A stranded drop goes to the nearest safe drop or free spot on gravel that serves the same block, or else to the nearest of any. It has nowhere to go only if the gravel that a truck can reach has no drop and no spot. Laying the spots out along a track, clear of wheels, is only tested.
 - The trees that moving to gravel gives up are just those with bees before and none after. The coverage after is the coverage before, less those, plus those gained. The figure for one move alone, or for all of them together, is the change that this makes to the count of covered trees, and the orders that are listed are just those whose hives change.
 - A drop counts toward the nearest block within 50 m, or the later drawn of two that are as near. Each block's tally is the hives of just those drops, and no pallet is lost or counted twice. Measuring the distance to a block is only tested.
 - Filling the orders takes nothing from a drop, adds nothing to a filled block, and in the rain adds nothing where it would be stranded. It gives no block a pallet more than it needs, and leaves pallets aboard only if no short block has a free spot. Which block and spot come first is only tested.
 - A tree counts as bare just when no drop's bees reach it, and a percentage is rounded down, so it's never 100% with a tree left out. The formula for reach, and where the trees are, is only tested.
 - The route stops once at every drop. What's left aboard after a stop is the load less all that's been set down, is never negative, and ends at the number of spare pallets.
-- **At pickup, every placed pallet is either collected just once, or listed as left behind,** so the balance adds up. A drop is left behind just when it's raining and has no all-gravel way to a gate.
+- **At pickup, every placed pallet is either collected just once, or listed as left behind,** so the balance adds up. A drop is left behind just when it's raining and has no all-gravel way to an unlocked gate.
 - **No trip carries more than the limit.** None is empty, each but the last is full, and with no limit there's at most one. The trips clear the stops in order, and leave pallets for later only when the truck is full. What's aboard, and what's left for later, are the true counts. Which order the stops are in is only tested.
 - **In the rain, every track that the pickup's directions name is gravel.** This goes by name, so for a dirt track that shares a gravel one's name, and for the line on the plate's map, it's only tested.
+- **Every gate that a sheet's directions go in or out by is unlocked,** for the delivery and for each trip of a pickup, dry or wet. This goes by name too, so for a locked gate that shares an unlocked one's name, and for the line on the plate's map, it's only tested.
+- Ticking or clearing *Locked at night* changes that one lock, and nothing else in the plan. It's refused just when a drop would no longer be allowed, and then changes nothing.
 
 ### Only tested
 
 - **Switching the rain on and off never moves anything.** The compiler checks that the function behind the switch and its key never saves the plan, as every edit does. That doesn't cover the code around it, so page tests switch the rain both ways on randomly drawn orchards, in the middle of drags, and with a shape half drawn. Page tests also check that changing the limit, and viewing or printing a sheet, move nothing.
-- The driver's directions, for the delivery and for each trip of a pickup. A test follows them on randomly drawn orchards, and in the rain its map has no dirt tracks. Each drive has to start where the last ended, keep to the named tracks with the stated bearings and distances, leave out no turning, and end with its drop on the stated side. The round has to start and end at a gate, and take the public road only between tracks that don't join. That it's short is tested by examples.
-- That a dry pickup goes the way that the delivery does, that a wet one goes the way that a delivery would without the dirt, that the limit doesn't change the order, and that the letters are the rain report's. These are compared on randomly drawn orchards.
+- The driver's directions, for the delivery and for each trip of a pickup. A test follows them on randomly drawn orchards, and in the rain its map has no dirt tracks. Each drive has to start where the last ended, keep to the named tracks with the stated bearings and distances, leave out no turning, and end with its drop on the stated side. The round has to start and end at an unlocked gate, and take the public road only between tracks that don't join. That it's short is tested by examples.
+- That a dry pickup goes the way that the delivery does, that a wet one goes the way that a delivery would without the dirt, that both sheets go the way that they would without the locked gates, that the limit doesn't change the order, and that the letters are the rain report's. These are compared on randomly drawn orchards.
 - All that the page draws and prints, including that it shows the proved figures and arrows. Page tests compare these with answers that were worked out by hand for a small orchard. That a closed track's name can be read, and where printed pages break, were only checked by eye.
+- That a lock stays through moving or renaming its gate, and that new gates and those in older plans are unlocked. That a locked gate's label is whole and clear of other marks is measured in Chromium, at the map's edges and corners.
 - Which name a piece gets in place of a blank one, and that a plan that was saved with blank names opens with all its drops.
 - Dragging, drawing, snapping, the keys and undo.
 
@@ -82,7 +86,7 @@ They've settled the pickup too.
 - A dry pickup collects every drop, in the delivery's order. A wet one collects those that aren't stranded, in the order of a delivery to them alone if the dirt tracks weren't there. So it pulls up on gravel even where dirt is nearer, and takes the public road between gravel that only dirt joins.
 - *Pallets per trip* is a whole number from 1 to 200, or empty for no limit, and other numbers are refused with a notice. It's saved with the plan, a change is one step to undo, and no other edit changes it. It's empty on the sample, on an empty map and in older saved plans.
 - Each trip starts empty, takes all that it can at each stop, and ends just when the truck is full or nothing's left. The limit never changes the order. If the truck fills partway through a drop, the next trip starts there, and the drop keeps its number and its one callout.
-- A trip takes the shortest open drive from any gate to its first stop, and from its last stop to any gate.
+- A trip takes the shortest open drive from any unlocked gate to its first stop, and from its last stop to any unlocked gate.
 - The pickup's plate always balances what's collected and left behind against what's placed. In the rain it lists and marks each stranded drop, by its letter from the rain report.
 - Printing gives the sheet that's showing, or from the map the delivery's. Neither the rain nor the limit changes the delivery's sheet.
 - *Start an empty map* empties *Pallets per trip*, though it keeps the other numbers. Undo brings it back.
@@ -103,8 +107,10 @@ The rest are the builder's choices.
 - A drop counts toward the order of the nearest block, if that's within 50 m. The distance is to the block's edge, to within a meter, and a tie goes to the block that was drawn later.
 - When the page chooses a place, it takes a drop that's there already, or a *spot*. Spots are about every 10 m along both sides of a track, 16 m from its middle, outside the buffers, and over 12 m from every track. Where one is blocked, the first clear ground each way is taken, so only a gap of under 4 m can be missed. One is *free* if no drop is within 20 m.
 - A stranded drop moves to the nearest gravel that serves the same block, or else to the nearest gravel. Drops are moved in the order of their letters, so a later one can join an earlier one.
-- The stops make a short round, though not always the shortest. The truck uses whichever gates suit, can turn round anywhere, and only takes the public road between tracks that don't join.
+- The stops make a short round, though not always the shortest. The truck uses whichever unlocked gates suit, can turn round anywhere, and only takes the public road between tracks that don't join.
 - On the plate, a track's name lies alongside it, where it hides least, and is drawn over everything else. So on a crowded plate it may cover part of a drop, a balloon or another name.
+- A locked gate's label goes below it, or else above it or a little further off, to keep clear of drops, other gates, houses, the scale, the compass and the zoom buttons. If nowhere is clear, it's drawn over what's there.
+- While any gate is locked, a track that the truck can't get onto is marked "no unlocked gate", in place of "no gate".
 - *Move all to gravel* can't be pressed partway through a drag, when the figures are for what letting go would do.
 - A direction gives the bearing to set off on, and the driver follows that track round its bends. Hops of up to 7 m are left out, and a drop that's straight ahead has no side.
 - The pickup's plate has no picture of the load, and no double rings. A drop that's left behind has its letter in a box. In print, a later trip starts a new page if it won't fit on the one before.

@@ -242,3 +242,12 @@ test "what the tracks are called makes no difference to the turns" (seed: u32) {
 
   expect bearings_and_distances(renamed) == bearings_and_distances(plan)
 }
+
+test "a locked gate isn't taken for an unlocked one of the same name" (seed: u32) {
+  var plan = locked_plan(seed)
+  plan.change_orchard(it => {
+    for edit gate in it.gates { gate.name = "Gate" }
+  })
+
+  check_round(plan)
+}

@@ -108,7 +108,7 @@ The rest are the builder's choices.
 - When the page chooses a place, it takes a drop that's there already, or a *spot*. Spots are about every 10 m along both sides of a track, 16 m from its middle, outside the buffers, and over 12 m from every track. Where one is blocked, the first clear ground each way is taken, so only a gap of under 4 m can be missed. One is *free* if no drop is within 20 m.
 - A stranded drop moves to the nearest gravel that serves the same block, or else to the nearest gravel. Drops are moved in the order of their letters, so a later one can join an earlier one.
 - The stops make a short round, though not always the shortest. The truck uses whichever unlocked gates suit, can turn round anywhere, and only takes the public road between tracks that don't join.
-- On the plate, a track's name lies alongside it, where it hides least, and is drawn over everything else. So on a crowded plate it may cover part of a drop, a balloon or another name.
+- On the plate, a track's name lies alongside it, where it hides least, and is drawn over everything else. So on a crowded plate it may cover part of a drop, a balloon, another name or a locked gate's label.
 - A locked gate's label goes below it, or else above it or a little further off, to keep clear of drops, other gates, houses, the scale, the compass and the zoom buttons. If nowhere is clear, it's drawn over what's there.
 - While any gate is locked, a track that the truck can't get onto is marked "no unlocked gate", in place of "no gate".
 - *Move all to gravel* can't be pressed partway through a drag, when the figures are for what letting go would do.

@@ -33,26 +33,43 @@ Without a mouse, Alt and the arrows move a pointer over the map, Alt+Enter click
 
 ### Proved
 
-These hold for every call that returns. That nothing panics or hangs is only tested.
+The proofs are about the plan, and the figures and lists that are worked out from it. All of them leave these to the tests:
 
-- **Pallets stay whole, and those placed plus those on the truck equal the load,** in every plan that the page can hold.
-- **A drop is accepted just when it's beside a track that's connected to an unlocked gate, not on any track, and outside every buffer,** provided the truck has the pallets. A drop that's refused changes nothing. "Connected" means by any chain of tracks that meet. Measuring whether two tracks meet, or how close a drop or a gate is to one, is only tested.
+- That each control makes the right change, that the page shows and prints the right answer, and that nothing crashes or hangs.
+- Measuring: whether two tracks meet, and how far a drop or a gate is from a track or a block.
+- Finding the *spots*, which are the places along a track that the page may choose for a drop. A spot is *free* if no drop is near it.
+
+The plan:
+
+- **Pallets stay whole, and those placed plus those on the truck always equal the load.**
+- **A drop is accepted just when it's beside a track that's connected to an unlocked gate, not on any track, and outside every buffer,** provided the truck has the pallets. "Connected" means by any chain of tracks that meet. A drop that's refused changes nothing.
 - When the orchard is redrawn, just the drops that it no longer allows go back on the truck.
-- Setting down, picking up, moving and redrawing leave the load, the foraging range, the hives per pallet and the pallets per trip alone. Filling the orders and moving to gravel do too.
-- **No block, track, gate or house has a blank name,** in any plan that the page can hold, and so in none that it saves.
-- A plan that's saved and read back is accepted, and is the same plan, **with the same gates locked.** That the page saves each change, and gets the text to and from storage or a file, is only tested.
-- The rain report lists just the drops with no all-gravel way to an unlocked gate, once each. Moving them all puts each drop's pallets where its arrow points, which is beside such gravel, and changes nothing else.
-- A stranded drop goes to the nearest safe drop or free spot on gravel that serves the same block, or else to the nearest of any. It has nowhere to go only if the gravel that a truck can reach has no drop and no spot. Laying the spots out along a track, clear of wheels, is only tested.
-- The trees that moving to gravel gives up are just those with bees before and none after. The coverage after is the coverage before, less those, plus those gained. The figure for one move alone, or for all of them together, is the change that this makes to the count of covered trees, and the orders that are listed are just those whose hives change.
-- A drop counts toward the nearest block within 50 m, or the later drawn of two that are as near. Each block's tally is the hives of just those drops, and no pallet is lost or counted twice. Measuring the distance to a block is only tested.
-- Filling the orders takes nothing from a drop, adds nothing to a filled block, and in the rain adds nothing where it would be stranded. It gives no block a pallet more than it needs, and leaves pallets aboard only if no short block has a free spot. Which block and spot come first is only tested.
-- A tree counts as bare just when no drop's bees reach it, and a percentage is rounded down, so it's never 100% with a tree left out. The formula for reach, and where the trees are, is only tested.
-- The route stops once at every drop. What's left aboard after a stop is the load less all that's been set down, is never negative, and ends at the number of spare pallets.
-- **At pickup, every placed pallet is either collected just once, or listed as left behind,** so the balance adds up. A drop is left behind just when it's raining and has no all-gravel way to an unlocked gate.
-- **No trip carries more than the limit.** None is empty, each but the last is full, and with no limit there's at most one. The trips clear the stops in order, and leave pallets for later only when the truck is full. What's aboard, and what's left for later, are the true counts. Which order the stops are in is only tested.
-- **In the rain, every track that the pickup's directions name is gravel.** This goes by name, so for a dirt track that shares a gravel one's name, and for the line on the plate's map, it's only tested.
-- **Every gate that a sheet's directions go in or out by is unlocked,** for the delivery and for each trip of a pickup, dry or wet. This goes by name too, so for a locked gate that shares an unlocked one's name, and for the line on the plate's map, it's only tested.
-- Ticking or clearing *Locked at night* changes that one lock, and nothing else in the plan. It's refused just when a drop would no longer be allowed, and then changes nothing.
+- Placing or moving pallets, by hand or by the page, never changes the load, the foraging range, the hives per pallet or the pallets per trip. Nor does redrawing.
+- Locking or unlocking a gate changes nothing else in the plan, though it can change what rain would strand. It's refused just when a drop would be left with no way in, and then nothing changes.
+- **No block, track, gate or house has a blank name.**
+- A plan that's saved and read back is the same plan, **with the same gates locked.** That the page saves each change, and keeps it in the browser or a file, is only tested.
+
+Coverage and orders:
+
+- A tree counts as uncovered just when no drop's bees reach it. A percentage is rounded down, so it's never 100% with a tree left out. How far bees reach, and where the trees are, is only tested.
+- A drop counts toward the nearest block within 50 m, or the later drawn of two that are as near. Each block's tally is the hives of just those drops, and no pallet is lost or counted twice.
+- Filling the orders takes nothing from a drop, and gives no block a pallet more than it needs. In the rain it adds nothing where it would be stranded. It leaves pallets aboard only if no short block has a free spot that the truck can reach. Which block and spot come first is only tested.
+
+Rain:
+
+- A drop is *stranded* if it has no all-gravel way to an unlocked gate. The rain report lists just those drops, once each.
+- A stranded drop's arrow points to the nearest free spot or other drop that the truck can reach in the rain, and one that serves the same block comes first. It has nowhere to go only if that gravel has no drop and no spot.
+- Moving them all puts each drop's pallets where its arrow points, and changes nothing else.
+- The trees that this gives up are just those with bees before and none after. The figure for one move alone, or for all together, is the true change in the number of covered trees. The orders that are listed are just those whose hives change.
+
+The sheets:
+
+- The delivery lists every drop as a stop, just once, with its own pallets. What's left aboard after a stop is the load less all that's been set down. It's never negative, and ends at the number of spare pallets.
+- **At pickup, every placed pallet is either collected just once, or listed as left behind,** so the balance adds up. A drop is left behind just when it's raining and the drop is stranded.
+- **No trip carries more than the limit.** None is empty, each but the last is full, and with no limit there's at most one. The trips clear the stops in order, and leave pallets for later only when the truck is full. What's aboard, and what's left for later, are the true counts.
+- **Every gate that either sheet's directions name is unlocked. In the rain, every track that the pickup's directions name is gravel.** Both go by name alone, so they don't tell apart two gates, or two tracks, that share a name.
+
+The route itself is only tested: the order of the stops, that the directions lead to them, and the line on the plate's map.
 
 ### Only tested
 

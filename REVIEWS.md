@@ -57,3 +57,54 @@ These are gaps that README.md names, and that could hurt a user.
 - Locking the last gate, two tabs editing at once, full storage, numbers that are out of range or left half entered, and names of Unicode spaces, markup and emoji.
 - Files that are empty, cut short, start with a byte order mark, have too many pallets, or have every gate locked.
 - Printing to PDF, from the map and with 121 stops. Filling 200 pallets over the whole map at a range of 30 m took 5 s, and the rain and each sheet then took under half a second.
+
+## 2027-01-08, a second look (eb157e6)
+
+The code is the same as above, so bugs 1 to 6 stand, and these are numbered on from them. Everything here was seen in the built page, in Chromium. Touch was emulated, at 390 by 800 pixels.
+
+### Bugs, worst first
+
+**7. Pinching to zoom moves a drop, or draws on the map.**
+
+- Input: on the sample, with *Select*, put one finger on the drop at (500, 285), and then a second 50 pixels to its left. Spread them, the first by 24 pixels and the second by 60, and let go.
+- Right answer: the map zooms, as it does when the same tool's pinch starts among the trees, and the plan is unchanged. At this size the map needs zooming to be read, and a finger within 30 m of a drop takes hold of it.
+- What it did: it didn't zoom. It moved both pallets 60 m, to (560, 291), and saved that, with no notice. With *Block* or *Gravel track*, a pinch around (450, 200) added a block or a track, and the track sent 2 pallets back to the truck.
+
+**8. *Move* in the rain report sets a drop down on top of another stranded one.**
+
+- Input: on the sample, click (315, 276) with the *Pallet* tool, which sets one down at (314, 276). Switch on the rain, and press *Move* for B.
+- Right answer: B goes to a spot with no drop within 20 m, or joins a drop that the truck can reach. README.md says so under "Proved", and that every drop shows its number of pallets.
+- What it did: B went to (320, 283), 9 m from the stranded pallet, and hid its number. With the rain off, the two look like one drop of 2, though there are 3 pallets, and rain would strand one.
+
+**9. Along a row of drops, callouts seem to point at the wrong ones.**
+
+- Input: gravel from a gate at (0, 300) to (800, 300), and eight pallets, 25 m apart, from (100, 284) to (275, 284). Open the driver's sheet.
+- Right answer: each leader plainly ends at its own drop. The rest of the plate is empty.
+- What it did: the leader from balloon 6 meets the top of drop 7 and breaks off there, leaving a stub beside drop 6. The one from 7 does the same at drop 8, and runs through balloon 6. With 22 drops in the row, the printed balloons read 1, 2, 3, 4, 8, 5, 7, 9 from the left, above the road. The directions are right.
+
+**10. Names in a right-to-left script scramble the directions.**
+
+- Input: gravel "דרך הפרדס" from "שער מערב" at (0, 300) to (800, 300), gravel "שביל הבאר" from (400, 300) to (400, 50), and a drop at (384, 100). Open the driver's sheet.
+- Right answer: from left to right, "In at GATE → ROAD 400 m east → SPUR 200 m north", with those names.
+- What it did: it shows "In at 400 ROAD → GATE m east → 200 SPUR m north". The arrow leads from the road to the gate, and each distance is parted from its unit.
+
+**11. A narrow block's label hides the route, or is cut off.**
+
+- Input: gravel from a gate at (0, 300) to (800, 300), a spur from (600, 300) to (600, 50), and a drop at (584, 80). Add "Golden Delicious" from (610, 60) to (680, 280), and "Granny Smith" from (0, 320) to (60, 560). Open the driver's sheet.
+- Right answer: the route and both names can be seen, since the driver finds a stop by them. README.md only excuses a track's name, on a crowded plate.
+- What it did: the first label blanks out the last 36 m or so of the drive to stop 1, with half its arrowhead. The second reads "anny Smith". Likewise a house at (20, 590) has no name or buffer size on the plate. These may go with bug 6.
+
+### For the owner to decide
+
+- **Should tracks that are drawn touching always join?** They join within 6 m, as README.md says, but they're drawn nearly 14 m wide, and the tool's hint says "Tracks join where they touch". Take a road from a gate at (0, 300) to (800, 300), a spur north from (400, 300), and 2 pallets at (416, 100). Drag the road's far end to (800, 316). The spur still visibly overlaps it, but is marked "no gate", and the pallets go back on the truck, with a notice.
+- **Is a round that's a fifth too long short enough?** README.md allows one that isn't the shortest. The worst of 120 random plans on the sample's tracks had drops at (48, 312), (200, 331), (301, 439), (326, 514), (425, 281), (546, 290) and (674, 275). It passes Sump Track and comes back for it, in 1,752 m where 1,439 would do.
+- **Should Delete and Backspace work while the *Plan* menu is open?** They delete the selected piece behind it, though `R` does nothing there. Undo is the only way back.
+
+### What else was tried, with no bug found
+
+- Typing an order, a buffer or a load, and then at once clicking or dragging something else, including a drop that the new buffer removes. Double clicks on tools and buttons, keys behind a dialog, and a name typed through an input method.
+- Drawing a track and a gate and placing a pallet by the keys alone. Placing, drawing and locking by touch.
+- Going back to the page after another tab has changed the plan, storage that's blocked (the page says so), and opening the same saved file twice.
+- A track that's dragged down to a point, and saved tracks and blocks with one point or none.
+- Printing in dark mode, and with a notice showing.
+- 41 tracks, 12 blocks, 200 pallets at 165 drops, and a pickup of 200 trips. Each step took under a second, and no row was missing.

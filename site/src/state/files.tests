@@ -1,4 +1,4 @@
-import test_tabs { css }
+import test_tabs { BrowserTab, css }
 import ../rules/geometry { Point }
 import ../steps { balance, choose, open_small, open_text, small_plan }
 
@@ -113,4 +113,55 @@ test "a plan that was saved with blank names opens with names, wherever it was k
     "1 In at Gate 1 → Track 2 200 m east Block 1, on the left 2 6",
     "2 Track 2 200 m east → Track 1 200 m north Block 1, on the left 3 3",
   ]
+}
+
+const reopen = "Reopen the last plan"
+
+// Smith is the sample, and has been set aside. Jones is open, and has one track.
+fn open_jones() -> BrowserTab {
+  tab = test_tabs.open_tab("/")
+  tab.type("Orchard's name", "Smith")
+  choose(tab, "Start an empty map")
+  tab.type("Orchard's name", "Jones")
+  tab.click("Gravel track")
+  steps.drag(tab, Point(100, 100), Point(400, 100))
+  tab
+}
+
+// The orchard's name, and how many tracks and drops it has.
+fn on_map(tab: BrowserTab) -> (Text, Int, Int) {
+  (tab.value("Orchard's name"), tab.count(css(".track")), tab.count(css(".drop")))
+}
+
+const smith: (Text, Int, Int) = ("Smith", 6, 9)
+const jones: (Text, Int, Int) = ("Jones", 1, 0)
+
+test "a look at the last plan can be undone and redone, and both plans outlast a reload" {
+  tab = open_jones()
+  choose(tab, reopen)
+  expect on_map(tab) == smith
+  tab.click("Undo")
+  expect on_map(tab) == jones
+  is_redone = each(false, true)
+  if is_redone { tab.click("Redo") }
+  tab.reload()
+  expect on_map(tab) == if is_redone { smith } else { jones }
+  choose(tab, reopen)
+  expect on_map(tab) == if is_redone { jones } else { smith }
+}
+
+test "undoing the sample, an empty map or a file brings back the plan that it let go" {
+  tab = open_jones()
+  match each(0..3) {
+    0 => choose(tab, "Open the sample orchard")
+    1 => choose(tab, "Start an empty map")
+    else => open_text(tab, json.encode(SavedPlan(small_plan([]))))
+  }
+
+  is_undone = each(true, false)
+  if is_undone { tab.click("Undo") }
+  tab.reload()
+  expect (on_map(tab) == jones) == is_undone
+  choose(tab, reopen)
+  expect on_map(tab) == if is_undone { smith } else { jones }
 }

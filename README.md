@@ -25,7 +25,7 @@ The other way would be to allow such drops, and have both sheets list them as ou
 - **Print the driver's sheet.** It has numbered stops, directions, the order to load the truck in, and the pallets left aboard after each stop.
 - **Print the pickup sheet,** dry or wet. Set *Pallets per trip* if the truck can't take them all at once. In the rain it keeps to gravel, and lists what's left behind.
 
-The plan is kept in the browser, and can be saved to a file. If you open another, *Reopen the last plan* in the *Plan* menu brings it back.
+The plan is kept in the browser, and can be saved to a file. If you open another, *Reopen the last plan* in the *Plan* menu brings it back. Undoing a change of plan puts both of those plans back as they were.
 
 Without a mouse, Alt and the arrows move a pointer over the map, Alt+Enter clicks or lets go, and `M` takes hold of the selected drop or the next handle. Press `?` for all the keys.
 
@@ -79,7 +79,8 @@ The route itself is only tested: the order of the stops, that the directions lea
 - All that the page draws and prints, including that it shows the proved figures and arrows. Page tests compare these with answers that were worked out by hand for a small orchard. That a closed track's name can be read, and where printed pages break, were only checked by eye.
 - That a lock stays through moving or renaming its gate, and that new gates and those in older plans are unlocked. That a locked gate's label is whole and clear of other marks is measured in Chromium, at the map's edges and corners.
 - Which name a piece gets in place of a blank one, and that a plan that was saved with blank names opens with all its drops.
-- Dragging, drawing, snapping, the keys and undo.
+- **Changing to another plan and pressing Undo never loses a plan.** A page test draws runs of edits, changes of plan, Undo, Redo and reloads, and compares both stored plans after each.
+- Dragging, drawing, snapping and the keys.
 
 ## What the brief left open
 
@@ -87,7 +88,7 @@ The owner has settled these.
 
 - With the rain on, a drop beside dirt is accepted, and marked stranded. The switch is about pickup, so delivery and the driver's sheet always assume a dry night.
 - A drop that redrawing disallows goes back on the truck. The page says so, and Undo restores it.
-- The browser keeps two plans: the one that's open, and the one that was last replaced. Others go in files. The steps to undo, a half-drawn shape and a number that hasn't been entered are lost at a reload.
+- The browser keeps two plans: the one that's open, and the one that was last replaced. Others go in files, and there's no notice when the older of the two is let go. Undoing a change of plan (reopening, the sample, an empty map or a file) puts both back as they were just before it, and Redo as they were just after it. The steps to undo, a half-drawn shape and a number that hasn't been entered are lost at a reload.
 - A stranded drop moves to the nearest place, even if another would keep more coverage.
 - "Nowhere to move them" means that there's no safe drop and no spot, on any gravel that a truck can reach in the rain. The page doesn't look for scraps of legal ground away from its spots.
 - A name is blank if it's empty or only white space. While its Name field is blank, and if that's left blank, a piece has the name that it had before the typing began, and there's no new step to undo. Printing counts as leaving the field, and so does Enter. The orchard's own title may be blank.

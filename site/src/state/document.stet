@@ -1,4 +1,5 @@
-// The plan that's being worked on, and its history. Every change to it goes through here.
+// The browser's two plans, and their history. Every change to either goes through here.
+import page
 import storage
 import extra/undo
 import widgets/toasts
@@ -15,9 +16,24 @@ live slot = storage.slot(
   on.outside_change: read_again(),
 )
 
+const last_key = "last-plan"
+
+live last_slot = storage.slot(
+  last_key,
+  SavedPlan(sample.sample_plan()),
+  from_text: saved.parse,
+  on.outside_change: read_last_again(),
+)
+
 pub var current = stored_plan()
 
-var history = undo.History<Plan>.new(max_steps: 200)
+// The plan that was last replaced.
+pub var set_aside = @last_slot.found
+
+// A step to undo has both plans, since a change of plan lets go of the one that was set aside.
+data Plans { current: Plan, set_aside: SavedPlan? }
+
+var history = undo.History<Plans>.new(max_steps: 200)
 
 // The plan from before a slider or a text field began its change, all of which is one step to undo.
 // The step isn't recorded until it's over, since it may end where it began.
@@ -72,7 +88,7 @@ pub fn change_orchard(make_change: fn(edit Orchard)) {
 fn commit(take next: Plan) {
   finish_adjusting()
   if next == @current { return }
-  @history.record(@current)
+  record_step(@current)
   @current = next
   save()
 }
@@ -85,7 +101,11 @@ pub fn adjust(make_change: fn(edit Plan)) {
 }
 
 pub fn finish_adjusting() {
-  if @before_adjusting.take() is some(before) and before != @current { @history.record(before) }
+  if @before_adjusting.take() is some(before) and before != @current { record_step(before) }
+}
+
+fn record_step(before: Plan) {
+  @history.record(Plans { current: before, set_aside: @set_aside })
 }
 
 pub fn replace_with(next: Plan) {
@@ -93,16 +113,39 @@ pub fn replace_with(next: Plan) {
   note_jump()
 }
 
+// Opens another plan and sets this one aside, as one step.
+pub fn set_aside_for(next: Plan) {
+  finish_adjusting()
+  record_step(@current)
+  keep(Plans { current: next, set_aside: SavedPlan(@current) })
+  note_jump()
+}
+
 pub fn step_back() {
   finish_adjusting()
-  if @history.undo(edit @current) { save() }
+  var plans = Plans { current: @current, set_aside: @set_aside }
+  if @history.undo(edit plans) { keep(plans) }
   note_jump()
 }
 
 pub fn step_forward() {
   finish_adjusting()
-  if @history.redo(edit @current) { save() }
+  var plans = Plans { current: @current, set_aside: @set_aside }
+  if @history.redo(edit plans) { keep(plans) }
   note_jump()
+}
+
+fn keep(plans: Plans) {
+  if plans.set_aside != @set_aside {
+    @set_aside = plans.set_aside
+    match plans.set_aside {
+      some(last) => @last_slot.set(last)
+      none => _ = page.Storage.set(:local, last_key, none)
+    }
+  }
+
+  @current = plans.current
+  save()
 }
 
 fn note_jump() { @jumps += 1 }
@@ -120,4 +163,11 @@ fn read_again() {
   @history.clear()
   @current = stored_plan()
   explain_stored_plan()
+}
+
+// The slot also reports it when `keep` has emptied it, which is no other tab's work.
+fn read_last_again() {
+  if @last_slot.found == @set_aside { return }
+  @set_aside = @last_slot.found
+  @history.clear()
 }

@@ -1,7 +1,6 @@
 // Starting another plan, and moving plans in and out of files.
 import browser
 import json
-import storage
 import widgets/toasts
 import ../rules/orchard { Orchard }
 import ../rules/plan { Plan }
@@ -10,13 +9,10 @@ import ../rules/saved { SavedPlan }
 import ./document
 import ./tools
 
-// The plan that was last replaced. Undo brings it back too, but not after a reload.
-live set_aside = storage.slot("last-plan", SavedPlan(sample.sample_plan()), from_text: saved.parse)
-
-pub live can_reopen = @set_aside.found is not none
+pub live can_reopen = document.set_aside is not none
 
 pub fn reopen_last() {
-  last = @set_aside.value.restore() catch _ {
+  last = (document.set_aside else return).restore() catch _ {
     panic("the slot only holds a plan that can be restored")
   }
 
@@ -53,8 +49,12 @@ pub action open(file: File) {
 
 fn replace_plan(next: Plan, news: Str) {
   if next == document.current { return toasts.show("That plan is already open.") }
-  if has_work(document.current) { @set_aside.set(SavedPlan(document.current)) }
-  document.replace_with(next)
+  if has_work(document.current) {
+    document.set_aside_for(next)
+  } else {
+    document.replace_with(next)
+  }
+
   tools.choose(tools.tool)
   toasts.show("{news} Undo brings back your last plan.")
 }

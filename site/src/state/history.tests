@@ -39,11 +39,9 @@ fn carry_out(tab: BrowserTab, deed: Deed, name: Str) {
   }
 }
 
-test "Undo puts both plans back as they were before any step, and Redo as they were after" (
-  seed: u32,
-) {
+test "Undo puts both plans back as they were before any step, and Redo as they were after" {
   set_time_limit(120s)
-  var dice = random.new(seed), past = List<Kept>(), future = List<Kept>()
+  var dice = random.new(u32(each(0..12))), past = List<Kept>(), future = List<Kept>()
   tab = open_small()
   for i in 0..24 {
     (deed, before) = (deeds[dice.below(deeds.size)], kept(tab))

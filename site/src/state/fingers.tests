@@ -1,4 +1,5 @@
 // Two fingers on the map zoom it, and do nothing else.
+import random
 import test_tabs { BrowserTab, css, open_blank_tab }
 import ../rules/geometry { Point, map_width }
 import ../steps { has_drop }
@@ -73,4 +74,107 @@ test "a pinch zooms with any tool, and adds nothing" {
     tab.click("Show all")
     test_tabs.wait(1s)
   }
+}
+
+const corners = [Point(380, 100), Point(520, 120), Point(480, 210)]
+const end_of_track = Point(738, 90)
+
+fn tap(tab: BrowserTab, at: Point) {
+  land(tab, 1, pixel(tab, at))
+  tab.finger_up()
+}
+
+// Leaves a step to undo and one to redo, and then a shape half drawn or a track selected.
+fn open_partway(tool: Tool) -> BrowserTab {
+  tab = open_phone()
+  for range in ["90", "100"] { tab.type("Foraging range", range) }
+
+  tab.click("Undo")
+  tab.click(tool.label)
+  if tool == :select { tap(tab, Point(745, 200)) }
+  if tool.shape is not none {
+    for corner in corners { tap(tab, corner) }
+  }
+
+  tab
+}
+
+// The plan, its history, the tool, the selection, the drops and the half-drawn shape.
+fn work(tab: BrowserTab) -> List<Text> {
+  marks = [".handle", ".halo", "#map > circle", ".landing"].map(it => "{tab.count(css(it))}")
+  marks
+    + tab.texts(css(".tools [aria-pressed=true], #inspector, #coverage, .toast"))
+    + [tab.stored(:local, "plan") else "", "{tab.is_enabled("Undo")} {tab.is_enabled("Redo")}"]
+}
+
+// All that a finger can take hold of, then open ground, the board's margin and a zoom button.
+fn landing_places(tab: BrowserTab) -> List<Pixel> {
+  (board, button) = (tab.bounding_box(css("#board")), tab.bounding_box("Zoom in"))
+  [by_fuji, end_of_track, corners[0], corners[2], Point(150, 180)].map(at => pixel(tab, at)) + [
+    Pixel { x: 60.0, y: 20.0 },
+    Pixel { x: button.x - board.x + 9.0, y: button.y - board.y + 9.0 },
+  ]
+}
+
+fn Pixel.away_from(self, other: Pixel) -> Pixel {
+  Pixel { x: @x + (@x - other.x) * 0.3, y: @y + (@y - other.y) * 0.3 }
+}
+
+test "with any tool, wherever two fingers land, they zoom and leave her work as it was" {
+  set_time_limit(120s)
+  tool = Tool.all[each(0..Tool.all.size)]
+  var dice = random.new(u32(Int(tool)))
+  tab = open_partway(tool)
+  (before, places) = (work(tab), landing_places(tab))
+  for i, start in places {
+    second = places[(i + 1 + dice.below(places.size - 1)) % places.size]
+    first = start.right([0.0, -25.0][dice.below(2)])
+    land(tab, 1, start)
+    if first != start { slide(tab, 1, first) }
+    land(tab, 2, second)
+    slide(tab, 1, first.away_from(second))
+    slide(tab, 2, second.away_from(first))
+    expect 1.5 < zoom(tab) < 1.7
+
+    // The finger that's left behind has nothing in hand either.
+    last = 1 + dice.below(2)
+    tab.finger_up(finger: 3 - last)
+    slide(tab, last, places[0].right(30.0))
+    tab.finger_up(finger: last)
+    expect work(tab) == before
+    tab.click("Show all")
+    test_tabs.wait(1s)
+  }
+}
+
+test "two fingers that only touch the map set nothing down" {
+  tool = each(Tool.pallet, Tool.gate, Tool.gravel)
+  tab = open_partway(tool)
+  (before, first) = (work(tab), pixel(tab, corners[2]))
+  land(tab, 1, first)
+  land(tab, 2, pixel(tab, by_fuji))
+  for finger in [2, 1] { tab.finger_up(finger: finger) }
+
+  expect work(tab) == before
+}
+
+test "a second finger calls off a pallet that the first has brought from the truck" {
+  tab = open_phone()
+  (before, first) = (work(tab), pixel(tab, by_fuji))
+  tab.finger_down(css("#truck"), 100.0, 30.0)
+  slide(tab, 1, first)
+  expect tab.count(css(".landing")) == 1
+  land(tab, 2, first.right(-50.0))
+  slide(tab, 2, first.right(-100.0))
+  for finger in 1..=2 { tab.finger_up(finger: finger) }
+
+  expect 1.9 < zoom(tab) < 2.1 and work(tab) == before
+}
+
+test "after a pinch, one finger goes on with the shape, and finishes it at its last point" {
+  tab = open_partway(:dirt)
+  pinch(tab, corners[2])
+  for _ in 0..2 { tap(tab, Point(440, 240)) }
+
+  expect tab.count(css(".track.dirt[d='M380 100L520 120L480 210L440 240']")) == 1
 }

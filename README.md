@@ -27,6 +27,8 @@ The other way would be to allow such drops, and have both sheets list them as ou
 
 The plan is kept in the browser, and can be saved to a file. If you open another, *Reopen the last plan* in the *Plan* menu brings it back. Undoing a change of plan puts both of those plans back as they were.
 
+On a touch screen, one finger works the tool in hand, and two zoom the map.
+
 Without a mouse, Alt and the arrows move a pointer over the map, Alt+Enter clicks or lets go, and `M` takes hold of the selected drop or the next handle. Press `?` for all the keys.
 
 ## The rules
@@ -80,6 +82,7 @@ The route itself is only tested: the order of the stops, that the directions lea
 - That a lock stays through moving or renaming its gate, and that new gates and those in older plans are unlocked. That a locked gate's label is whole and clear of other marks is measured in Chromium, at the map's edges and corners.
 - Which name a piece gets in place of a blank one, and that a plan that was saved with blank names opens with all its drops.
 - **Changing to another plan and pressing Undo never loses a plan.** A page test draws runs of edits, changes of plan, Undo, Redo and reloads, and compares both stored plans after each.
+- **Zooming never changes the plan.** Page tests pinch with each tool, from drops, handles, a half-drawn shape and open ground. Touch is emulated in Chromium, and hasn't been tried on a real device.
 - Dragging, drawing, snapping and the keys.
 
 ## What the brief left open
@@ -96,6 +99,7 @@ The owner has settled these.
 - When two or more drops can be moved, the rain report gives their net figure, which is just the change that *Move all to gravel* makes to the count of covered trees. It says that their bees overlap just when that isn't the sum of the single figures.
 - The driver's plate has a key to gravel, dirt, the route, a drop, a gate and a buffer. Its tracks' names are at least as large as its gates', with no line through them.
 - Every drop on the map shows its number of pallets, even if that's 1.
+- Two fingers on the map zoom it, with any tool and wherever they land. When the second lands, whatever the first had begun is abandoned: the plan and the steps to undo are unchanged, and a half-drawn shape keeps just the points that it had before.
 - A closed track's name can be read whatever it lies over, and the delivery's Fig. 2 grows for a large load.
 
 They've settled the pickup too.
@@ -129,6 +133,7 @@ The rest are the builder's choices.
 - On the plate, a track's name lies alongside it, where it hides least, and is drawn over everything else. So on a crowded plate it may cover part of a drop, a balloon, another name or a locked gate's label.
 - A locked gate's label goes below it, or else above it or a little further off, to keep clear of drops, other gates, houses, the scale, the compass and the zoom buttons. If nowhere is clear, it's drawn over what's there.
 - While any gate is locked, a track that the truck can't get onto is marked "no unlocked gate", in place of "no gate".
+- A pinch also puts back the tool and the selection. A finger on a shape's last point finishes it when it lifts, since until then it could be the start of a pinch. A finger that's already scrolling the page is no part of one.
 - *Move all to gravel* can't be pressed partway through a drag, when the figures are for what letting go would do.
 - A direction gives the bearing to set off on, and the driver follows that track round its bends. Hops of up to 7 m are left out, and a drop that's straight ahead has no side.
 - The pickup's plate has no picture of the load, and no double rings. A drop that's left behind has its letter in a box. In print, a later trip starts a new page if it won't fit on the one before.

@@ -14,6 +14,9 @@
 #map { display: block; margin: auto; background: var(--paper); touch-action: none; user-select: none; }
 #map.drawing, #map.drawing :global(*) { cursor: crosshair; }
 
+/* The zoom buttons can lie over the map, where any finger may be part of a pinch. */
+#board :global(button) { touch-action: none; }
+
 /* The board is taller than the map here, which leaves the zoom buttons room of their own. */
 @media (width < 900px) {
   #board { height: calc((100vw - 32px) * 2 / 3 + 96px); }

@@ -1,6 +1,8 @@
 // The map that the contractor works on.
+import browser
 import extra/zoomable { Zoomable }
 import ../rules/geometry { map_height, map_width }
+import ../state/fingers
 import ../state/hand
 import ../state/survey
 import ../state/tools
@@ -14,7 +16,7 @@ import ./selection { Selection }
 import ./wet
 
 pub view Board() {
-  <div id="board">
+  <div id="board" on.mount={fingers.watch(element)}>
     <Zoomable label="Orchard map" most={4.0} fills={true}>
       <svg
         id="map"
@@ -23,6 +25,7 @@ pub view Board() {
         class.drawing={tools.tool != :select}
         on.pointerdown={hand.press_map(event)}
         on.pointermove={hand.hover(event)}
+        on.pointerup={hand.lift_from_map(event)}
         on.pointerleave={hand.leave()}
         on.click={hand.click(event.client_x, event.client_y)}
       >

@@ -58,7 +58,7 @@ test "a pinch with a finger on a drop zooms, and one finger alone still drags th
 
   first = pixel(tab, by_fuji)
   land(tab, 1, first)
-  slide(tab, 1, pixel(tab, Point(560, 285)))
+  slide(tab, 1, pixel(tab, Point(561, 285)))
   tab.finger_up()
   expect has_drop(tab, Point(560, 291)) and 2.6 < zoom(tab) < 2.7
 }
@@ -78,6 +78,9 @@ test "a pinch zooms with any tool, and adds nothing" {
 
 const corners = [Point(380, 100), Point(520, 120), Point(480, 210)]
 const end_of_track = Point(738, 90)
+
+// This is off the map, so a finger that slides here by itself scrolls the page.
+const margin = Pixel { x: 60.0, y: 20.0 }
 
 fn tap(tab: BrowserTab, at: Point) {
   land(tab, 1, pixel(tab, at))
@@ -110,14 +113,12 @@ fn work(tab: BrowserTab) -> List<Text> {
 // All that a finger can take hold of, then open ground, the board's margin and a zoom button.
 fn landing_places(tab: BrowserTab) -> List<Pixel> {
   (board, button) = (tab.bounding_box(css("#board")), tab.bounding_box("Zoom in"))
-  [by_fuji, end_of_track, corners[0], corners[2], Point(150, 180)].map(at => pixel(tab, at)) + [
-    Pixel { x: 60.0, y: 20.0 },
-    Pixel { x: button.x - board.x + 9.0, y: button.y - board.y + 9.0 },
-  ]
+  [by_fuji, end_of_track, corners[0], corners[2], Point(150, 180)].map(at => pixel(tab, at))
+    + [margin, Pixel { x: button.x - board.x + 9.0, y: button.y - board.y + 9.0 }]
 }
 
 fn Pixel.away_from(self, other: Pixel) -> Pixel {
-  Pixel { x: @x + (@x - other.x) * 0.3, y: @y + (@y - other.y) * 0.3 }
+  Pixel { x: @x + (@x - other.x) * 0.15, y: @y + (@y - other.y) * 0.15 }
 }
 
 test "with any tool, wherever two fingers land, they zoom and leave her work as it was" {
@@ -128,13 +129,13 @@ test "with any tool, wherever two fingers land, they zoom and leave her work as 
   (before, places) = (work(tab), landing_places(tab))
   for i, start in places {
     second = places[(i + 1 + dice.below(places.size - 1)) % places.size]
-    first = start.right([0.0, -25.0][dice.below(2)])
+    first = if start == margin { start } else { start.right([0.0, -25.0][dice.below(2)]) }
     land(tab, 1, start)
     if first != start { slide(tab, 1, first) }
     land(tab, 2, second)
     slide(tab, 1, first.away_from(second))
     slide(tab, 2, second.away_from(first))
-    expect 1.5 < zoom(tab) < 1.7
+    expect 1.28 < zoom(tab) < 1.31
 
     // The finger that's left behind has nothing in hand either.
     last = 1 + dice.below(2)
@@ -145,6 +146,19 @@ test "with any tool, wherever two fingers land, they zoom and leave her work as 
     tab.click("Show all")
     test_tabs.wait(1s)
   }
+}
+
+test "one finger beside the map still scrolls the page, and a second then moves nothing" {
+  tab = open_phone()
+  (before, board, second) = (work(tab), tab.bounding_box(css("#board")), pixel(tab, by_fuji))
+  land(tab, 1, margin)
+  slide(tab, 1, Pixel { ..margin, y: -40.0 })
+  expect tab.bounding_box(css("#board")).y < board.y
+  land(tab, 2, second)
+  slide(tab, 2, second.right(24.0))
+  for finger in 1..=2 { tab.finger_up(finger: finger) }
+
+  expect work(tab) == before
 }
 
 test "two fingers that only touch the map set nothing down" {
@@ -165,7 +179,8 @@ test "a second finger calls off a pallet that the first has brought from the tru
   slide(tab, 1, first)
   expect tab.count(css(".landing")) == 1
   land(tab, 2, first.right(-50.0))
-  slide(tab, 2, first.right(-100.0))
+  slide(tab, 1, first.right(20.0))
+  slide(tab, 2, first.right(-80.0))
   for finger in 1..=2 { tab.finger_up(finger: finger) }
 
   expect 1.9 < zoom(tab) < 2.1 and work(tab) == before

@@ -21,6 +21,9 @@ pub var grip: Grip? = none
 pub var is_over_truck = false
 var began_at_truck = false
 
+// The finger that will finish the half-drawn shape when it lifts.
+var finishing_finger: Int? = none
+
 // Whether the keys were the last to move the pointer.
 pub var is_steered = false
 
@@ -80,11 +83,25 @@ pub fn press_map(event: PointerEvent) {
 
   at = locate(event.client_x, event.client_y)
   if tools.tool != :select { event.stop_propagation() }
-  if press(at) is some(held) {
+
+  // A finger may be the start of a pinch, so it changes nothing in the plan until it lifts.
+  is_finishing = event.touch and tools.can_finish and tools.ends_draft(at, reach())
+  @finishing_finger = if is_finishing { event.id } else { none }
+  if not is_finishing and press(at) is some(held) {
     event.stop_propagation()
     @began_at_truck = false
     @drag.begin(held, event.handle, on_handle: true)
   }
+}
+
+pub fn lift_from_map(event: PointerEvent) {
+  if @finishing_finger.take() == event.id { tools.finish_draft() }
+}
+
+// Gives up whatever a press would have done once it was let go.
+pub fn abandon() {
+  @finishing_finger = none
+  cancel()
 }
 
 // Does what a press does with the tool in hand, and returns what a drag from there would hold.
@@ -196,7 +213,7 @@ fn map_box() -> page.Rect {
   page.rect("#map") else panic("the pointer is only followed while the map is drawn")
 }
 
-fn is_over(selector: Str, x: F64, y: F64) -> Bool {
+pub fn is_over(selector: Str, x: F64, y: F64) -> Bool {
   box = page.rect(selector) else return false
   box.x <= x <= box.x + box.width and box.y <= y <= box.y + box.height
 }

@@ -21,6 +21,10 @@ pub var tool = Tool.select
 pub var selection: Piece? = none
 pub var draft: List<Point> = []
 
+// All that a press can change before it's let go.
+pub type Setup { tool: Tool, selection: Piece?, draft: List<Point> }
+pub live setup = Setup { tool: @tool, selection: @selection, draft: @draft }
+
 pub live can_finish = @tool.shape is some(shape) and @draft.size >= shape.least_points()
 
 // A selection means nothing in another version of the plan.
@@ -31,6 +35,10 @@ task forget_selection {
 }
 
 pub fn choose(chosen: Tool) { (@tool, @selection, @draft) = (chosen, none, []) }
+
+pub fn go_back_to(earlier: Setup) {
+  (@tool, @selection, @draft) = (earlier.tool, earlier.selection, earlier.draft)
+}
 
 pub fn select(piece: Piece?) {
   choose(:select)
@@ -47,11 +55,17 @@ pub fn click(at: Point) {
 }
 
 // Pressing the last point again finishes a shape, and so does pressing a block's first.
-pub fn extend_draft(shape: Shape, pointer: Point, reach: Meters) {
+pub fn ends_draft(pointer: Point, reach: Meters) -> Bool {
+  shape = @tool.shape else return false
   point = shape.snap(document.current.orchard, pointer)
   repeats_last = @draft.last() is some(last) and last.is_within(reach, point)
   closes_block = shape == :block and @draft.first() is some(first) and first.is_within(reach, point)
-  if repeats_last or closes_block { finish_draft() } else { @draft.push(point) }
+  repeats_last or closes_block
+}
+
+pub fn extend_draft(shape: Shape, pointer: Point, reach: Meters) {
+  if ends_draft(pointer, reach) { return finish_draft() }
+  @draft.push(shape.snap(document.current.orchard, pointer))
 }
 
 pub fn finish_draft() {

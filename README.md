@@ -77,6 +77,7 @@ The route itself is only tested: the order of the stops, that the directions lea
 
 - **Switching the rain on and off never moves anything.** The compiler checks that the function behind the switch and its key never saves the plan, as every edit does. That doesn't cover the code around it, so page tests switch the rain both ways on randomly drawn orchards, in the middle of drags, and with a shape half drawn. Page tests also check that changing the limit, and viewing or printing a sheet, move nothing.
 - The driver's directions, for the delivery and for each trip of a pickup. A test follows them on randomly drawn orchards, and in the rain its map has no dirt tracks. Each drive has to start where the last ended, keep to the named tracks with the stated bearings and distances, leave out no turning, and end with its drop on the stated side. The round has to start and end at an unlocked gate, and take the public road only between tracks that don't join. That it's short is tested by examples.
+- That a fork is named, on the right side, just where it should be. Tests draw two arms at known angles, and tangled tracks on which drives that are told the same turns have to go the same way.
 - That a dry pickup goes the way that the delivery does, that a wet one goes the way that a delivery would without the dirt, that both sheets go the way that they would without the locked gates, that the limit doesn't change the order, and that the letters are the rain report's. These are compared on randomly drawn orchards.
 - All that the page draws and prints, including that it shows the proved figures and arrows. Page tests compare these with answers that were worked out by hand for a small orchard. That a closed track's name can be read, and where printed pages break, were only checked by eye.
 - That a lock stays through moving or renaming its gate, and that new gates and those in older plans are unlocked. That a locked gate's label is whole and clear of other marks is measured in Chromium, at the map's edges and corners.
@@ -98,6 +99,7 @@ The owner has settled these.
 - A plan that was saved with blank names still opens. Each of them, in the order drawn, becomes its kind and the lowest number from 1 that gives a name that no other piece of that kind has, such as "Track 2".
 - When two or more drops can be moved, the rain report gives their net figure, which is just the change that *Move all to gravel* makes to the count of covered trees. It says that their bees overlap just when that isn't the sum of the single figures.
 - The driver's plate has a key to gravel, dirt, the route, a drop, a gate and a buffer. Its tracks' names are at least as large as its gates', with no line through them.
+- Where two ways along the named track set off from one place on the same bearing, the direction ends "(left fork)" or "(right fork)", as seen facing that bearing. This goes for both sheets.
 - Every drop on the map shows its number of pallets, even if that's 1.
 - Two fingers on the map zoom it, with any tool and wherever they land. When the second lands, whatever the first had begun is abandoned: the plan and the steps to undo are unchanged, and a half-drawn shape keeps just the points that it had before.
 - A closed track's name can be read whatever it lies over, and the delivery's Fig. 2 grows for a large load.
@@ -136,6 +138,11 @@ The rest are the builder's choices.
 - A pinch also puts back the tool and the selection. A finger on a shape's last point finishes it when it lifts, since until then it could be the start of a pinch. A finger that's already scrolling the page is no part of one.
 - *Move all to gravel* can't be pressed partway through a drag, when the figures are for what letting go would do.
 - A direction gives the bearing to set off on, and the driver follows that track round its bends. Hops of up to 7 m are left out, and a drop that's straight ahead has no side.
+- A fork's side is taken where its ways are first over 6 m apart, or else where that direction, or the other way, ends. The words have limits, and there the driver needs Fig. 1:
+  - Of three or more ways on one bearing, only the outer two get a fork. With four, the middle two read alike.
+  - Ways that are still within 2 m of each other at that end get no fork, as where a track is drawn back over itself.
+  - A fork is only named where a direction starts. Where a track meets itself further on, no word means carrying on along it as it was drawn.
+  - Two tracks make no fork, even if they share a name.
 - The pickup's plate has no picture of the load, and no double rings. A drop that's left behind has its letter in a box. In print, a later trip starts a new page if it won't fit on the one before.
 - The delivery's Fig. 2 takes the plate's whole width once the load is over 48 pallets.
 

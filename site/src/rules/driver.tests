@@ -57,7 +57,7 @@ fn follow_drive(edit truck: Point?, edit headings: List<Segment>, drive: Drive, 
         truck = none
         headings.clear()
       }
-      :follow(name, bearing, meters) => {
+      :follow(name, bearing, meters, _) => {
         track = orchard.tracks.first_where(it => it.name == name) else panic("no such track")
         leg = take_leg(edit steps, meters)
         for step in leg {
@@ -229,7 +229,7 @@ fn check_trips(take plan: Plan, weather: Weather, limit: TripLimit?) {
 
 fn bearings_and_distances(plan: Plan) -> List<(Bearing, F64)> {
   Route(plan).drives.flat_map(drive => drive.directions).filter_map(direction => {
-    if direction is :follow(_, bearing, meters) { some((bearing, meters)) } else { none }
+    if direction is :follow(_, bearing, meters, _) { some((bearing, meters)) } else { none }
   })
 }
 

@@ -108,3 +108,46 @@ test "on any tangled track, drives that are told the same turns go the same way"
     }
   }
 }
+
+const apex = Point(20, 300)
+
+fn vee(gate: Point) -> Orchard { lane([Point(600, 150), apex, Point(600, 450)], gate) }
+
+test "a gate that's joined to both arms is at the fork, and a stop is only if it's a hop from it" {
+  south = Point(404, 384)
+  expect last_drive(vee(Point(30, 300)), [south]).ends_with(" m east (right fork)")
+  expect last_drive(vee(apex), [Point(25, 299), south]) == "Lane 398 m east (right fork)"
+  expect last_drive(vee(apex), [Point(30, 297), south]) == "Lane 403 m west"
+  expect last_drive(vee(apex), [Point(30, 297), Point(396, 185)]) == "Lane 382 m east"
+}
+
+test "even a short drive up an arm has its fork" {
+  expect last_drive(vee(apex), [Point(30, 297)]) == "In at Gate → Lane 10 m east (left fork)"
+}
+
+test "a ring whose ends cross just inside the gate goes by where its arms lead" {
+  ring = lane([Point(20, 303), Point(600, 150), Point(600, 450), Point(20, 297)], apex)
+  expect last_drive(ring, [Point(396, 185)]).ends_with("(left fork)")
+  expect last_drive(ring, [Point(404, 384)]).ends_with("(right fork)")
+}
+
+test "of three arms on one bearing, the middle one has no fork" {
+  ends = [Point(600, 150), Point(600, 300), Point(600, 450)]
+  fan = lane([ends[0], apex, ends[1], ends[2], apex], apex)
+  expect [Point(396, 185), Point(300, 316), Point(404, 384)].map(at => last_drive(fan, [at])) == [
+    "In at Gate → Lane 392 m east (left fork)",
+    "In at Gate → Lane 280 m east",
+    "In at Gate → Lane 392 m east (right fork)",
+  ]
+}
+
+test "a track that's drawn back over itself is one way" {
+  doubled = lane([apex, Point(600, 150), apex], apex)
+  expect last_drive(doubled, [Point(396, 185)]) == "In at Gate → Lane 392 m east"
+}
+
+test "another track on the same bearing makes no fork, whatever it's called" {
+  var orchard = lane([apex, Point(600, 150)], apex)
+  orchard.tracks.push(straight(each("Lane", "Spur"), :gravel, apex, Point(600, 450)))
+  expect last_drive(orchard, [Point(396, 185)]) == "In at Gate → Lane 392 m east"
+}

@@ -133,6 +133,8 @@ fn Roads.link_along_stretches(edit self) {
   }
 }
 
+pub fn Roads.neighbors(self, node: Size) -> List<Size> { @nodes[node].links.map(link => link.to) }
+
 // How far a node is from the start of its track, by way of every bend.
 pub fn Roads.milepost(self, node: Node) -> F64 {
   stretch = @stretches[node.stretch]

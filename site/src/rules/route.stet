@@ -1,4 +1,5 @@
 // The driver's round: in at a gate, a stop at each drop, and out again.
+import ./forks { Arm, Departure }
 import ./geometry { Bearing, Point, Segment }
 import ./orchard { Orchard, Weather, joining_distance }
 import ./plan { Plan }
@@ -11,14 +12,15 @@ pub const longest_hop = F64(joining_distance + 1)
 
 pub data Stop { at: Point, pallets: Int, left_aboard: Int }
 
-// A track is followed from the bearing that the truck sets off on.
+// A track is followed from the bearing that the truck sets off on, and by `fork` if two of its ways
+// have that bearing.
 pub type Direction =
   | enter(gate: Text)
-  | follow(track: Text, bearing: Bearing, meters: F64)
+  | follow(track: Text, bearing: Bearing, meters: F64, fork: Side?)
   | leave(gate: Text)
 
 // The driver isn't told of these.
-pub fn Direction.is_hop(self) -> Bool { self is :follow(_, _, meters) and meters <= longest_hop }
+pub fn Direction.is_hop(self) -> Bool { self is :follow(_, _, meters, _) and meters <= longest_hop }
 
 pub type Side = left | right
 
@@ -33,7 +35,7 @@ pub data Drive {
 // In the rain, every track that the driver is told to follow is gravel.
 pub spec fn keeps_off_wet_dirt(drive: Drive, orchard: Orchard, weather: Weather) -> Bool {
   weather == :dry or every direction in drive.directions {
-    if direction is :follow(name, _, _) {
+    if direction is :follow(name, _, _, _) {
       any track in orchard.tracks { track.name == name and track.surface == :gravel }
     }
   }
@@ -146,7 +148,14 @@ fn count_down(plan: Plan, drops: [Point]) -> List<Stop> {
 
 // Where the truck has got to with one direction. `on_track` is how far it has gone without counting
 // hops, since there can be several in a row at a junction.
-type Progress { track: Size = 0, milepost: F64 = 0.0, on_track: F64 = 0.0 }
+type Progress {
+  track: Size = 0,
+  milepost: F64 = 0.0,
+  on_track: F64 = 0.0,
+  start: Size = 0,
+  // How each direction so far set off, by its place in the drive.
+  departures: Map<Int, Departure> = Map(),
+}
 
 fn Drive.along(path: [Size], roads: Roads) -> Drive {
   claim keeps_off_wet_dirt(result, roads.orchard, roads.weather)
@@ -163,7 +172,13 @@ fn Drive.along(path: [Size], roads: Roads) -> Drive {
     } else if path[i] == public_road {
       drive.directions.push(:leave(orchard.gates[roads.gates[path[i - 1]]].name))
     } else if from.at != to.at {
-      drive.follow(orchard.tracks[to.track].name, roads, from, to, edit progress)
+      drive.follow(orchard.tracks[to.track].name, roads, path[i - 1], to, edit progress)
+    }
+  }
+
+  for i, departure in progress.departures {
+    if drive.directions[i] is :follow(name, bearing, meters, _) {
+      drive.directions[i] = :follow(name, bearing, meters, departure.fork(roads, bearing, meters))
     }
   }
 
@@ -171,7 +186,8 @@ fn Drive.along(path: [Size], roads: Roads) -> Drive {
 }
 
 // Adds a step to the last direction, or starts another if the truck has to turn off.
-fn Drive.follow(edit self, name: Str, roads: Roads, from: Node, to: Node, edit progress: Progress) {
+fn Drive.follow(edit self, name: Str, roads: Roads, node: Size, to: Node, edit progress: Progress) {
+  from = roads.nodes[node]
   (step, way, milepost) = (Segment(from.at, to.at), roads.straight(from, to), roads.milepost(to))
   if @runs.is_empty() { @runs.push([step.from]) }
   @runs[@runs.size - 1].push(step.to)
@@ -180,12 +196,22 @@ fn Drive.follow(edit self, name: Str, roads: Roads, from: Node, to: Node, edit p
   has_set_off = progress.on_track > longest_hop
   skipped = (milepost - progress.milepost).abs() - step.length()
   turns_off = to.track != progress.track or (has_set_off and skipped > longest_hop)
-  if @directions.last() is some(:follow(_, bearing, so_far)) and not turns_off {
+  if @directions.last() is some(:follow(_, bearing, so_far, _)) and not turns_off {
     setting_off = if has_set_off { bearing } else { way.map(it => it.bearing()) else bearing }
-    @directions[@directions.size - 1] = :follow(name, setting_off, so_far + step.length())
+    @directions[@directions.size - 1] = :follow(name, setting_off, so_far + step.length(), none)
   } else {
-    progress.on_track = 0.0
-    @directions.push(:follow(name, (way else step).bearing(), step.length()))
+    (progress.on_track, progress.start) = (0.0, node)
+    @directions.push(:follow(name, (way else step).bearing(), step.length(), none))
+  }
+
+  if way is not none and progress.on_track <= longest_hop {
+    sense = if milepost > roads.milepost(from) { 1.0 } else { -1.0 }
+    arm = Arm { milepost: roads.milepost(from) - sense * progress.on_track, sense }
+    progress.departures[@directions.size - 1] = Departure {
+      node: progress.start,
+      track: to.track,
+      arm,
+    }
   }
 
   (progress.track, progress.milepost) = (to.track, milepost)

@@ -9,9 +9,9 @@ test "the truck works outward, counts down its load, and comes back" {
   route = Route(plan)
   expect route.stops.map(it => (Int(it.at.x), it.left_aboard)) == [(150, 5), (450, 4), (700, 1)]
   expect [0, 1, 2].map(stop => route.side(stop)) == [some(:left), some(:right), some(:left)]
-  expect route.drives[0].directions == [:enter("West gate"), :follow("Front", :east, 150.0)]
+  expect route.drives[0].directions == [:enter("West gate"), :follow("Front", :east, 150.0, none)]
   expect route.drives[2].directions
-    == [:follow("Middle", :east, 150.0), :follow("Back", :east, 100.0)]
+    == [:follow("Middle", :east, 150.0, none), :follow("Back", :east, 100.0, none)]
   expect route.meters() == 1400.0
 }
 
@@ -24,8 +24,8 @@ test "the truck goes round by the public road when two tracks don't join" {
   plan.set_down(Point(300, 66))
   expect Route(plan).drives[1] == Drive {
     directions: [
-      :follow("Front", :west, 150.0), :leave("West gate"), :enter("Top gate"),
-      :follow("Apart", :east, 300.0),
+      :follow("Front", :west, 150.0, none), :leave("West gate"), :enter("Top gate"),
+      :follow("Apart", :east, 300.0, none),
     ],
     runs: [[Point(150, 300), Point(0, 300)], [Point(0, 50), Point(300, 50)]],
     facing: Segment(Point(0, 50), Point(400, 50)),
@@ -53,8 +53,8 @@ test "the hop onto a track that stops just short isn't taken for its bearing" {
   orchard.tracks.push(straight("End", :dirt, Point(805, 100), Point(805, 500)))
   var plan = Plan(orchard, 1)
   plan.set_down(Point(821, 200))
-  expect Route(plan).drives[0].directions.last() == :follow("End", :north, 105.0)
-  expect Route(plan).drives[1].directions.first() == :follow("End", :south, 100.0)
+  expect Route(plan).drives[0].directions.last() == :follow("End", :north, 105.0, none)
+  expect Route(plan).drives[1].directions.first() == :follow("End", :south, 100.0, none)
 }
 
 test "nor is a second hop, across a hairpin" {
@@ -63,7 +63,7 @@ test "nor is a second hop, across a hairpin" {
   orchard.tracks.push(Track { name: "Hook", surface: :dirt, points })
   var plan = Plan(orchard, 1)
   plan.set_down(Point(826, 200))
-  expect Route(plan).drives[0].directions.last() == :follow("Hook", :north, 110.0)
+  expect Route(plan).drives[0].directions.last() == :follow("Hook", :north, 110.0, none)
 }
 
 test "the driver is told of a turn where a track crosses itself" {
@@ -72,7 +72,7 @@ test "the driver is told of a turn where a track crosses itself" {
   var plan = Plan(orchard, 1)
   plan.set_down(Point(716, 450))
   expect Route(plan).drives[0].directions[3..]
-    == [:follow("Back", :east, 100.0), :follow("Back", :south, 150.0)]
+    == [:follow("Back", :east, 100.0, none), :follow("Back", :south, 150.0, none)]
 }
 
 test "the driver is told of a turn onto another track of the same name" {
@@ -81,7 +81,7 @@ test "the driver is told of a turn onto another track of the same name" {
   var plan = Plan(orchard, 1)
   plan.set_down(Point(266, 150))
   expect Route(plan).drives[0].directions[1..]
-    == [:follow("Front", :east, 250.0), :follow("Front", :north, 150.0)]
+    == [:follow("Front", :east, 250.0, none), :follow("Front", :north, 150.0, none)]
 }
 
 fn side_at_a_bend(end: Point, drop: Point) -> Side? {
@@ -105,8 +105,8 @@ test "in the rain, the truck pulls up on gravel even where dirt is nearer" {
   var orchard = small_orchard()
   orchard.tracks.push(straight("Cut", :dirt, Point(200, 300), Point(200, 100)))
   (weather, last) = each(
-    (Weather.dry, Direction.follow("Cut", :north, 18.0)),
-    (Weather.rain, Direction.follow("Front", :east, 209.0)),
+    (Weather.dry, Direction.follow("Cut", :north, 18.0, none)),
+    (Weather.rain, Direction.follow("Front", :east, 209.0, none)),
   )
   round = Round(orchard, weather, [Point(209, 282)])
   expect round.drives([0])[0].directions.last() == last
@@ -115,8 +115,8 @@ test "in the rain, the truck pulls up on gravel even where dirt is nearer" {
 test "a drive to just some of the stops starts and ends at a gate" {
   round = Round(small_orchard(), :dry, [Point(250, 284), Point(50, 284), Point(150, 284)])
   expect round.drives([1, 2]).map(drive => drive.directions) == [
-    [:enter("West gate"), :follow("Front", :east, 150.0)],
-    [:follow("Front", :east, 100.0)],
-    [:follow("Front", :west, 250.0), :leave("West gate")],
+    [:enter("West gate"), :follow("Front", :east, 150.0, none)],
+    [:follow("Front", :east, 100.0, none)],
+    [:follow("Front", :west, 250.0, none), :leave("West gate")],
   ]
 }

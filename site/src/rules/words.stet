@@ -31,8 +31,11 @@ fn direction(part: Direction) -> Text? {
   match part {
     :enter(gate) => "In at {gate}"
     :leave(gate) => "Out at {gate}"
-    :follow(_, _, _) if part.is_hop() => none
-    :follow(track, bearing, meters) => "{track} {meters.to_fixed(0)} m {bearing.name}"
+    :follow(_, _, _, _) if part.is_hop() => none
+    :follow(track, bearing, meters, fork) => {
+      way = "{track} {meters.to_fixed(0)} m {bearing.name}"
+      if fork is some(side) { "{way} ({side.name} fork)" } else { way }
+    }
   }
 }
 

@@ -157,3 +157,32 @@ fn gain_in(sentence: Str) -> Int {
   trees = numbers_in(sentence).last() else panic("the sentence has no figure")
   if sentence.contains("gain") { trees } else { -trees }
 }
+
+test "a move to gravel keeps clear of a pallet that's still stranded" {
+  tab = test_tabs.open_tab("/")
+  tab.click("Pallet")
+  steps.click_at(tab, Point(315, 276))
+  tab.click("Rain at pickup")
+  expect tab.attribute(css(".stranded", text: "B"), "transform") == "translate(310 100)"
+  expect tab.count(css(".refuge[transform='translate(340 283)']")) == 1
+  expect tab.texts(css(".raining li small"))[1] == "This move alone costs 17 trees"
+  (button, single, covered) = each(
+    ("Move B to gravel", Point(314, 276), "1,775"),
+    ("Move all to gravel", Point(311, 284), "1,136"),
+  )
+  tab.click(button)
+  expect (count_at(tab, Point(340, 283)), count_at(tab, single)) == (["2"], ["1"])
+  expect tab.texts(css("#coverage"))[0].starts_with("{covered} of 2,942 trees")
+}
+
+fn count_at(tab: BrowserTab, at: Point) -> List<Text> {
+  tab.texts(css(".drop[transform='translate({at.x} {at.y})']"))
+}
+
+test "on the untouched sample, nothing is in the way of the nearest gravel" {
+  tab = test_tabs.open_tab("/")
+  for button in ["Rain at pickup", "Move all to gravel"] { tab.click(button) }
+
+  expect count_at(tab, Point(320, 283)) == ["2"]
+  expect tab.texts(css("#coverage"))[0].starts_with("1,130 of 2,942 trees")
+}

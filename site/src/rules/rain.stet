@@ -68,6 +68,21 @@ spec fn is_best(plan: Plan, gravel: [Point], earlier: [Move], move: Move) -> Boo
   }
 }
 
+// Whether a drop that moved here by itself would hide another, or be hidden by it.
+spec fn overlaps_a_drop(plan: Plan, from: Point, place: Point) -> Bool {
+  not plan.drops.has(place) and any at, _ in plan.drops { at != from and at.is_within(20, place) }
+}
+
+// There's no safe drop to join, and each spot overlaps a drop or another arrow's end.
+spec fn has_no_room(plan: Plan, earlier: [Move], from: Point) -> Bool {
+  (every at, _ in plan.drops { not is_served(plan.orchard, :rain, at) })
+    and every spot in verge.spots(plan.orchard, :rain) {
+      overlaps_a_drop(plan, from, spot) or any move in earlier {
+        move.to is some(to) and to != spot and to.is_within(20, spot)
+      }
+    }
+}
+
 pub fn rescue(plan: Plan) -> Rescue {
   // The page's list of what's stranded is these moves, so they're for just the stranded drops.
   claim every move in result.moves {
@@ -104,6 +119,20 @@ pub fn rescue(plan: Plan) -> Rescue {
   // Each goes to the best place that the moves before it have left.
   claim every i, move in result.moves {
     is_best(plan, verge.spots(plan.orchard, :rain), result.moves[..i], move)
+  }
+
+  // A move that's made alone hides no pallets, unless there was no other place.
+  claim every i, move in result.moves {
+    if move.to is some(to) and overlaps_a_drop(plan, move.from, to) {
+      has_no_room(plan, result.moves[..i], move.from)
+    }
+  }
+
+  // When they're made together, no new drop is on top of another on the gravel.
+  claim every at, _ in result.after.drops {
+    plan.drops.has(at) or every other, _ in result.after.drops {
+      other == at or not is_served(plan.orchard, :rain, other) or not other.is_within(20, at)
+    }
   }
 
   // No pallet is taken off the truck, or put back on it.

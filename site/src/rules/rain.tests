@@ -74,3 +74,24 @@ test "a drop is moved into a narrow gap between two buffers" {
     [Point(50, 300), Point(260, 300)].map(at => House { name: "Lodge", at, buffer: 102 })
   expect rescue(plan_with(orchard, [Point(700, 284)])).moves[0].to == Point(159, 284)
 }
+
+test "a drop doesn't follow an earlier arrow to a spot that's on top of that arrow's own drop" {
+  rescued = rescue(plan_with(small_orchard(), [Point(319, 284), Point(450, 284)]))
+  expect rescued.moves.map(it => it.to) == [some(Point(300, 284)), some(Point(300, 316))]
+}
+
+// The gravel is only 10 m long, and the drops at these places are too far from it to be safe.
+fn by_scrap_of_gravel(drops: [Point]) -> List<Point?> {
+  var orchard = small_orchard()
+  orchard.houses = []
+  (orchard.tracks[0].points[1], orchard.tracks[1].points[0]) = (Point(10, 300), Point(10, 300))
+  orchard.tracks.push(straight("Across", :dirt, Point(22, 200), Point(22, 400)))
+  rescue(plan_with(orchard, drops)).moves.map(it => it.to)
+}
+
+test "a crowded spot is only taken if there's no other, and nothing to join" {
+  (far, north, south) = (Point(450, 284), Point(5, 275), Point(5, 325))
+  expect by_scrap_of_gravel([far, north]) == [some(Point(9, 316)), some(Point(9, 284))]
+  expect by_scrap_of_gravel([far, north, south])[0] == Point(9, 284)
+  expect by_scrap_of_gravel([far, Point(450, 316), north, south])[1] == Point(9, 284)
+}

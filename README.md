@@ -8,13 +8,7 @@ A map on which a pollination contractor settles every drop of hives before the t
 
 ## An open question for the owner
 
-**What should happen when a lock would leave a drop with no unlocked gate,** as locking both of the sample's gates would? The ticket doesn't say. The sheets have to stop at every drop, may not use a locked gate, and the rest of the plan is to be left as it is, so something has to give. For now:
-
-- That lock is refused, with a notice, and nothing changes. She can move those pallets or open another way in, and then lock the gate.
-- A locked gate doesn't count as a way in for the rest of the page either, or it would plan drops that no sheet could reach. So a new drop is refused on a track that has only locked gates, and deleting a drop's last unlocked gate sends it back to the truck.
-- In the rain, a drop whose gravel leads only to locked gates is stranded, on the map and on the pickup sheet alike. A lock that does only that is accepted.
-
-The other way would be to allow such drops, and have both sheets list them as out of reach.
+**May a stranded drop join an earlier arrow's spot, if that's within 20 m of a drop that hasn't moved yet?** A's arrow may point just beside A, since the drop that's moving doesn't count. B may join an earlier arrow's spot, but if she pressed only B's *Move*, it would land on top of A, and no move may do that while there's another place. For now the second rule wins, so B only joins that spot as a last resort. The other way would be to let B join it, and have *Move all to gravel* make one drop there in place of two.
 
 ## Using it
 
@@ -60,7 +54,8 @@ Coverage and orders:
 Rain:
 
 - A drop is *stranded* if it has no all-gravel way to an unlocked gate. The rain report lists just those drops, once each.
-- A stranded drop's arrow points to the nearest free spot or other drop that the truck can reach in the rain, and one that serves the same block comes first. It has nowhere to go only if that gravel has no drop and no spot.
+- A stranded drop's arrow points to the nearest place that has room and that the truck can reach in the rain, and one that serves the same block comes first. A safe drop always has room, since the two join. A spot has room if no other drop is within 20 m, stranded or not, as the plan stands before any move, and no earlier arrow points within 20 m of it, unless to that very spot.
+- **A move to gravel, alone or with the rest, never lands within 20 m of another drop without joining a drop, unless there was no other place.** If nowhere has room, it joins an earlier arrow's spot. Only if there's none of those either does it take a crowded spot. It has nowhere to go only if that gravel has no drop and no spot.
 - Moving them all puts each drop's pallets where its arrow points, and changes nothing else.
 - The trees that this gives up are just those with bees before and none after. The figure for one move alone, or for all together, is the true change in the number of covered trees. The orders that are listed are just those whose hives change.
 
@@ -93,7 +88,8 @@ The owner has settled these.
 - With the rain on, a drop beside dirt is accepted, and marked stranded. The switch is about pickup, so delivery and the driver's sheet always assume a dry night.
 - A drop that redrawing disallows goes back on the truck. The page says so, and Undo restores it.
 - The browser keeps two plans: the one that's open, and the one that was last replaced. Others go in files, and there's no notice when the older of the two is let go. Undoing a change of plan (reopening, the sample, an empty map or a file) puts both back as they were just before it, and Redo as they were just after it. The steps to undo, a half-drawn shape and a number that hasn't been entered are lost at a reload.
-- A stranded drop moves to the nearest place, even if another would keep more coverage.
+- A stranded drop moves to the nearest place that has room, even if another would keep more coverage.
+- Gates or tracks may share a name. Tracks join within 6 m, the round needn't be the shortest, and Delete may work while the *Plan* menu is open.
 - "Nowhere to move them" means that there's no safe drop and no spot, on any gravel that a truck can reach in the rain. The page doesn't look for scraps of legal ground away from its spots.
 - A name is blank if it's empty or only white space. While its Name field is blank, and if that's left blank, a piece has the name that it had before the typing began, and there's no new step to undo. Printing counts as leaving the field, and so does Enter. The orchard's own title may be blank.
 - A plan that was saved with blank names still opens. Each of them, in the order drawn, becomes its kind and the lowest number from 1 that gives a name that no other piece of that kind has, such as "Track 2".
@@ -115,12 +111,15 @@ They've settled the pickup too.
 - Printing gives the sheet that's showing, or from the map the delivery's. Neither the rain nor the limit changes the delivery's sheet.
 - *Start an empty map* empties *Pallets per trip*, though it keeps the other numbers. Undo brings it back.
 
-And they've settled locked gates, apart from the open question above.
+And they've settled locked gates.
 
 - No sheet ever sends the driver through a gate that's *Locked at night*: to come in, to go out, or to go round by the public road. The order of the stops, the drives and the distances are worked out from the other gates. The truck may still drive past it on the track.
 - A locked gate stays on the map and on both plates, labeled as in "West gate · locked". The whole label can be read, even at the map's edge.
 - Ticking or clearing the box is one step to undo, and leaves the rest of the plan as it is. The lock is saved with the plan, and stays through moving or renaming the gate, and through the rain switch.
 - Gates are unlocked when they're drawn, on the sample, and in older saved plans.
+- A lock that would leave a drop with no unlocked gate is refused, with a notice, and nothing changes.
+- A locked gate isn't a way in for the rest of the page either. A new drop is refused on a track that has only locked gates, and deleting a drop's last unlocked gate sends it back to the truck.
+- In the rain, a drop whose gravel leads only to locked gates is stranded, on the map and on the pickup sheet alike. A lock that does only that is accepted, with no notice.
 
 The rest are the builder's choices.
 

@@ -7,6 +7,8 @@ import ./plan { Plan, has_same_settings }
 import ./tally
 import ./verge
 
+part proofs/rain
+
 // `to` is none if there's no gravel to move to.
 pub data Move { from: Point, to: Point? }
 
@@ -37,6 +39,13 @@ spec fn has_safe_drop(plan: Plan, moves: [Move], at: Point) -> Bool {
   (plan.drops.has(at) and is_served(plan.orchard, :rain, at)) or any move in moves { move.to == at }
 }
 
+// Whether `after` has just the safe drops that these moves leave.
+spec fn leaves_safe(plan: Plan, moves: [Move], after: Plan) -> Bool {
+  every at: Point {
+    has_safe_drop(plan, moves, at) == (after.drops.has(at) and is_served(plan.orchard, :rain, at))
+  }
+}
+
 // A stranded drop can join a safe one, or take a spot that's clear of them all.
 spec fn is_available(plan: Plan, gravel: [Point], moves: [Move], place: Point) -> Bool {
   has_safe_drop(plan, moves, place)
@@ -59,28 +68,47 @@ spec fn is_as_good(blocks: [Block], from: Point, to: Point, other: Point) -> Boo
   to.squared_distance(from) <= other.squared_distance(from)
 }
 
-spec fn is_best(plan: Plan, gravel: [Point], earlier: [Move], move: Move) -> Bool {
-  to = move.to else return true
-  is_available(plan, gravel, earlier, to) and every other: Point {
-    if is_available(plan, gravel, earlier, other) {
-      is_as_good(plan.orchard.blocks, move.from, to, other)
-    }
-  }
-}
-
 // Whether a drop that moved here by itself would hide another, or be hidden by it.
 spec fn overlaps_a_drop(plan: Plan, from: Point, place: Point) -> Bool {
   not plan.drops.has(place) and any at, _ in plan.drops { at != from and at.is_within(20, place) }
 }
 
-// There's no safe drop to join, and each spot overlaps a drop or another arrow's end.
-spec fn has_no_room(plan: Plan, earlier: [Move], from: Point) -> Bool {
-  (every at, _ in plan.drops { not is_served(plan.orchard, :rain, at) })
-    and every spot in verge.spots(plan.orchard, :rain) {
-      overlaps_a_drop(plan, from, spot) or any move in earlier {
-        move.to is some(to) and to != spot and to.is_within(20, spot)
-      }
+// A place that overlaps a drop is a last resort, and then it's better to join than to crowd.
+spec fn crowding(plan: Plan, earlier: [Move], from: Point, place: Point) -> Int {
+  if not overlaps_a_drop(plan, from, place) { return 0 }
+  if has_safe_drop(plan, earlier, place) { 1 } else { 2 }
+}
+
+spec fn is_best(plan: Plan, gravel: [Point], earlier: [Move], move: Move) -> Bool {
+  opaque
+  to = move.to else return true
+  is_available(plan, gravel, earlier, to) and every other: Point {
+    if is_available(plan, gravel, earlier, other) {
+      (own, theirs) =
+        (crowding(plan, earlier, move.from, to), crowding(plan, earlier, move.from, other))
+      own < theirs or (own == theirs and is_as_good(plan.orchard.blocks, move.from, to, other))
     }
+  }
+}
+
+// There's no safe drop to join, and each spot overlaps a drop or another arrow's end.
+spec fn has_no_room(plan: Plan, gravel: [Point], earlier: [Move], from: Point) -> Bool {
+  opaque
+  (every at, _ in plan.drops { not is_served(plan.orchard, :rain, at) }) and every spot in gravel {
+    overlaps_a_drop(plan, from, spot) or any move in earlier {
+      move.to is some(to) and to != spot and to.is_within(20, spot)
+    }
+  }
+}
+
+spec fn are_new_drops_apart(before: Plan, after: Plan) -> Bool {
+  opaque
+  every at, _ in after.drops {
+    before.drops.has(at)
+      or (is_served(before.orchard, :rain, at) and every other, _ in after.drops {
+        other == at or not is_served(before.orchard, :rain, other) or not other.is_within(20, at)
+      })
+  }
 }
 
 pub fn rescue(plan: Plan) -> Rescue {
@@ -124,16 +152,12 @@ pub fn rescue(plan: Plan) -> Rescue {
   // A move that's made alone hides no pallets, unless there was no other place.
   claim every i, move in result.moves {
     if move.to is some(to) and overlaps_a_drop(plan, move.from, to) {
-      has_no_room(plan, result.moves[..i], move.from)
+      has_no_room(plan, verge.spots(plan.orchard, :rain), result.moves[..i], move.from)
     }
   }
 
   // When they're made together, no new drop is on top of another on the gravel.
-  claim every at, _ in result.after.drops {
-    plan.drops.has(at) or every other, _ in result.after.drops {
-      other == at or not is_served(plan.orchard, :rain, other) or not other.is_within(20, at)
-    }
-  }
+  claim are_new_drops_apart(plan, result.after)
 
   // No pallet is taken off the truck, or put back on it.
   claim result.after.aboard == plan.aboard and result.after.load == plan.load
@@ -157,14 +181,19 @@ pub fn rescue(plan: Plan) -> Rescue {
 
     invariant every move in moves { not _rest.has(move.from) }
     invariant every at: Point { after.pallets_at(at) == pallets_after(plan, moves, at) }
-    invariant every at: Point {
-      has_safe_drop(plan, moves, at) == (after.drops.has(at) and is_served(plan.orchard, :rain, at))
+    invariant leaves_safe(plan, moves, after)
+    invariant every i, move in moves { is_best(plan, gravel, moves[..i], move) }
+    invariant every i, move in moves {
+      if move.to is some(to) and overlaps_a_drop(plan, move.from, to) {
+        has_no_room(plan, gravel, moves[..i], move.from)
+      }
     }
 
-    invariant every i, move in moves { is_best(plan, gravel, moves[..i], move) }
+    invariant are_new_drops_apart(plan, after)
 
     if access.can_reach(plan.orchard, :rain, from) { continue }
-    move = Move { from, to: move_to_gravel(edit after, from, gravel) }
+    move = Move { from, to: move_to_gravel(edit after, from, gravel, plan) }
+    proof overlaps_as_last_resort(plan, gravel, moves, move)
     prove every at: Point {
       pallets_after(plan, moves + [move], at) == after.pallets_at(at)
     } by {
@@ -180,17 +209,25 @@ pub fn rescue(plan: Plan) -> Rescue {
   Rescue { moves, after }
 }
 
-// Returns where the drop went, if there was anywhere for it to go.
-fn move_to_gravel(edit plan: Plan, from: Point, gravel: [Point]) -> Point? {
+// Returns where the drop went, if there was anywhere for it to go. `plan` is what the earlier moves
+// have made of `original`.
+fn move_to_gravel(edit plan: Plan, from: Point, gravel: [Point], original: Plan) -> Point? {
   proved require every spot in gravel { is_served(plan.orchard, :rain, spot) }
   proved require not is_served(plan.orchard, :rain, from)
+  proved require identical(plan.orchard, original.orchard)
   claim identical(plan.orchard, old plan.orchard)
   claim plan.aboard == old plan.aboard and has_same_settings(plan, old plan)
   claim if result is none { identical(plan, old plan) }
   claim (result is none)
     == (gravel.is_empty()
       and every at, _ in old plan.drops { not is_served(plan.orchard, :rain, at) })
-  claim is_best(old plan, gravel, [], Move { from, to: result })
+  claim every earlier: List<Move> {
+    if leaves_safe(original, earlier, old plan) {
+      is_best(original, gravel, earlier, Move { from, to: result })
+    }
+  }
+
+  claim if are_new_drops_apart(original, old plan) { are_new_drops_apart(original, plan) }
   claim if result is some(to) {
     is_served(plan.orchard, :rain, to)
       and plan.pallets_at(from) == 0
@@ -208,43 +245,79 @@ fn move_to_gravel(edit plan: Plan, from: Point, gravel: [Point]) -> Point? {
   }
 
   safe_drops = access.reachable(plan.orchard, :rain, plan.drops.keys())
-  prove every at: Point { has_safe_drop(plan, [], at) == safe_drops.has(at) }
-  prove every at: Point {
-    is_available(plan, gravel, [], at)
-      == (safe_drops.has(at) or (gravel.has(at) and verge.is_free(safe_drops, at)))
-  }
-
-  to = try refuge(plan, from, gravel, safe_drops)
+  to = try refuge(original, from, gravel, safe_drops)
+  prove plan.drops.has(to) or every at in safe_drops { not at.is_within(20, to) }
   plan.move_drop(from, to) catch _ { panic("a refuge is a place where a drop is allowed") }
+  proof stays_apart(original, old plan, plan, to)
   to
 }
 
 // The nearest place on gravel for a stranded drop, which may be another drop. A place that counts
-// toward the same block's order comes before any that doesn't.
+// toward the same block's order comes before any that doesn't. The plan is as it stands before any
+// move, and `safe_drops` includes the places that earlier arrows point to.
 fn refuge(plan: Plan, from: Point, gravel: [Point], safe_drops: [Point]) -> Point? {
   claim (result is none) == (gravel.is_empty() and safe_drops.is_empty())
   claim if result is some(to) {
     safe_drops.has(to) or (gravel.has(to) and verge.is_free(safe_drops, to))
   }
 
-  claim if result is some(to) {
-    every other: Point {
-      if safe_drops.has(other) or (gravel.has(other) and verge.is_free(safe_drops, other)) {
-        is_as_good(plan.orchard.blocks, from, to, other)
-      }
+  claim every earlier: List<Move> {
+    if every at: Point { has_safe_drop(plan, earlier, at) == safe_drops.has(at) } {
+      is_best(plan, gravel, earlier, Move { from, to: result })
     }
   }
 
   var places = gravel.filter(spot => verge.is_free(safe_drops, spot))
   places.extend(safe_drops)
-  places.sort_by(place => place.squared_distance(from))
-
   prove every other: Point {
     places.has(other)
       == (safe_drops.has(other) or (gravel.has(other) and verge.is_free(safe_drops, other)))
   }
 
-  own_block = tally.block_served(plan.orchard.blocks, from) else return places.first()
-  places.first_where(place => tally.serves(plan.orchard.blocks, place, own_block))
-    else places.first()
+  // Any move may be made alone, with every other drop still where it is.
+  others = plan.drops.keys().filter(at => at != from)
+  prove every other: Point {
+    overlaps_a_drop(plan, from, other)
+      == not (plan.drops.has(other) or verge.is_free(others, other))
+  }
+
+  blocks = plan.orchard.blocks
+  to = nearest(blocks, from, places, place => plan.drops.has(place) or verge.is_free(others, place))
+    else nearest(blocks, from, safe_drops, _ => true)
+    else nearest(blocks, from, places, _ => true)
+  prove every earlier: List<Move> {
+    if every at: Point { has_safe_drop(plan, earlier, at) == safe_drops.has(at) } {
+      is_best(plan, gravel, earlier, Move { from, to })
+    }
+  } by {
+    if every at: Point { has_safe_drop(plan, earlier, at) == safe_drops.has(at) } {
+      prove every other: Point {
+        is_available(plan, gravel, earlier, other) == places.has(other)
+      }
+
+      unfold is_best(plan, gravel, earlier, Move { from, to })
+    }
+  }
+
+  to
+}
+
+// `will_do` may be slow, so it's only asked until a place is found.
+fn nearest(
+  blocks: [Block],
+  from: Point,
+  places: [Point],
+  will_do: pure fn(Point) -> Bool,
+) -> Point? {
+  claim (result is none) == every place in places { not will_do(place) }
+  claim if result is some(to) {
+    places.has(to)
+      and will_do(to)
+      and every other in places { not will_do(other) or is_as_good(blocks, from, to, other) }
+  }
+
+  in_order = places.sorted_by(place => place.squared_distance(from))
+  own_block = tally.block_served(blocks, from) else return in_order.first_where(will_do)
+  in_order.first_where(place => tally.serves(blocks, place, own_block) and will_do(place))
+    else in_order.first_where(will_do)
 }

@@ -76,6 +76,7 @@ The route itself is only tested: the order of the stops, that the directions lea
 - That a dry pickup goes the way that the delivery does, that a wet one goes the way that a delivery would without the dirt, that both sheets go the way that they would without the locked gates, that the limit doesn't change the order, and that the letters are the rain report's. These are compared on randomly drawn orchards.
 - All that the page draws and prints, including that it shows the proved figures and arrows. Page tests compare these with answers that were worked out by hand for a small orchard. That a closed track's name can be read, and where printed pages break, were only checked by eye.
 - That a lock stays through moving or renaming its gate, and that new gates and those in older plans are unlocked. That a locked gate's label is whole and clear of other marks is measured in Chromium, at the map's edges and corners.
+- That the whole label of every gate, block and house is inside the map and both plates' maps, and close to it. That's measured in Chromium along every edge, with very wide and very narrow names, in the fonts that the test's machine has.
 - Which name a piece gets in place of a blank one, and that a plan that was saved with blank names opens with all its drops.
 - **Changing to another plan and pressing Undo never loses a plan.** A page test draws runs of edits, changes of plan, Undo, Redo and reloads, and compares both stored plans after each.
 - **Zooming never changes the plan.** Page tests pinch with each tool, from drops, handles, a half-drawn shape and open ground. Touch is emulated in Chromium, and hasn't been tried on a real device.
@@ -98,6 +99,7 @@ The owner has settled these.
 - Where two ways along the named track set off from one place on the same bearing, the direction ends "(left fork)" or "(right fork)", as seen facing that bearing. This goes for both sheets.
 - Every drop on the map shows its number of pallets, even if that's 1.
 - Two fingers on the map zoom it, with any tool and wherever they land. When the second lands, whatever the first had begun is abandoned: the plan and the steps to undo are unchanged, and a half-drawn shape keeps just the points that it had before.
+- The whole label of every gate, block and house lies inside the map and both plates' maps, close to what it names, for any name that the Name field takes.
 - A closed track's name can be read whatever it lies over, and the delivery's Fig. 2 grows for a large load.
 
 They've settled the pickup too.
@@ -132,6 +134,7 @@ The rest are the builder's choices.
 - A stranded drop moves to the nearest gravel that serves the same block, or else to the nearest gravel. Drops are moved in the order of their letters, so a later one can join an earlier one.
 - The stops make a short round, though not always the shortest. The truck uses whichever unlocked gates suit, can turn round anywhere, and only takes the public road between tracks that don't join.
 - On the plate, a track's name lies alongside it, where it hides least, and is drawn over everything else. So on a crowded plate it may cover part of a drop, a balloon, another name or a locked gate's label.
+- A label that would cross the map's edge slides in just far enough, and near the bottom a gate's or a house's goes above it. A name that could be wider than the map is squeezed. Only a locked gate's label steps round other marks, so a drop, a block's label or the zoom buttons can still cover part of another.
 - A locked gate's label goes below it, or else above it or a little further off, to keep clear of drops, other gates, houses, the scale, the compass and the zoom buttons. If nowhere is clear, it's drawn over what's there.
 - While any gate is locked, a track that the truck can't get onto is marked "no unlocked gate", in place of "no gate".
 - A pinch also puts back the tool and the selection. A finger on a shape's last point finishes it when it lifts, since until then it could be the start of a pinch. A finger that's already scrolling the page is no part of one.

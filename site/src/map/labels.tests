@@ -89,7 +89,7 @@ test "whatever its name, and wherever it is, a label is inside the map and by wh
   // A lock's label may step further off, to keep clear of other marks.
   reaches: [(Literal, F64)] = [
     (".gate text", 35.0), (".locked", 60.0), (".house text:not(.buffer-size)", 30.0),
-    (".buffer-size", 30.0), (".plaque-name", 25.0), (".plaque-detail", 25.0), (".plaque", 6.0),
+    (".buffer-size", 30.0), (".plaque", 7.0),
   ]
   tab = open_plan(Plan(orchard, 10))
   for screen in screens {

@@ -1,18 +1,10 @@
 // Where a locked gate's label goes. It's much longer than a name, and all of it has to be read.
 import ../rules/geometry { Point, map_height, map_width }
 import ../rules/orchard { Orchard }
-import ./labels
+import ./labels { Area }
 
-const margin = 4
-
-// How far the letters reach above and below the line that they stand on.
-const ascent = 11
-const descent = 4
-
-// From the gate to that line: below or above it, behind a row of pallets, and clear of a corner.
+// From the gate to the baseline: below or above it, behind a row of pallets, and clear of a corner.
 const steps_south = [22, -18, 44, -38, 62, -60]
-
-pub data Area { left: Int, top: Int, right: Int, bottom: Int }
 
 // The scale, the compass, and the corner that the zoom buttons cover.
 const furniture = [
@@ -21,7 +13,7 @@ const furniture = [
   Area { left: map_width - 140, top: map_height - 54, right: map_width, bottom: map_height },
 ]
 
-pub data LockLabel { text: Text, area: Area }
+pub data LockLabel { text: Text, gate: Point, area: Area }
 
 // Puts each label on the map, at the first of the places by its gate where it overlaps least.
 pub fn place(orchard: Orchard, drops: [Point]) -> List<LockLabel> {
@@ -30,12 +22,12 @@ pub fn place(orchard: Orchard, drops: [Point]) -> List<LockLabel> {
     if not gate.is_locked { continue }
     text = "{gate.name} · locked"
     area = steps_south
-        .map(south => area_of(text, gate.at.x, gate.at.y + south).kept_between_edges())
+        .map(south => labels.area_of(text, gate.at.x, gate.at.y + south))
         .filter(it => it.top >= 0 and it.bottom <= map_height)
         .min_by(it => taken.count(other => it.overlaps(other)))
       else panic("there's room above or below every gate")
     taken.push(area)
-    placed.push(LockLabel { text, area })
+    placed.push(LockLabel { text, gate: gate.at, area })
   }
 
   placed
@@ -47,13 +39,12 @@ fn marks(orchard: Orchard, drops: [Point]) -> List<Area> {
   areas.extend(furniture)
   for gate in orchard.gates {
     areas.push(square(gate.at, 10))
-    name_at = labels.gate_name_place(gate.at)
-    if not gate.is_locked { areas.push(area_of(gate.name, name_at.x, name_at.y)) }
+    if not gate.is_locked { areas.push(labels.gate_name_area(gate)) }
   }
 
   for house in orchard.houses {
     areas.push(square(house.at, 13))
-    areas.push(area_of(house.name, house.at.x, house.at.y + 25))
+    areas.push(labels.house_name_area(house))
   }
 
   areas
@@ -67,43 +58,3 @@ fn square(middle: Point, half: Int) -> Area {
     bottom: middle.y + half,
   }
 }
-
-fn area_of(text: Str, middle: Int, baseline: Int) -> Area {
-  var width = 0
-  for letter in text.chars { width += most_width(letter) }
-
-  Area {
-    left: middle - width / 2,
-    top: baseline - ascent,
-    right: middle + width / 2,
-    bottom: baseline + descent,
-  }
-}
-
-// At the size that scenery.css gives. The font is whichever the device has, so these are generous.
-table most_width(letter: Char) -> Int {
-  'M' or 'W' or 'm' or 'w' or '@' or '%' => 12
-  'A'..='Z'                              => 10
-  ' '..='~'                              => 7
-  else                                   => 16
-}
-
-fn Area.kept_between_edges(self) -> Area {
-  east = max(margin - @left, min(map_width - margin - @right, 0))
-  Area { ..self, left: @left + east, right: @right + east }
-}
-
-fn Area.overlaps(self, other: Area) -> Bool {
-  @left < other.right and other.left < @right and @top < other.bottom and other.top < @bottom
-}
-
-pub type Anchor = start | middle | end
-
-// The words may not fill their area, so at the map's edge they're set against that, by their gate.
-pub fn LockLabel.anchor(self) -> (Anchor, Int) {
-  if @area.left == margin { return (:start, @area.left) }
-  if @area.right == map_width - margin { return (:end, @area.right) }
-  (:middle, (@area.left + @area.right) / 2)
-}
-
-pub fn LockLabel.baseline(self) -> Int { @area.bottom - descent }

@@ -34,6 +34,8 @@ text { fill: var(--ink); text-anchor: middle; }
 .solid { fill: var(--ink); }
 .posts { stroke: var(--ink); stroke-width: 7; stroke-linecap: round; }
 
+.between-edges { transform-box: fill-box; }
+
 .caption {
   font: italic 12px var(--font-heading);
   stroke: var(--paper);
@@ -42,8 +44,6 @@ text { fill: var(--ink); text-anchor: middle; }
   paint-order: stroke;
 }
 .locked { stroke-width: 4; }
-.locked.start { text-anchor: start; }
-.locked.end { text-anchor: end; }
 .buffer-size { fill: var(--alarm); }
 
 .plaque rect { fill: var(--paper); stroke: var(--field-edge); stroke-width: 0.6; }

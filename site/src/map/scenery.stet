@@ -88,13 +88,34 @@ pub view Landmarks(orchard: Orchard) {
   }
 }
 
+// Slides words that are centered on `x` just far enough to be inside the map. Only the browser
+// knows how wide they are, so it does the sum: a percentage here is of their own width.
+view BetweenEdges(x: Int, children: view()) {
+  live west = x - labels.margin
+  live east = map_width - labels.margin - x
+
+  <g class="between-edges" style.translate="clamp(50% - {@west}px, 0px, {@east}px - 50%)">
+    children()
+  </g>
+}
+
+view Name(words: Str, ...text) {
+  <text textLength={labels.squeezed_width(words)} lengthAdjust="spacingAndGlyphs" ...>{words}</text>
+}
+
 view HouseMark(house: House) {
+  live baselines = labels.house_baselines(house.at)
+
   <g class="house" transform={paths.move_to(house.at)}>
     <BufferRing radius={house.buffer}/>
     <path class="walls" d="M-9 -1V10H9V-1M-2.5 10V3H2.5V10"/>
     <path class="roof" d="M-13 -1L0 -12L13 -1Z"/>
-    <text class="caption" y="25">{house.name}</text>
-    <text class="caption buffer-size" y="38">"{house.buffer} m"</text>
+    <BetweenEdges x={house.at.x}>
+      <Name class="caption" y={@baselines.0} words={house.name}/>
+    </BetweenEdges>
+    <BetweenEdges x={house.at.x}>
+      <text class="caption buffer-size" y={@baselines.1}>"{house.buffer} m"</text>
+    </BetweenEdges>
   </g>
 }
 
@@ -106,7 +127,14 @@ view GateMark(gate: Gate, heading: F64) {
   <g class="gate" transform={paths.move_to(gate.at)}>
     <GateBars heading={heading}/>
     if not gate.is_locked {
-      <text class="caption" x={@name_at.x - gate.at.x} y={@name_at.y - gate.at.y}>{gate.name}</text>
+      <BetweenEdges x={@name_at.x}>
+        <Name
+          class="caption"
+          x={@name_at.x - gate.at.x}
+          y={@name_at.y - gate.at.y}
+          words={gate.name}
+        />
+      </BetweenEdges>
     }
   </g>
 }
@@ -114,8 +142,9 @@ view GateMark(gate: Gate, heading: F64) {
 // These are apart from their gates, so that they can be drawn over the rest.
 pub view LockLabels(locks: List<LockLabel>) {
   for i, label in locks key i {
-    (anchor, x) = label.anchor()
-    <text class="caption locked {anchor.name}" x={x} y={label.baseline()}>{label.text}</text>
+    <BetweenEdges x={label.gate.x}>
+      <Name class="caption locked" x={label.gate.x} y={label.area.baseline()} words={label.text}/>
+    </BetweenEdges>
   }
 }
 
@@ -131,13 +160,20 @@ pub view Plaques(orchard: Orchard, trees: List<Tree>, tallies: List<Tally>) {
   live places = labels.plaque_places(orchard, trees)
 
   for i, tally in tallies key i {
-    place = @places[i] else continue
+    middle = labels.plaque_middle(@places[i] else continue)
     detail = "{tally.hives} of {tally.order} hives"
     width = max(tally.name.char_count() * 8, detail.char_count() * 5) + 14
-    <g class="plaque" transform={paths.move_to(place)}>
-      <rect x={-width / 2} y="-18" width={width} height="36"/>
-      <text class="plaque-name" y="-3">{tally.name}</text>
-      <text class="plaque-detail" class.short={tally.shortfall() > 0} y="11">{detail}</text>
+    <g class="plaque" transform={paths.move_to(middle)}>
+      <BetweenEdges x={middle.x}>
+        <rect
+          x={-width / 2}
+          y={-labels.plaque_height / 2}
+          width={width}
+          height={labels.plaque_height}
+        />
+        <Name class="plaque-name" y="-3" words={tally.name}/>
+        <text class="plaque-detail" class.short={tally.shortfall() > 0} y="11">{detail}</text>
+      </BetweenEdges>
     </g>
   }
 }

@@ -1,6 +1,6 @@
 // The orchard in ink, with the route and a numbered callout for each stop.
-import ../map/labels
-import ../map/lock_labels { Area }
+import ../map/labels { Area }
+import ../map/lock_labels
 import ../map/paths
 import ../map/scenery
 import ../rules/geometry { Point, Segment, map_height, map_width }
@@ -19,7 +19,7 @@ pub view Figure(drives: List<Drive>, marks: List<Mark>) {
   live drops = marks.map(mark => mark.at)
   live tracks = survey.orchard.tracks.flat_map(track => track.segments())
   live locks = lock_labels.place(survey.orchard, @drops)
-  live captions = caption_boxes() + @locks.flat_map(label => lock_box(label.area))
+  live captions = caption_boxes() + @locks.flat_map(label => sides_of(label.area))
   live names = lettering.place(survey.orchard, @drops, @captions)
   live balloons =
     callouts.place(@drops, @tracks + @captions + @names.flat_map(it => it.obstacles()))
@@ -52,7 +52,7 @@ fn caption_boxes() -> List<Segment> {
   orchard = survey.orchard
   var lines = List<Segment>()
   for i, place in labels.plaque_places(orchard, survey.trees) {
-    lines += label_box(place else continue, orchard.blocks[i].name)
+    lines += label_box(labels.plaque_middle(place else continue), orchard.blocks[i].name)
   }
 
   for gate in orchard.gates {
@@ -60,16 +60,26 @@ fn caption_boxes() -> List<Segment> {
     lines += label_box(Segment(gate.at, labels.gate_name_place(gate.at)).point_at(0.5), gate.name)
   }
 
-  lines + orchard.houses.flat_map(house => label_box(house.at.shifted(0.0, 10.0), house.name))
+  lines + orchard.houses.flat_map(house => {
+    is_named_below = labels.house_baselines(house.at).0 > 0
+    label_box(house.at.shifted(0.0, if is_named_below { 10.0 } else { -24.0 }), house.name)
+  })
 }
 
+// Like the label, it slides in from the map's edges.
 fn label_box(middle: Point, name: Str) -> List<Segment> {
-  half = max(46.0, F64(name.char_count()) * 4.0 + 7.0)
-  outline.sides(outline.rectangle(middle.shifted(-half, -18.0), middle.shifted(half, 18.0)))
-    + [Segment(middle.shifted(-half, 0.0), middle.shifted(half, 0.0))]
+  half = max(46, name.char_count() * 4 + 7)
+  area = Area {
+    left: middle.x - half,
+    top: middle.y - 18,
+    right: middle.x + half,
+    bottom: middle.y + 18,
+  }.kept_between_edges()
+
+  sides_of(area) + sides_of(Area { ..area, top: middle.y })
 }
 
-fn lock_box(area: Area) -> List<Segment> {
+fn sides_of(area: Area) -> List<Segment> {
   corner = Point.closest_to(F64(area.left), F64(area.top))
   outline.sides(outline.rectangle(corner, Point.closest_to(F64(area.right), F64(area.bottom))))
 }

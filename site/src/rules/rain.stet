@@ -183,6 +183,8 @@ pub fn rescue(plan: Plan) -> Rescue {
     invariant every at: Point { after.pallets_at(at) == pallets_after(plan, moves, at) }
     invariant leaves_safe(plan, moves, after)
     invariant every i, move in moves { is_best(plan, gravel, moves[..i], move) }
+
+    // No pallet has been hidden so far, by one move alone or by all of them.
     invariant every i, move in moves {
       if move.to is some(to) and overlaps_a_drop(plan, move.from, to) {
         has_no_room(plan, gravel, moves[..i], move.from)
@@ -200,7 +202,6 @@ pub fn rescue(plan: Plan) -> Rescue {
       prove arriving(plan, moves + [move], at)
         == arriving(plan, moves, at) + if move.to == at { Int(plan.pallets_at(from)) } else { 0 }
       prove arriving(plan, moves, from) == 0
-      cases at == from
     }
 
     moves.push(move)
@@ -294,8 +295,6 @@ fn refuge(plan: Plan, from: Point, gravel: [Point], safe_drops: [Point]) -> Poin
       prove every other: Point {
         is_available(plan, gravel, earlier, other) == places.has(other)
       }
-
-      unfold is_best(plan, gravel, earlier, Move { from, to })
     }
   }
 

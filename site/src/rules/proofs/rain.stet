@@ -17,8 +17,4 @@ proof fn stays_apart(original: Plan, before: Plan, after: Plan, to: Point) {
   }
 
   claim if are_new_drops_apart(original, before) { are_new_drops_apart(original, after) }
-
-  prove every at: Point { at.squared_distance(to) == to.squared_distance(at) }
-
-  cases before.drops.has(to)
 }

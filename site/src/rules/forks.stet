@@ -1,6 +1,6 @@
 // Telling apart the ways along one track that set off from the same place on the same bearing.
 import ./geometry { Bearing, Point, Segment }
-import ./orchard { Track, joining_distance }
+import ./orchard { joining_distance }
 import ./roads { Roads, public_road }
 import ./route { Side, longest_hop }
 
@@ -15,12 +15,13 @@ pub data Departure { node: Size, track: Size, arm: Arm }
 
 // It's none if there's no other arm with this bearing, or if there's one on each side.
 pub fn Departure.fork(self, roads: Roads, bearing: Bearing, meters: F64) -> Side? {
-  track = roads.orchard.tracks[@track]
+  straights = roads.orchard.tracks[@track].segments()
   others = arms_at(roads, @node, @track).filter(other => {
-    not other.is_same_as(@arm) and other.after(track, longest_hop)?.straight.bearing() == bearing
+    not other.is_same_as(@arm)
+      and other.after(straights, longest_hop)?.straight.bearing() == bearing
   })
 
-  sides = others.filter_map(other => @arm.side_of(other, track, meters))
+  sides = others.filter_map(other => @arm.side_of(other, straights, meters))
   if sides.has(:left) == sides.has(:right) { return none }
   if sides.has(:right) { :left } else { :right }
 }
@@ -70,10 +71,11 @@ fn Arm.is_same_as(self, other: Arm) -> Bool {
 }
 
 // Which side the other arm is on, where the two first part or else where the drive or an arm ends.
-fn Arm.side_of(self, other: Arm, track: Track, meters: F64) -> Side? {
+fn Arm.side_of(self, other: Arm, straights: [Segment], meters: F64) -> Side? {
   var driven = longest_hop, right = 0.0
   while driven <= meters and right.abs() <= F64(joining_distance) {
-    (own, theirs) = (@after(track, driven) else break, other.after(track, driven) else break)
+    (own, theirs) =
+      (@after(straights, driven) else break, other.after(straights, driven) else break)
     right = F64(own.straight.rightward(theirs.at)) / own.straight.length()
     driven += 1.0
   }
@@ -86,9 +88,9 @@ fn Arm.side_of(self, other: Arm, track: Track, meters: F64) -> Side? {
 data Position { at: Point, straight: Segment }
 
 // Where the truck is once it has gone this far. It's none if the track goes no further.
-fn Arm.after(self, track: Track, meters: F64) -> Position? {
+fn Arm.after(self, straights: [Segment], meters: F64) -> Position? {
   var rest = @milepost + @sense * meters
-  for straight in track.segments() {
+  for straight in straights {
     length = straight.length()
     is_ahead = if @sense > 0.0 { 0.0 <= rest < length } else { 0.0 < rest <= length }
     if is_ahead {

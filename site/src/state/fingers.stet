@@ -55,6 +55,7 @@ fn note_move(event: browser.PointerEvent) {
 }
 
 // The frame never hears a press that a tool takes, so it's told of each as if it had just landed.
+// Stet counts any sent event as navigation, since a click could follow a link. These can't.
 action hand_over(frame: Element) {
   queue if running
 

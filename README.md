@@ -6,10 +6,6 @@ A map on which a pollination contractor settles every drop of hives before the t
     stet test           # runs the tests, some of which need Chromium
     stet prove          # proves the claims
 
-## An open question for the owner
-
-**May a stranded drop join an earlier arrow's spot, if that's within 20 m of a drop that hasn't moved yet?** A's arrow may point just beside A, since the drop that's moving doesn't count. B may join an earlier arrow's spot, but if she pressed only B's *Move*, it would land on top of A, and no move may do that while there's another place. For now the second rule wins, so B only joins that spot as a last resort. The other way would be to let B join it, and have *Move all to gravel* make one drop there in place of two.
-
 ## Using it
 
 - **Place pallets.** Drag them from the truck to the roadside, onto a drop to stack them, or back to the truck. Hatched trees are too far from any bees. *Fill the orders for me* places pallets where they're short.
@@ -55,7 +51,7 @@ Rain:
 
 - A drop is *stranded* if it has no all-gravel way to an unlocked gate. The rain report lists just those drops, once each.
 - A stranded drop's arrow points to the nearest place that has room and that the truck can reach in the rain, and one that serves the same block comes first. A safe drop always has room, since the two join. A spot has room if no other drop is within 20 m, stranded or not, as the plan stands before any move, and no earlier arrow points within 20 m of it, unless to that very spot.
-- **A move to gravel, alone or with the rest, never lands within 20 m of another drop without joining a drop, unless there was no other place.** If nowhere has room, it joins an earlier arrow's spot. Only if there's none of those either does it take a crowded spot. It has nowhere to go only if that gravel has no drop and no spot.
+- **A move to gravel, alone or with the rest, never lands within 20 m of another drop without joining a drop, unless there was no other place.** An earlier arrow's spot that's within 20 m of another drop is only joined as a last resort, when nowhere has room. Only if there's none of those either does it take a crowded spot. It has nowhere to go only if that gravel has no drop and no spot.
 - Moving them all puts each drop's pallets where its arrow points, and changes nothing else.
 - The trees that this gives up are just those with bees before and none after. The figure for one move alone, or for all together, is the true change in the number of covered trees. The orders that are listed are just those whose hives change.
 
@@ -147,6 +143,16 @@ The rest are the builder's choices.
   - Two tracks make no fork, even if they share a name.
 - The pickup's plate has no picture of the load, and no double rings. A drop that's left behind has its letter in a box. In print, a later trip starts a new page if it won't fit on the one before.
 - The delivery's Fig. 2 takes the plate's whole width once the load is over 48 pallets.
+
+## Known limits
+
+- A track's name can cross a locked gate's label, even on a nearly empty plate.
+- After a scroll with the pointer still, a click lands where the pointer was.
+- A pallet that's let go on a drop at the outside of a bend may not stack.
+- Along a close row of drops, a callout's leader can cross the next drop.
+- Names in a right-to-left script scramble the order of the directions.
+- A narrow block's label can hide part of the route.
+- A very wide block name spills out of its box, and the map's edge can cut a track's name on the working map.
 
 ## The code
 

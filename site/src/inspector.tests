@@ -1,5 +1,5 @@
 import test_tabs { BrowserTab, css }
-import ./steps { balance, click_at, has_drop, open_small }
+import ./steps { balance, click_at, has_drop, open_small, stored_plan, stored_text }
 
 with test_tabs
 
@@ -103,7 +103,7 @@ test "a number that's typed is kept, however its field is left" {
   tab.type(field, "70")
   departure = Departure.all[each(0..Departure.all.size)]
   leave_field(tab, departure)
-  expect (tab.stored(:local, "plan") else "").contains(saved)
+  expect stored_text(tab).contains(saved)
   if departure is :drag_by_mouse | :drag_by_finger { expect tab.count(css(".drop")) == 1 }
 }
 
@@ -122,11 +122,11 @@ test "while a piece's Name field is blank, the piece is shown and saved as it wa
   tab = open_small()
   for _ in 0..presses { tab.press("n") }
 
-  (shown, saved) = (tab.texts(css("#map text, .order")), tab.stored(:local, "plan"))
+  (shown, saved) = (tab.texts(css("#map text, .order")), stored_plan(tab))
   tab.type("Name", "Envy")
   tab.type("Name", blank)
   expect tab.value("Name") == blank
-  expect tab.texts(css("#map text, .order")) == shown and tab.stored(:local, "plan") == saved
+  expect tab.texts(css("#map text, .order")) == shown and stored_plan(tab) == saved
   tab.press(each("tab", "enter"))
   expect tab.value("Name") == name and tab.is_disabled("Undo")
 }

@@ -2,7 +2,7 @@ import test_tabs { BrowserTab, css, role }
 import ./rules/geometry { Point }
 import ./rules/pieces
 import ./rules/reshape
-import ./steps { balance, carry, click_at, has_drop, open_small }
+import ./steps { balance, carry, click_at, has_drop, open_small, stored_plan }
 
 with test_tabs
 
@@ -88,7 +88,7 @@ fn outcome(work: fn(BrowserTab)) -> Text? {
   tab = open_small([Point(150, 284)])
   work(tab)
   expect tab.is_enabled("Undo")
-  stored = tab.stored(:local, "plan")
+  stored = stored_plan(tab)
   tab.close()
   stored
 }

@@ -37,6 +37,13 @@ pub fn open_plan(plan: Plan) -> BrowserTab { open_stored(json.encode(SavedPlan(p
 
 pub fn open_small(drops: [Point] = []) -> BrowserTab { open_plan(small_plan(drops)) }
 
+// What the browser has saved of the plan that's open. It's none until the first change.
+pub fn stored_plan(tab: BrowserTab) -> Text? { tab.stored(:local, "plan") }
+
+pub fn stored_text(tab: BrowserTab) -> Text {
+  stored_plan(tab) else panic("no plan has been saved")
+}
+
 pub fn choose(tab: BrowserTab, item: Str) {
   tab.click("Plan")
   tab.click(item)

@@ -3,7 +3,7 @@ import ../rules/drawn { drawn_plan }
 import ../rules/fixtures
 import ../rules/geometry { Point }
 import ../rules/orchard { Gate }
-import ../steps { balance, has_drop, open_small }
+import ../steps { balance, has_drop, open_small, stored_plan }
 
 with test_tabs
 
@@ -33,12 +33,12 @@ test "the map marks the closed tracks, the stranded drops and the trees at stake
 
 test "switching the rain on and off moves nothing" {
   tab = open_small(drops)
-  before = tab.stored(:local, "plan")
+  before = stored_plan(tab)
   for stranded in [2, 0, 2, 0] {
     tab.click("Rain at pickup")
     expect tab.count(css(".stranded")) == stranded
     expect drops.all(at => has_drop(tab, at)) and balance(tab) == "4 placed + 2 aboard = 6"
-    expect tab.stored(:local, "plan") == before and tab.is_disabled("Undo")
+    expect stored_plan(tab) == before and tab.is_disabled("Undo")
   }
 }
 

@@ -1,5 +1,5 @@
 import test_tabs { css, open_tab }
-import ../steps { balance, open_small }
+import ../steps { balance, open_small, stored_text }
 import ../rules/geometry { Point }
 
 with test_tabs
@@ -35,7 +35,7 @@ test "a change in another tab shows here, and Undo can't erase it" {
 
 test "a stored plan that breaks a rule gives way to the sample, but isn't destroyed" {
   tab = open_small([Point(150, 284)])
-  overloaded = (tab.stored(:local, "plan") else "").replace(`"pallets":1`, `"pallets":7`)
+  overloaded = stored_text(tab).replace(`"pallets":1`, `"pallets":7`)
   tab.store(:local, "plan", overloaded)
   tab.reload()
   expect tab.value("Orchard's name") == "Larkspur Bench"
@@ -64,7 +64,7 @@ test "a change that's redone outlasts a reload" {
 
 test "whatever is cut from a stored plan, the page says so just when it shows the sample instead" {
   tab = open_small([Point(150, 284)])
-  whole = tab.stored(:local, "plan") else ""
+  whole = stored_text(tab)
   cut = each(0..16)
   from = whole.size * cut / 16
   to = from + cut % 4

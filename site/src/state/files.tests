@@ -1,17 +1,17 @@
 import test_tabs { BrowserTab, css }
 import ../rules/geometry { Point }
-import ../steps { balance, choose, open_small, open_text, small_plan }
+import ../steps { balance, choose, open_small, open_text, small_plan, stored_plan, stored_text }
 
 with test_tabs
 
 test "a plan comes back from its file" {
   tab = open_small([Point(150, 284), Point(150, 284), Point(450, 284)])
-  before = tab.stored(:local, "plan")
+  before = stored_plan(tab)
   choose(tab, "Save to a file")
   choose(tab, "Open the sample orchard")
   expect balance(tab) == "17 placed + 7 aboard = 24"
   open_text(tab, tab.downloads()[0].text())
-  expect balance(tab) == "3 placed + 3 aboard = 6" and tab.stored(:local, "plan") == before
+  expect balance(tab) == "3 placed + 3 aboard = 6" and stored_plan(tab) == before
 }
 
 test "a file is refused if it isn't a plan, or has a drop inside a buffer" {
@@ -35,7 +35,7 @@ test "an empty map has the whole load aboard, and can be undone" {
 
 test "an older plan with a drop on a track is opened without it, from storage or a file" {
   tab = open_small([Point(150, 284), Point(450, 286)])
-  older = (tab.stored(:local, "plan") else "").replace(`"y":286`, `"y":300`)
+  older = stored_text(tab).replace(`"y":286`, `"y":300`)
   if each(true, false) {
     open_text(tab, older)
   } else {
@@ -59,22 +59,14 @@ test "an empty map and the sample have no limit on a trip, and Undo brings it ba
   limited.pallets_per_trip = 5
   tab = steps.open_plan(limited)
   choose(tab, each("Start an empty map", "Open the sample orchard"))
-  expect not (tab.stored(:local, "plan") else "").contains("pallets_per_trip")
+  expect not stored_text(tab).contains("pallets_per_trip")
   tab.click("Undo")
-  expect (tab.stored(:local, "plan") else "").contains(`"pallets_per_trip":5`)
-}
-
-test "a plan that the sample replaced can be had back after a reload" {
-  tab = open_small([Point(150, 284)])
-  choose(tab, "Open the sample orchard")
-  tab.reload()
-  expect tab.stored_keys(:local)
-    .any(key => (tab.stored(:local, key) else "").contains("Small Farm"))
+  expect stored_text(tab).contains(`"pallets_per_trip":5`)
 }
 
 test "however a plan is replaced, and its steps to undo are lost, it can be reopened" {
   tab = open_small([Point(150, 284)])
-  before = tab.stored(:local, "plan")
+  before = stored_plan(tab)
   (empty, sample_orchard) = ("Start an empty map", "Open the sample orchard")
   match each(0..3) {
     0 => for item in [empty, sample_orchard][..each(1, 2)] { choose(tab, item) }
@@ -89,7 +81,7 @@ test "however a plan is replaced, and its steps to undo are lost, it can be reop
   }
 
   choose(tab, "Reopen the last plan")
-  expect tab.stored(:local, "plan") == before
+  expect stored_plan(tab) == before
 }
 
 test "a plan that was saved with blank names opens with names, wherever it was kept" {

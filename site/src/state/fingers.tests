@@ -2,7 +2,7 @@
 import random
 import test_tabs { BrowserTab, css, open_blank_tab }
 import ../rules/geometry { Point, map_width }
-import ../steps { has_drop }
+import ../steps { has_drop, stored_plan }
 import ./tools { Tool }
 
 with test_tabs
@@ -107,7 +107,7 @@ fn work(tab: BrowserTab) -> List<Text> {
   marks = [".handle", ".halo", "#map > circle", ".landing"].map(it => "{tab.count(css(it))}")
   marks
     + tab.texts(css(".tools [aria-pressed=true], #inspector, #coverage, .toast"))
-    + [tab.stored(:local, "plan") else "", "{tab.is_enabled("Undo")} {tab.is_enabled("Redo")}"]
+    + [stored_plan(tab) else "", "{tab.is_enabled("Undo")} {tab.is_enabled("Redo")}"]
 }
 
 // All that a finger can take hold of, then open ground, the board's margin and a zoom button.

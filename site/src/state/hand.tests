@@ -1,5 +1,7 @@
 import test_tabs { BrowserTab, css, open_tab }
-import ../steps { balance, carry, click_at, has_drop, open_small, point_at }
+import ../steps {
+  balance, carry, click_at, has_drop, open_small, point_at, stored_plan, stored_text,
+}
 
 with test_tabs
 
@@ -82,7 +84,7 @@ test "a finger moves a drop, unless the touch is interrupted" {
 test "a drag ends if another tab changes the plan" {
   tab = open_small([by_apples])
   carry(tab, by_apples, by_pears)
-  tab.store(:local, "plan", (tab.stored(:local, "plan") else "").replace(`"load":6`, `"load":7`))
+  tab.store(:local, "plan", stored_text(tab).replace(`"load":6`, `"load":7`))
   tab.pointer_up()
   expect has_drop(tab, by_apples) and balance(tab) == "1 placed + 6 aboard = 7"
 }
@@ -129,7 +131,7 @@ test "what a drag does depends on what's held, and not on what's selected" {
     if picks_another { tab.press_in(css(".order", showing: "Pears"), "enter") }
     if ends_on_truck { tab.point_at(css("#truck"), 100.0, 50.0) }
     tab.pointer_up()
-    outcomes.push(tab.stored(:local, "plan"))
+    outcomes.push(stored_plan(tab))
     tab.close()
   }
 

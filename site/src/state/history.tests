@@ -3,7 +3,7 @@ import json
 import random
 import test_tabs { BrowserTab, open_tab }
 import ../rules/saved { SavedPlan }
-import ../steps { choose, open_small, small_plan }
+import ../steps { choose, open_small, small_plan, stored_plan }
 
 with test_tabs
 
@@ -15,7 +15,7 @@ const deeds: List<Deed> = Deed.all + [:rename, :reopen, :undo, :undo, :redo]
 data Kept { open: Text?, last: Text? }
 
 fn kept(tab: BrowserTab) -> Kept {
-  Kept { open: tab.stored(:local, "plan"), last: tab.stored(:local, "last-plan") }
+  Kept { open: stored_plan(tab), last: tab.stored(:local, "last-plan") }
 }
 
 fn carry_out(tab: BrowserTab, deed: Deed, name: Str) {

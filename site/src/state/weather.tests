@@ -4,7 +4,7 @@ import test_tabs { BrowserTab, css, open_tab }
 import ../rules/drawn { drawn_plan }
 import ../rules/geometry { Point }
 import ../rules/saved { SavedPlan }
-import ../steps { balance, carry, click_at, has_drop, open_plan, open_small, point_at }
+import ../steps { balance, carry, click_at, has_drop, open_plan, open_small, point_at, stored_plan }
 
 with test_tabs
 
@@ -13,22 +13,22 @@ const by_pears = Point(450, 284)
 
 // Presses the key for the rain, and checks that this changed the weather and nothing that's saved.
 fn switch_rain(tab: BrowserTab) {
-  (was_raining, before) = (tab.is_checked("Rain at pickup"), tab.stored(:local, "plan"))
+  (was_raining, before) = (tab.is_checked("Rain at pickup"), stored_plan(tab))
   tab.press("r")
   expect tab.is_checked("Rain at pickup") != was_raining
-  expect tab.stored(:local, "plan") == before
+  expect stored_plan(tab) == before
 }
 
 test "on any drawn orchard, neither the key nor the switch moves a pallet" (seed: u32) {
   set_time_limit(120s)
   drawn = drawn_plan(seed)
   tab = open_plan(drawn)
-  (saved, counts) = (tab.stored(:local, "plan"), tab.texts(css(".drop, #balance")))
+  (saved, counts) = (stored_plan(tab), tab.texts(css(".drop, #balance")))
   for is_by_key in [true, false, false, true] {
     if is_by_key { switch_rain(tab) } else { tab.click("Rain at pickup") }
     expect drawn.drops.all((at, _) => has_drop(tab, at))
     expect tab.texts(css(".drop, #balance")) == counts
-    expect tab.stored(:local, "plan") == saved and tab.is_disabled("Undo")
+    expect stored_plan(tab) == saved and tab.is_disabled("Undo")
   }
 }
 
@@ -41,7 +41,7 @@ test "on any drawn orchard, nothing that's done on the pickup sheet moves a pall
   tab.type("Pallets per trip", "5")
   tab.click("Rain at pickup")
   drawn.pallets_per_trip = 5
-  expect tab.stored(:local, "plan") == json.encode(SavedPlan(drawn))
+  expect stored_plan(tab) == json.encode(SavedPlan(drawn))
 }
 
 test "the coverage, the tallies and the driver's sheet are the same in the rain" {

@@ -5,7 +5,10 @@ import ./rules/geometry { Point }
 import ./rules/orchard { Gate, Orchard }
 import ./rules/plan { Plan }
 import ./rules/sample
-import ./steps { balance, choose, click_at, has_drop, open_plan, open_text }
+import ./steps {
+  balance, boxes_inside_map, boxes_on_map, choose, click_at, column, has_drop, open_plan, open_text,
+  screens, set_limit, title_block, ways_out,
+}
 
 with test_tabs
 
@@ -25,19 +28,7 @@ fn is_ticked(tab: BrowserTab, gate: Point) -> Bool {
   tab.is_checked(lock)
 }
 
-fn show_pickup(tab: BrowserTab, limit: Str) {
-  tab.click("Pickup sheet")
-  tab.type("Pallets per trip", limit)
-  tab.press("enter")
-}
-
-fn column(tab: BrowserTab, number: Int) -> List<Text> {
-  tab.texts(css(".plate tr:has(.balloon) > :nth-child({number})"))
-}
-
 fn first_stop(tab: BrowserTab) -> List<Text> { [column(tab, 2)[0], column(tab, 3)[0]] }
-fn ways_out(tab: BrowserTab) -> List<Text> { tab.texts(css(".way-out")) }
-fn title_block(tab: BrowserTab) -> List<Text> { tab.texts(css(".plate dd"))[..3] }
 
 fn delivery_distance(tab: BrowserTab) -> Text {
   tab.click("Driver's sheet")
@@ -90,7 +81,8 @@ test "with Mill gate locked, each wet trip comes and goes by West gate" {
   tab = open_tab("/")
   tick(tab, mill_gate)
   tab.click("Rain at pickup")
-  show_pickup(tab, "5")
+  tab.click("Pickup sheet")
+  set_limit(tab, "5")
   expect title_block(tab) == ["5", "2", "2.4 km of track"]
   expect (column(tab, 1)[3], column(tab, 2)[3])
     == ("3", "In at West gate → Packhouse Road 476 m east")
@@ -128,7 +120,8 @@ test "the truck goes the long way round a lock, and drives past a locked gate on
 
   expect delivery_distance(tab) == "1.4 km of track"
   expect first_stop(tab) == ["In at East gate → Long Road 700 m west", "No block, on the right"]
-  show_pickup(tab, "2")
+  tab.click("Pickup sheet")
+  set_limit(tab, "2")
   expect title_block(tab) == ["1", "2", "2.8 km of track"]
   expect column(tab, 2) == List.filled(2, "In at East gate → Long Road 700 m west")
   expect ways_out(tab) == [
@@ -137,7 +130,8 @@ test "the truck goes the long way round a lock, and drives past a locked gate on
   ]
 }
 
-fn two_roads() -> Plan {
+// North Road has two gates, and South Road has one.
+fn unjoined_roads() -> Plan {
   orchard = Orchard {
     tracks: [
       straight("North Road", :gravel, Point(0, 100), Point(400, 100)),
@@ -157,7 +151,7 @@ fn two_roads() -> Plan {
 }
 
 test "the way round by the public road keeps to the unlocked gates" {
-  tab = open_plan(two_roads())
+  tab = open_plan(unjoined_roads())
   expect delivery_distance(tab) == "0.4 km of track"
   expect first_stop(tab)[0].starts_with("In at Top gate")
   tick(tab, Point(400, 100))
@@ -229,7 +223,7 @@ test "after ticking the box, one tap selects another gate" {
 }
 
 test "a lock that would leave pallets with no way in is refused, and changes nothing" {
-  tab = open_plan(two_roads())
+  tab = open_plan(unjoined_roads())
   tick(tab, Point(0, 400))
   expect tab.has_text(css(".toast"), "That would leave 4 pallets with no way in.")
   expect not tab.is_checked(lock) and tab.is_disabled("Undo")
@@ -237,7 +231,7 @@ test "a lock that would leave pallets with no way in is refused, and changes not
 }
 
 test "deleting the last unlocked gate sends its pallets back to the truck" {
-  tab = open_plan(two_roads())
+  tab = open_plan(unjoined_roads())
   tick(tab, Point(400, 100))
   click_at(tab, Point(0, 100))
   tab.click("Delete")
@@ -247,7 +241,7 @@ test "deleting the last unlocked gate sends its pallets back to the truck" {
 }
 
 test "a track that has only a locked gate says so, and takes no drop" {
-  var plan = two_roads()
+  var plan = unjoined_roads()
   plan.pick_up(Point(200, 416))
   tab = open_plan(plan)
   tick(tab, Point(0, 400))
@@ -270,7 +264,7 @@ test "a stranded drop isn't offered gravel that's behind a locked gate" {
 }
 
 test "gravel that has only a locked gate is cut off by rain, on the map and the pickup alike" {
-  var plan = two_roads()
+  var plan = unjoined_roads()
   plan.change_orchard(
     it => it.tracks.push(straight("Link", :dirt, Point(300, 100), Point(300, 400)))
   )
@@ -287,22 +281,14 @@ test "gravel that has only a locked gate is cut off by rain, on the map and the 
 // Each locked gate's label is inside the drawing, and clear of the other words and marks.
 fn expect_readable(tab: BrowserTab, screen: Str) {
   tab.click(screen)
-  frame = tab.bounding_box(css(if screen == "Map" { "#map" } else { "figure:has(.keyed) > svg" }))
-  marks = tab.bounding_boxes(
-    css(
-      ".caption, .solid, .drop, .plaque, #board button, .callout > :not(.leader), .plate .track-name"
-    )
+  marks = boxes_on_map(
+    tab,
+    ".caption, .solid, .drop, .plaque, #board button, .callout > :not(.leader), .plate .track-name",
   )
-  boxes = tab.bounding_boxes(css(".locked"))
-  expect not boxes.is_empty()
-  for box in boxes {
-    expect box.x >= frame.x and box.x + box.width <= frame.x + frame.width
-    expect box.y >= frame.y and box.y + box.height <= frame.y + frame.height
+  for box in boxes_inside_map(tab, ".locked") {
     expect marks.filter(mark => mark.overlaps(box)) == [box]
   }
 }
-
-const screens = ["Map", "Driver's sheet", "Pickup sheet"]
 
 test "the map and both plates say which gate is locked" {
   tab = open_tab("/")

@@ -1,10 +1,12 @@
-// Steps that the page tests share.
+// Steps and readings that the page tests share.
 import json
-import test_tabs { BrowserTab, css, open_blank_tab }
+import test_tabs { BoundingBox, BrowserTab, css, open_blank_tab }
 import ./rules/fixtures { small_orchard }
-import ./rules/geometry { Point }
+import ./rules/geometry { Point, map_height, map_width }
 import ./rules/plan { Plan }
 import ./rules/saved { SavedPlan }
+
+pub const screens = ["Map", "Driver's sheet", "Pickup sheet"]
 
 // The small orchard, with a load of six, a range of 30 m, and a pallet at each of these points.
 pub fn small_plan(drops: [Point]) -> Plan {
@@ -76,3 +78,44 @@ pub fn drag(tab: BrowserTab, from: Point, to: Point) {
 pub fn has_drop(tab: BrowserTab, at: Point) -> Bool {
   tab.count(css(".drop[transform='translate({at.x} {at.y})']")) == 1
 }
+
+// Where each match is, in meters from the top left corner of the map or the plate's map.
+pub fn boxes_on_map(tab: BrowserTab, selector: Str) -> List<BoundingBox> {
+  frame = tab.bounding_box(css("#map, figure:has(.keyed) > svg"))
+  (across, down) = (F64(map_width) / frame.width, F64(map_height) / frame.height)
+  tab.bounding_boxes(css(selector)).map(box => BoundingBox {
+    x: (box.x - frame.x) * across,
+    y: (box.y - frame.y) * down,
+    width: box.width * across,
+    height: box.height * down,
+  })
+}
+
+// The same, but this fails the test unless there are some, and each is wholly inside the map.
+pub fn boxes_inside_map(tab: BrowserTab, selector: Str) -> List<BoundingBox> {
+  boxes = boxes_on_map(tab, selector)
+  expect not boxes.is_empty()
+  for box in boxes {
+    expect box.x >= 0.0 and box.x + box.width <= 900.0
+    expect box.y >= 0.0 and box.y + box.height <= 600.0
+  }
+
+  boxes
+}
+
+pub fn set_limit(tab: BrowserTab, text: Str) {
+  tab.type("Pallets per trip", text)
+  tab.press("enter")
+}
+
+// These read either plate. A row is one stop, and its columns are numbered from 1.
+pub fn rows(tab: BrowserTab) -> List<Text> { tab.texts(css(".plate tr:has(.balloon)")) }
+
+pub fn column(tab: BrowserTab, number: Int) -> List<Text> {
+  tab.texts(css(".plate tr:has(.balloon) > :nth-child({number})"))
+}
+
+pub fn ways_out(tab: BrowserTab) -> List<Text> { tab.texts(css(".way-out")) }
+
+// The delivery's load, stops and distance, or the pickup's stops, trips and distance.
+pub fn title_block(tab: BrowserTab) -> List<Text> { tab.texts(css(".plate dd"))[..3] }

@@ -1,31 +1,13 @@
 // The labels of gates, blocks and houses, as the browser lays them out.
 import random
-import test_tabs { BoundingBox, BrowserTab, css }
+import test_tabs { BoundingBox, css }
 import ../rules/fixtures { rectangle, straight }
-import ../rules/geometry { Point, map_width }
+import ../rules/geometry { Point }
 import ../rules/orchard { Gate, House, Orchard }
 import ../rules/plan { Plan }
-import ../steps { open_plan }
+import ../steps { boxes_inside_map, open_plan, screens }
 
 with test_tabs
-
-const screens = ["Map", "Driver's sheet", "Pickup sheet"]
-
-// Where each match is, in meters from the top left corner of the map that's showing.
-fn boxes(tab: BrowserTab, selector: Literal) -> List<BoundingBox> {
-  frame = tab.bounding_box(css("#map, figure:has(.keyed) > svg"))
-  scale = F64(map_width) / frame.width
-  tab.bounding_boxes(css(selector)).map(box => BoundingBox {
-    x: (box.x - frame.x) * scale,
-    y: (box.y - frame.y) * scale,
-    width: box.width * scale,
-    height: box.height * scale,
-  })
-}
-
-fn is_inside(box: BoundingBox) -> Bool {
-  box.x >= 0.0 and box.y >= 0.0 and box.x + box.width <= 900.0 and box.y + box.height <= 600.0
-}
 
 test "names at the map's edges are whole, on the map and on both plates" {
   orchard = Orchard {
@@ -51,7 +33,7 @@ test "names at the map's edges are whole, on the map and on both plates" {
       "Granny Smith",
       "0 of 4 hives",
     ]
-    expect boxes(tab, ".house text, .gate text, .plaque").filter(box => not is_inside(box)) == []
+    expect boxes_inside_map(tab, ".house text, .gate text, .plaque").size == 5
   }
 }
 
@@ -95,12 +77,9 @@ test "whatever its name, and wherever it is, a label is inside the map and by wh
   for screen in screens {
     tab.click(screen)
     for (selector, reach) in reaches {
-      found = boxes(tab, selector)
+      found = boxes_inside_map(tab, selector)
       expect found.size == places.size
-      for i, box in found {
-        expect is_inside(box)
-        expect gap(box, places[i]) <= reach
-      }
+      for i, box in found { expect gap(box, places[i]) <= reach }
     }
   }
 }

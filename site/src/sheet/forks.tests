@@ -1,9 +1,9 @@
 // What both sheets say where two ways along a track set off on the same bearing.
-import test_tabs { BrowserTab, css, open_tab }
+import test_tabs { css, open_tab }
 import ../rules/geometry { Point }
 import ../rules/orchard { Gate, Orchard, Track }
 import ../rules/plan { Plan }
-import ../steps { open_plan }
+import ../steps { column, open_plan, ways_out }
 
 with test_tabs
 
@@ -24,17 +24,12 @@ fn loop_plan(points: List<Point>, drops: [Point]) -> Plan {
   plan
 }
 
-fn drives(tab: BrowserTab) -> List<Text> {
-  tab.texts(css(".plate tr:has(.balloon) > :nth-child(2)"))
-}
-
 test "a drop on either arm of a loop has its own fork, and the way out has none" {
   (drop, fork) = each((north_drop, "left"), (south_drop, "right"))
   tab = open_plan(loop_plan(each(open_loop, closed_loop), [drop]))
   tab.click("Driver's sheet")
-  expect drives(tab) == ["In at Gate → Loop 392 m east ({fork} fork)"]
-  expect tab.texts(css(".way-out"))
-    == ["Way out. Loop 392 m west → Out at Gate, with 8 pallets aboard."]
+  expect column(tab, 2) == ["In at Gate → Loop 392 m east ({fork} fork)"]
+  expect ways_out(tab) == ["Way out. Loop 392 m west → Out at Gate, with 8 pallets aboard."]
 }
 
 test "each trip of a pickup has its own fork, and a drive round the bend has none" {
@@ -42,10 +37,10 @@ test "each trip of a pickup has its own fork, and a drive round the bend has non
   plan.pallets_per_trip = 2
   tab = open_plan(plan)
   tab.click("Driver's sheet")
-  expect drives(tab)[1] == "Loop 785 m west"
+  expect column(tab, 2)[1] == "Loop 785 m west"
   tab.click("Pickup sheet")
   if each(false, true) { tab.click("Rain at pickup") }
-  expect drives(tab).sorted()
+  expect column(tab, 2).sorted()
     == ["In at Gate → Loop 392 m east (left fork)", "In at Gate → Loop 392 m east (right fork)"]
 }
 
@@ -53,6 +48,6 @@ test "the sample's sheets name no fork, dry or wet" {
   tab = open_tab("/")
   for control in ["Driver's sheet", "Pickup sheet", "Rain at pickup"] {
     tab.click(control)
-    expect not drives(tab).is_empty() and not tab.has_text(css(".plate"), "fork")
+    expect not column(tab, 2).is_empty() and not tab.has_text(css(".plate"), "fork")
   }
 }

@@ -5,7 +5,7 @@ import ../rules/geometry { Point }
 import ../rules/orchard { Gate, Orchard, Surface, Weather }
 import ../rules/plan { Plan }
 import ../rules/sample
-import ../steps { choose, has_drop, open_plan, open_text }
+import ../steps { choose, column, has_drop, open_plan, open_text, set_limit, title_block }
 
 with test_tabs
 
@@ -17,13 +17,8 @@ fn show_pickup(tab: BrowserTab, weather: Weather) -> BrowserTab {
 
 const limit = "Pallets per trip"
 
-fn set_limit(tab: BrowserTab, text: Str) {
-  tab.type(limit, text)
-  tab.press("enter")
-}
-
 // Two roads, each with its own gate, that only a dirt track joins.
-fn two_roads(surface: Surface) -> Plan {
+fn linked_roads(surface: Surface) -> Plan {
   orchard = Orchard {
     tracks: [
       straight("North Road", surface, Point(0, 100), Point(400, 100)),
@@ -45,16 +40,9 @@ fn two_roads(surface: Surface) -> Plan {
 
 fn summary(tab: BrowserTab) -> List<Text> { tab.texts(css(".summary > *, #no-trips")) }
 
-// The numbers of stops and trips, and the distance.
-fn title_block(tab: BrowserTab) -> List<Text> { tab.texts(css(".plate dd"))[..3] }
-
 // Each trip's heading, rows and way out.
 fn trips(tab: BrowserTab) -> List<Text> {
   tab.texts(css(".trip h3, .trip tbody tr:has(.balloon), .trip .way-out"))
-}
-
-fn column(tab: BrowserTab, number: Int) -> List<Text> {
-  tab.texts(css(".plate tr:has(.balloon) > :nth-child({number})"))
 }
 
 fn left_behind(tab: BrowserTab) -> List<Text> { tab.texts(css("#left-behind h3, #left-behind li")) }
@@ -109,7 +97,7 @@ test "a wet pickup of the sample keeps to gravel, and lists what it leaves behin
 }
 
 test "in the rain, the truck takes the public road between gravel that only dirt joins" {
-  tab = show_pickup(open_plan(two_roads(:gravel)), :dry)
+  tab = show_pickup(open_plan(linked_roads(:gravel)), :dry)
   expect column(tab, 4) == ["4", "2", "3"] and column(tab, 2)[2] == "Link 132 m north"
   tab.click("Rain at pickup")
   expect summary(tab)[1] == "7 collected + 2 left behind = 9 placed"
@@ -125,7 +113,7 @@ test "in the rain, the truck takes the public road between gravel that only dirt
 }
 
 test "if every drop is stranded there's no trip, and each has its letter from the rain report" {
-  tab = show_pickup(open_plan(two_roads(:dirt)), :rain)
+  tab = show_pickup(open_plan(linked_roads(:dirt)), :rain)
   expect summary(tab)[1..]
     == ["0 collected + 9 left behind = 9 placed", "Nothing can be reached in the rain."]
   expect trips(tab).is_empty() and title_block(tab) == ["0", "0", "0.0 km of track"]
@@ -192,7 +180,7 @@ test "the next trip starts at the drop where the truck filled, and the delivery 
 }
 
 test "each trip comes in by the gate for its own first stop, and is on the map" {
-  tab = show_pickup(open_plan(two_roads(:gravel)), :rain)
+  tab = show_pickup(open_plan(linked_roads(:gravel)), :rain)
   set_limit(tab, "4")
   expect trips(tab) == [
     "Trip 1 of 2",

@@ -1,6 +1,6 @@
 import test_tabs { BrowserTab, css }
 import ../rules/geometry { Point }
-import ../steps { open_small }
+import ../steps { open_small, rows, title_block }
 
 with test_tabs
 
@@ -10,7 +10,7 @@ test "the sheet lists the stops in order, with the pallets left after each" {
   tab = open_small(drops)
   if each(false, true) { tab.click("Rain at pickup") }
   tab.click("Driver's sheet")
-  expect tab.texts(css(".plate tbody tr:has(.balloon)")) == [
+  expect rows(tab) == [
     "1 In at West gate → Front 150 m east Apples, on the left 2 4",
     "2 Front 150 m east → Middle 150 m east Pears, on the right 1 3",
     "3 Middle 150 m east → Back 100 m east No block, on the left 1 2",
@@ -18,7 +18,7 @@ test "the sheet lists the stops in order, with the pallets left after each" {
   expect tab.texts(css("#way-out")) == [
     "Way out. Back 100 m west → Middle 300 m west → Front 300 m west → Out at West gate, with 2 pallets aboard.",
   ]
-  expect tab.texts(css(".plate dd"))[..3] == ["6 pallets, 24 hives", "3", "1.4 km of track"]
+  expect title_block(tab) == ["6 pallets, 24 hives", "3", "1.4 km of track"]
   expect tab.texts(css(".balloon.wet")) == ["2", "3"]
 }
 
@@ -84,8 +84,7 @@ test "a gate whose name was cleared is still named in the directions" {
   steps.click_at(tab, Point(24, 330))
   tab.type("Name", "")
   tab.click("Driver's sheet")
-  expect tab.texts(css(".plate tbody tr:has(.balloon)"))[0]
-    == "1 In at West gate → Packhouse Road 87 m east Gala, on the left 2 22"
+  expect rows(tab)[0] == "1 In at West gate → Packhouse Road 87 m east Gala, on the left 2 22"
   expect tab.is_disabled("Undo")
 }
 

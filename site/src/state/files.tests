@@ -1,6 +1,8 @@
 import test_tabs { BrowserTab, css }
 import ../rules/geometry { Point }
-import ../steps { balance, choose, open_small, open_text, small_plan, stored_plan, stored_text }
+import ../steps {
+  balance, choose, open_small, open_text, rows, small_plan, stored_plan, stored_text,
+}
 
 with test_tabs
 
@@ -101,7 +103,7 @@ test "a plan that was saved with blank names opens with names, wherever it was k
 
   expect balance(tab) == "5 placed + 3 aboard = 8" and tab.value("Orchard's name") == ""
   tab.click("Driver's sheet")
-  expect tab.texts(css(".plate tbody tr:has(.balloon)")) == [
+  expect rows(tab) == [
     "1 In at Gate 1 → Track 2 200 m east Block 1, on the left 2 6",
     "2 Track 2 200 m east → Track 1 200 m north Block 1, on the left 3 3",
   ]

@@ -1,4 +1,5 @@
 import test_tabs { css, open_tab }
+import ./steps { balance, rows, title_block }
 
 with test_tabs
 
@@ -11,6 +12,24 @@ test "the page opens on the sample orchard" {
     "16 of 16 hives", "16 of 20 hives", "8 of 16 hives", "8 of 12 hives", "16 of 20 hives",
     "4 of 12 hives",
   ]
+}
+
+test "README.md's example runs as it's shown" {
+  tab = open_tab("/")
+  expect balance(tab) == "17 placed + 7 aboard = 24"
+  expect tab.texts(css("#coverage")) == ["1,764 of 2,942 trees · 59%"]
+
+  tab.click("Fill the orders for me")
+  expect tab.is_visible("Set down 7 pallets.")
+  expect tab.texts(css(".order .verdict")) == List.filled(6, "Filled")
+  expect tab.texts(css("#coverage")) == ["2,286 of 2,942 trees · 77%"]
+
+  tab.click("Rain at pickup")
+  expect tab.texts(css("#stranded")) == ["13 pallets at 5 drops would be stranded."]
+  expect tab.has_text(css("#cost"), "With every pallet on gravel, coverage goes from 77% to 48%.")
+
+  tab.click("Driver's sheet")
+  expect title_block(tab)[1..] == ["10", "2.2 km of track"] and rows(tab).size == 10
 }
 
 test "every drop shows its number of pallets, even if that's 1" {

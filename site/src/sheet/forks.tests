@@ -1,5 +1,6 @@
 // What both sheets say where two ways along a track set off on the same bearing.
 import test_tabs { css, open_tab }
+import ../rules/fixtures { straight }
 import ../rules/geometry { Point }
 import ../rules/orchard { Gate, Orchard, Track }
 import ../rules/plan { Plan }
@@ -42,6 +43,25 @@ test "each trip of a pickup has its own fork, and a drive round the bend has non
   if each(false, true) { tab.click("Rain at pickup") }
   expect column(tab, 2).sorted()
     == ["In at Gate → Loop 392 m east (left fork)", "In at Gate → Loop 392 m east (right fork)"]
+}
+
+test "a wet pickup has its forks when the short cut is dirt and the other gate is locked" {
+  var plan = loop_plan(open_loop, [north_drop, south_drop])
+  plan.change_orchard(orchard => {
+    orchard.tracks.push(straight("Cut", :dirt, Point(600, 150), Point(600, 450)))
+    orchard.gates.push(Gate { name: "Back gate", at: Point(600, 450), is_locked: true })
+  })
+
+  plan.set_down(Point(616, 300))
+  plan.pallets_per_trip = 2
+  tab = open_plan(plan)
+  for control in ["Pickup sheet", "Rain at pickup"] { tab.click(control) }
+
+  expect tab.texts(css("#pickup-balance")) == ["4 collected + 1 left behind = 5 placed"]
+  expect column(tab, 2)
+    == ["In at Gate → Loop 392 m east (left fork)", "In at Gate → Loop 392 m east (right fork)"]
+  expect ways_out(tab)
+    == List.filled(2, "Way out. Loop 392 m west → Out at Gate, with 2 pallets aboard.")
 }
 
 test "the sample's sheets name no fork, dry or wet" {

@@ -126,6 +126,40 @@ test "if every drop is stranded there's no trip, and each has its letter from th
     == ["A", "B", "C"]
 }
 
+fn notes(tab: BrowserTab) -> List<Text> { tab.texts(css(".notes p")) }
+
+test "each plate has its own caution about the rain, and the letters go on past Z" {
+  orchard = Orchard {
+    tracks: [
+      straight("Front", :gravel, Point(0, 300), Point(100, 300)),
+      straight("Back", :dirt, Point(100, 300), Point(900, 300)),
+    ],
+    gates: [Gate { name: "West gate", at: Point(0, 300) }],
+  }
+
+  drops = List.filled_by(28, i => Point(150 + i * 25, 284))
+  var plan = Plan(orchard, 28)
+  for at in drops { plan.set_down(at) }
+
+  tab = open_plan(plan)
+  tab.click("Driver's sheet")
+  expect notes(tab) == [
+    "Counts are in pallets. Unload from the tail. Any with no number stay aboard.",
+    "Caution. A stop with a double ring can't be reached after rain.",
+  ]
+  advice = "Counts are in pallets. Start each trip empty."
+  expect notes(show_pickup(tab, :dry)) == [advice]
+  tab.click("Rain at pickup")
+  expect notes(tab) == [advice, "Caution. A drop with a letter can't be reached in the rain."]
+
+  letters =
+    "A B C D E F G H I J K L M N O P Q R S T U V W X Y Z AA AB".words().list().map(it => copy it)
+  expect drops.flat_map(at => callout(tab, at)) == letters
+  expect left_behind(tab)[1..] == letters.map(letter => "{letter} No block, 1 pallet")
+  tab.click("Map")
+  expect tab.texts(css(".raining .letter")) == letters
+}
+
 test "an empty map has nothing to collect, wet or dry" {
   tab = show_pickup(open_plan(Plan(Orchard {}, 24)), each(Weather.dry, Weather.rain))
   expect summary(tab)[1..]

@@ -1,6 +1,8 @@
 import test_tabs { BrowserTab, css }
+import ../rules/fixtures { straight }
 import ../rules/geometry { Point }
-import ../steps { open_small, rows, title_block }
+import ../rules/orchard { Gate, Orchard }
+import ../steps { column, open_small, rows, title_block }
 
 with test_tabs
 
@@ -33,6 +35,46 @@ test "each callout points at its own drop, and the truck is loaded in reverse" {
   expect tab.count(css(".way[d='M150 300L300 300L450 300']")) == 1
   expect tab.texts(css(".berth-number")) == ["3", "2", "1", "1"]
     and tab.count(css(".plate .hives")) == 2
+}
+
+test "the sample's balloons and its tracks' names have their own places" {
+  tab = test_tabs.open_tab("/")
+  tab.click("Driver's sheet")
+  balloons = [
+    (143, 276), (242, 97), (343, 67), (263, 523), (463, 346), (533, 252), (696, 107), (645, 357),
+    (546, 447),
+  ]
+  for i, (x, y) in balloons {
+    expect tab.texts(css(".callout:has(circle[cx='{x}'][cy='{y}'])")) == ["{i + 1}"]
+  }
+
+  names = [
+    ("Packhouse Road", 222, 293), ("Mill Lane", 610, 508), ("Ridge Track", 312, 228),
+    ("Sump Track", 327, 363), ("Creek Crossing", 719, 288), ("Pump Spur", 726, 206),
+  ]
+  for (name, x, y) in names {
+    expect tab.texts(css(".track-name[transform^='translate({x} {y})']")) == [name]
+  }
+}
+
+test "both plates of an untitled plan have the same heading and stops, with no drive across a road" {
+  orchard = Orchard {
+    tracks: [straight("Long Road", :gravel, Point(0, 300), Point(800, 300))],
+    gates: [Gate { name: "West gate", at: Point(0, 300) }],
+  }
+
+  var plan = Plan(orchard, 10)
+  plan.set_down(Point(200, 284), 2)
+  plan.set_down(Point(200, 316), 3)
+  tab = steps.open_plan(plan)
+  if each(false, true) { tab.click("Rain at pickup") }
+  for (sheet, aboard) in [("Driver's sheet", "8 then 5"), ("Pickup sheet", "2 then 5")] {
+    tab.click(sheet)
+    expect tab.texts(css(".plate h2")) == ["Hive drops"]
+    expect column(tab, 2) == ["In at West gate → Long Road 200 m east", "Stay where you are"]
+    expect column(tab, 3) == ["No block, on the left", "No block, on the right"]
+    expect column(tab, 5).join(" then ") == aboard and not tab.has_text(css(".plate"), "Caution")
+  }
 }
 
 test "the key names six marks, and draws each as the figure does" {

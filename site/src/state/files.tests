@@ -66,6 +66,16 @@ test "an empty map and the sample have no limit on a trip, and Undo brings it ba
   expect stored_text(tab).contains(`"pallets_per_trip":5`)
 }
 
+test "the untouched sample isn't opened again, or set aside" {
+  tab = test_tabs.open_tab("/")
+  choose(tab, "Open the sample orchard")
+  expect tab.is_visible("That plan is already open.") and tab.is_disabled("Undo")
+  choose(tab, "Start an empty map")
+  expect tab.is_visible("Started an empty map. Undo brings back your last plan.")
+  tab.click("Plan")
+  expect tab.is_visible("Save to a file") and not tab.is_visible("Reopen the last plan")
+}
+
 test "however a plan is replaced, and its steps to undo are lost, it can be reopened" {
   tab = open_small([Point(150, 284)])
   before = stored_plan(tab)

@@ -1,4 +1,4 @@
-import test_tabs { css, open_tab, role }
+import test_tabs { BrowserTab, css, open_tab, role }
 import ../steps { balance, click_at, drag, has_drop, open_small }
 
 with test_tabs
@@ -45,6 +45,33 @@ test "a block needs three corners, and is closed at its first" {
   for at in [Point(500, 450), Point(400, 450), Point(402, 402)] { click_at(tab, at) }
 
   expect tab.texts(css("#coverage")) == ["0 of 250 trees · 0%"]
+}
+
+test "a track that's too short can be drawn on, and a new one is numbered after the rest" {
+  tab = open_small()
+  steps.choose(tab, "Start an empty map")
+  tab.click("Gravel track")
+  for at in [Point(600, 100), Point(615, 100)] { click_at(tab, at) }
+
+  tab.click("Finish")
+  expect tab.is_visible("That's too small to add. Keep drawing, or cancel it.")
+  expect tab.count(css(".track")) == 0
+  click_at(tab, Point(700, 100))
+  tab.click("Finish")
+  expect tab.attribute(css(".track"), "d") == "M600 100L615 100L700 100"
+  expect tab.value("Name") == "Track 1"
+
+  for y in [200, 300] { draw_gravel(tab, Point(100, y), Point(300, y)) }
+
+  click_at(tab, Point(660, 100))
+  tab.click("Delete")
+  draw_gravel(tab, Point(500, 200), Point(700, 200))
+  expect tab.texts(css(".track-name")) == [2, 3, 4].map(number => "Track {number} · no gate")
+}
+
+fn draw_gravel(tab: BrowserTab, from: Point, to: Point) {
+  tab.click("Gravel track")
+  drag(tab, from, to)
 }
 
 test "a shape that's abandoned leaves nothing behind" {

@@ -1,21 +1,10 @@
-// The words on a map, and where to put them.
+// The words on a map, and where to put them. areas.stet has how large they are.
 import ../rules/coverage { Tree }
 import ../rules/geometry { Point, Segment, map_height, map_width }
-import ../rules/orchard { Gate, House, Orchard, Surface, Track, Weather }
+import ../rules/orchard { Gate, Orchard, Surface, Track, Weather }
 import ../rules/outline
+import ./areas { Area }
 import ./paths
-
-// How far a label keeps from the map's edges.
-pub const margin = 4
-
-// How far a caption's letters reach above and below the line that they stand on.
-const ascent = 11
-const descent = 4
-
-pub const plaque_height = 36
-
-// Words that may be wider than this are squeezed, so that they fit on the map even in bold.
-const widest = 720
 
 // For each block, the tree that's furthest from its edges and from the tracks, where the pallets
 // go.
@@ -36,7 +25,7 @@ pub fn plaque_places(orchard: Orchard, trees: [Tree]) -> List<Point?> {
 
 // A plaque's middle, which is far enough from the top and the bottom for all of it to show.
 pub fn plaque_middle(place: Point) -> Point {
-  room = plaque_height / 2 + margin
+  room = areas.plaque_height / 2 + areas.margin
   Point(place.x, Int(place.y).clamp(room, map_height - room))
 }
 
@@ -46,64 +35,52 @@ pub fn gate_name_place(gate: Point) -> Point {
   Point(Int(gate.x).clamp(34, map_width - 34), gate.y + south)
 }
 
-// How far south of a house its name and its buffer's size stand. They go above it if they have to.
-pub fn house_baselines(house: Point) -> (Int, Int) {
-  if house.y + 38 + descent > map_height { (-31, -18) } else { (25, 38) }
+// How far south of a house its name and its buffer's size stand, and the middle of its clearing.
+pub table HouseLabel | name_south: Int | buffer_south: Int | clearing_south: Int {
+  below              | 25              | 38                | 10
+  above              | -31             | -18               | -24
 }
 
-// The ground that some words may cover, for other words to keep off.
-pub data Area { left: Int, top: Int, right: Int, bottom: Int }
-
-pub fn gate_name_area(gate: Gate) -> Area {
-  at = gate_name_place(gate.at)
-  area_of(gate.name, at.x, at.y)
+pub fn house_label(house: Point) -> HouseLabel {
+  if house.y + HouseLabel.below.buffer_south + areas.descent > map_height { :above } else { :below }
 }
 
-pub fn house_name_area(house: House) -> Area {
-  area_of(house.name, house.at.x, house.at.y + house_baselines(house.at).0)
+// Just the names of the unlocked gates and the houses. A locked gate's label has only a few places
+// to choose from, so it keeps off no more than these.
+pub fn captions(orchard: Orchard) -> List<Area> {
+  gates = unlocked_gates(orchard).map(gate => {
+    at = gate_name_place(gate.at)
+    areas.caption(gate.name, at.x, at.y)
+  })
+
+  gates + orchard.houses.map(house => {
+    areas.caption(house.name, house.at.x, house.at.y + house_label(house.at).name_south)
+  })
 }
 
-pub fn area_of(text: Str, middle: Int, baseline: Int) -> Area {
-  half = min(most_width(text), widest) / 2
-  Area {
-    left: middle - half,
-    top: baseline - ascent,
-    right: middle + half,
-    bottom: baseline + descent,
-  }.kept_between_edges()
+// The room around each block's, unlocked gate's and house's name. A plate's balloons and tracks'
+// names have many places to choose from, so they keep off all of it.
+pub fn clearings(orchard: Orchard, trees: [Tree]) -> List<Area> {
+  var found = List<Area>()
+  for i, place in plaque_places(orchard, trees) {
+    found.push(areas.clearing(orchard.blocks[i].name, plaque_middle(place else continue)))
+  }
+
+  for gate in unlocked_gates(orchard) {
+    found.push(areas.clearing(gate.name, Segment(gate.at, gate_name_place(gate.at)).point_at(0.5)))
+  }
+
+  for house in orchard.houses {
+    middle = house.at.shifted(0.0, F64(house_label(house.at).clearing_south))
+    found.push(areas.clearing(house.name, middle))
+  }
+
+  found
 }
 
-pub fn Area.kept_between_edges(self) -> Area {
-  east = max(margin - @left, min(map_width - margin - @right, 0))
-  Area { ..self, left: @left + east, right: @right + east }
-}
-
-pub fn Area.overlaps(self, other: Area) -> Bool {
-  @left < other.right and other.left < @right and @top < other.bottom and other.top < @bottom
-}
-
-pub fn Area.baseline(self) -> Int { @bottom - descent }
-
-pub fn squeezed_width(text: Str) -> Int? {
-  if most_width(text) > widest { widest } else { none }
-}
-
-fn most_width(text: Str) -> Int {
-  var width = 0
-  for letter in text.chars { width += most_letter_width(letter) }
-
-  width
-}
-
-// At a caption's size. The font is whichever the device has, so these are generous. The last few
-// are signs that a font may draw as wide as a whole word, such as the basmala and cuneiform.
-table most_letter_width(letter: Char) -> Int {
-  'M' or 'W' or 'm' or 'w' or '@' or '%'  => 12
-  'A'..='Z'                               => 10
-  ' '..='~'                               => 7
-  '\u{fdfd}' or '\u{12000}'..='\u{1247f}' => 140
-  '\u{2e3b}' or '\u{a9c5}'                => 40
-  else                                    => 16
+// lock_labels.stet places the others' labels.
+fn unlocked_gates(orchard: Orchard) -> List<Gate> {
+  orchard.gates.filter(gate => not gate.is_locked)
 }
 
 // How far to turn words, in degrees, so that they lie along a line and aren't upside down.

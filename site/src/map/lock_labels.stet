@@ -1,7 +1,8 @@
 // Where a locked gate's label goes. It's much longer than a name, and all of it has to be read.
 import ../rules/geometry { Point, map_height, map_width }
 import ../rules/orchard { Orchard }
-import ./labels { Area }
+import ./areas { Area, square }
+import ./labels
 
 // From the gate to the baseline: below or above it, behind a row of pallets, and clear of a corner.
 const steps_south = [22, -18, 44, -38, 62, -60]
@@ -22,7 +23,7 @@ pub fn place(orchard: Orchard, drops: [Point]) -> List<LockLabel> {
     if not gate.is_locked { continue }
     text = "{gate.name} · locked"
     area = steps_south
-        .map(south => labels.area_of(text, gate.at.x, gate.at.y + south))
+        .map(south => areas.caption(text, gate.at.x, gate.at.y + south))
         .filter(it => it.top >= 0 and it.bottom <= map_height)
         .min_by(it => taken.count(other => it.overlaps(other)))
       else panic("there's room above or below every gate")
@@ -35,26 +36,9 @@ pub fn place(orchard: Orchard, drops: [Point]) -> List<LockLabel> {
 
 // What a label should keep off.
 fn marks(orchard: Orchard, drops: [Point]) -> List<Area> {
-  var areas = drops.map(at => square(at, 13))
-  areas.extend(furniture)
-  for gate in orchard.gates {
-    areas.push(square(gate.at, 10))
-    if not gate.is_locked { areas.push(labels.gate_name_area(gate)) }
-  }
-
-  for house in orchard.houses {
-    areas.push(square(house.at, 13))
-    areas.push(labels.house_name_area(house))
-  }
-
-  areas
-}
-
-fn square(middle: Point, half: Int) -> Area {
-  Area {
-    left: middle.x - half,
-    top: middle.y - half,
-    right: middle.x + half,
-    bottom: middle.y + half,
-  }
+  drops.map(at => square(at, 13))
+    + orchard.gates.map(gate => square(gate.at, 10))
+    + orchard.houses.map(house => square(house.at, 13))
+    + labels.captions(orchard)
+    + furniture
 }

@@ -4,6 +4,7 @@ import ../rules/coverage { Tree }
 import ../rules/geometry { map_height, map_width }
 import ../rules/orchard { Gate, House, Orchard, Surface, Track, Weather }
 import ../rules/tally { Tally }
+import ./areas
 import ./labels
 import ./lock_labels { LockLabel }
 import ./paths
@@ -91,8 +92,8 @@ pub view Landmarks(orchard: Orchard) {
 // Slides words that are centered on `x` just far enough to be inside the map. Only the browser
 // knows how wide they are, so it does the sum: a percentage here is of their own width.
 view BetweenEdges(x: Int, children: view()) {
-  live west = x - labels.margin
-  live east = map_width - labels.margin - x
+  live west = x - areas.margin
+  live east = map_width - areas.margin - x
 
   <g class="between-edges" style.translate="clamp(50% - {@west}px, 0px, {@east}px - 50%)">
     children()
@@ -100,21 +101,21 @@ view BetweenEdges(x: Int, children: view()) {
 }
 
 view Name(words: Str, ...text) {
-  <text textLength={labels.squeezed_width(words)} lengthAdjust="spacingAndGlyphs" ...>{words}</text>
+  <text textLength={areas.squeezed_width(words)} lengthAdjust="spacingAndGlyphs" ...>{words}</text>
 }
 
 view HouseMark(house: House) {
-  live baselines = labels.house_baselines(house.at)
+  live label = labels.house_label(house.at)
 
   <g class="house" transform={paths.move_to(house.at)}>
     <BufferRing radius={house.buffer}/>
     <path class="walls" d="M-9 -1V10H9V-1M-2.5 10V3H2.5V10"/>
     <path class="roof" d="M-13 -1L0 -12L13 -1Z"/>
     <BetweenEdges x={house.at.x}>
-      <Name class="caption" y={@baselines.0} words={house.name}/>
+      <Name class="caption" y={@label.name_south} words={house.name}/>
     </BetweenEdges>
     <BetweenEdges x={house.at.x}>
-      <text class="caption buffer-size" y={@baselines.1}>"{house.buffer} m"</text>
+      <text class="caption buffer-size" y={@label.buffer_south}>"{house.buffer} m"</text>
     </BetweenEdges>
   </g>
 }
@@ -162,14 +163,14 @@ pub view Plaques(orchard: Orchard, trees: List<Tree>, tallies: List<Tally>) {
   for i, tally in tallies key i {
     middle = labels.plaque_middle(@places[i] else continue)
     detail = "{tally.hives} of {tally.order} hives"
-    width = max(tally.name.char_count() * 8, detail.char_count() * 5) + 14
+    width = areas.plaque_width(tally.name, detail)
     <g class="plaque" transform={paths.move_to(middle)}>
       <BetweenEdges x={middle.x}>
         <rect
           x={-width / 2}
-          y={-labels.plaque_height / 2}
+          y={-areas.plaque_height / 2}
           width={width}
-          height={labels.plaque_height}
+          height={areas.plaque_height}
         />
         <Name class="plaque-name" y="-3" words={tally.name}/>
         <text class="plaque-detail" class.short={tally.shortfall() > 0} y="11">{detail}</text>

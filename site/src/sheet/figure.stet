@@ -1,10 +1,9 @@
 // The orchard in ink, with the route and a numbered callout for each stop.
-import ../map/labels { Area }
+import ../map/labels
 import ../map/lock_labels
 import ../map/paths
 import ../map/scenery
-import ../rules/geometry { Point, Segment, map_height, map_width }
-import ../rules/outline
+import ../rules/geometry { Point, map_height, map_width }
 import ../rules/route { Drive }
 import ../state/survey
 import ./callouts
@@ -19,7 +18,8 @@ pub view Figure(drives: List<Drive>, marks: List<Mark>) {
   live drops = marks.map(mark => mark.at)
   live tracks = survey.orchard.tracks.flat_map(track => track.segments())
   live locks = lock_labels.place(survey.orchard, @drops)
-  live captions = caption_boxes() + @locks.flat_map(label => sides_of(label.area))
+  live labeled = labels.clearings(survey.orchard, survey.trees) + @locks.map(label => label.area)
+  live captions = @labeled.flat_map(area => area.lines())
   live names = lettering.place(survey.orchard, @drops, @captions)
   live balloons =
     callouts.place(@drops, @tracks + @captions + @names.flat_map(it => it.obstacles()))
@@ -45,43 +45,6 @@ pub view Figure(drives: List<Drive>, marks: List<Mark>) {
       </text>
     }
   </svg>
-}
-
-// A box around the name of each block, unlocked gate and house, which nothing else should cover.
-fn caption_boxes() -> List<Segment> {
-  orchard = survey.orchard
-  var lines = List<Segment>()
-  for i, place in labels.plaque_places(orchard, survey.trees) {
-    lines += label_box(labels.plaque_middle(place else continue), orchard.blocks[i].name)
-  }
-
-  for gate in orchard.gates {
-    if gate.is_locked { continue }
-    lines += label_box(Segment(gate.at, labels.gate_name_place(gate.at)).point_at(0.5), gate.name)
-  }
-
-  lines + orchard.houses.flat_map(house => {
-    is_named_below = labels.house_baselines(house.at).0 > 0
-    label_box(house.at.shifted(0.0, if is_named_below { 10.0 } else { -24.0 }), house.name)
-  })
-}
-
-// Like the label, it slides in from the map's edges.
-fn label_box(middle: Point, name: Str) -> List<Segment> {
-  half = max(46, name.char_count() * 4 + 7)
-  area = Area {
-    left: middle.x - half,
-    top: middle.y - 18,
-    right: middle.x + half,
-    bottom: middle.y + 18,
-  }.kept_between_edges()
-
-  sides_of(area) + sides_of(Area { ..area, top: middle.y })
-}
-
-fn sides_of(area: Area) -> List<Segment> {
-  corner = Point.closest_to(F64(area.left), F64(area.top))
-  outline.sides(outline.rectangle(corner, Point.closest_to(F64(area.right), F64(area.bottom))))
 }
 
 // The arrowhead is on the last step that has room for one.

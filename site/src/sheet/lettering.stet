@@ -1,5 +1,6 @@
 // Where the tracks' names go on the plate. They're too large to fit on their tracks, where they
 // would hide the route and the surface, so each lies alongside its own.
+import ../map/areas
 import ../map/labels
 import ../rules/access
 import ../rules/geometry { Point, Segment, map_height, map_width }
@@ -95,15 +96,6 @@ fn Lettering.kept_on_map(self) -> Lettering {
 
 // How far east and south of the name's middle it ends.
 fn Lettering.half_span(self) -> (F64, F64) {
-  var half = 0.0
-  for letter in @text.chars { half += rough_width(letter) / 2.0 }
-
+  half = areas.track_name_width(@text) / 2.0
   (half * @degrees.to_radians().cos(), half * @degrees.to_radians().sin())
-}
-
-// At the size that figure.css gives. The font is whichever the device has.
-table rough_width(letter: Char) -> F64 {
-  'A'..='Z' => 10.5
-  ' '..='~' => 7.0
-  else      => 14.0
 }

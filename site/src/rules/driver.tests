@@ -1,12 +1,13 @@
 // A driver who has only the orchard and the route, and checks each direction by following it.
 import ./access
+import ./delivery { Delivery }
 import ./drawn { drawn_plan, locked_plan }
 import ./fixtures { gravel_only }
-import ./geometry { Bearing, Point, Segment }
+import ./geometry { Bearing, Point, Segment, Side }
 import ./orchard { Gate, Orchard, Track, Weather }
 import ./pickup { Pickup }
 import ./plan { Plan, TripLimit }
-import ./route { Drive, Route, Side }
+import ./route { Drive }
 import ./sample
 
 // These are README.md's 6 m and 20 m, each with a meter for rounding to a point of the map.
@@ -14,12 +15,11 @@ const joined = 7
 const beside = 21
 
 fn check_round(plan: Plan) {
-  round = Route(plan)
-  sides = List.filled_by(round.stops.size, i => round.side(i))
-  check_drives(round.drives, round.stops.map(stop => stop.at), sides, plan.orchard)
+  delivery = Delivery(plan)
+  check_drives(delivery.drives, delivery.stops.map(stop => stop.at), plan.orchard)
 }
 
-fn check_drives(drives: [Drive], stops: [Point], sides: [Side?], orchard: Orchard) {
+fn check_drives(drives: [Drive], stops: [Point], orchard: Orchard) {
   expect drives.size == stops.size + 1
 
   // This is none while the truck is on the public road.
@@ -29,7 +29,7 @@ fn check_drives(drives: [Drive], stops: [Point], sides: [Side?], orchard: Orchar
     follow_drive(edit truck, edit headings, drive, orchard)
     if stops.get(i) is some(stop) {
       expect truck is some(at) and at.is_within(beside, stop)
-      check_side(sides[i], stop, headings, drive)
+      check_side(route.side_after(drives[..i + 1], stop), stop, headings, drive)
     }
   }
 
@@ -195,7 +195,7 @@ fn networks_used(drives: [Drive], tracks: [Track]) -> Int {
 test "the drawn orchards have long rounds, and tracks that don't join" {
   plans = List.filled_by(40, seed => drawn_plan(u32(seed)))
   expect plans.count(it => it.drops.size >= 6) >= 20
-  expect plans.count(it => entries(Route(it).drives) > 1) >= 4
+  expect plans.count(it => entries(Delivery(it).drives) > 1) >= 4
 }
 
 test "the sample's round can be driven" { check_round(sample.sample_plan()) }
@@ -221,14 +221,12 @@ fn check_trips(take plan: Plan, weather: Weather, limit: TripLimit?) {
   open = if weather == :rain { gravel_only(plan.orchard) } else { plan.orchard }
   pickup = Pickup(plan, weather)
   for trip in pickup.trips {
-    stops = trip.lifts.map(lift => pickup.stops[lift.stop])
-    sides = List.filled_by(stops.size, i => route.side_after(trip.drives[..i + 1], stops[i]))
-    check_drives(trip.drives, stops, sides, open)
+    check_drives(trip.drives, trip.lifts.map(lift => pickup.stops[lift.stop]), open)
   }
 }
 
 fn bearings_and_distances(plan: Plan) -> List<(Bearing, F64)> {
-  Route(plan).drives.flat_map(drive => drive.directions).filter_map(direction => {
+  Delivery(plan).drives.flat_map(drive => drive.directions).filter_map(direction => {
     if direction is :follow(_, bearing, meters, _) { some((bearing, meters)) } else { none }
   })
 }

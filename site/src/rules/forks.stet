@@ -1,8 +1,7 @@
 // Telling apart the ways along one track that set off from the same place on the same bearing.
-import ./geometry { Bearing, Point, Segment }
+import ./geometry { Bearing, Point, Segment, Side }
 import ./orchard { joining_distance }
-import ./roads { Roads, public_road }
-import ./route { Side, longest_hop }
+import ./roads { Roads, longest_hop, public_road }
 
 // Ways that keep this close are one, as where a track has been drawn back over itself.
 const least_gap = 2.0

@@ -3,7 +3,8 @@ import random { Rng }
 import ./fixtures { straight }
 import ./geometry { Point }
 import ./orchard { Gate, Orchard, Track }
-import ./route { Drive, Round }
+import ./round { Round }
+import ./route { Drive }
 import ./verge
 import ./words
 

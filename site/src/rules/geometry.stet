@@ -15,6 +15,7 @@ pub data Point is Json { x: Easting, y: Southing }
 pub data Segment { from: Point, to: Point }
 
 pub type Bearing = north | east | south | west
+pub type Side = left | right
 
 pub fn Point.new(x: Easting, y: Southing) -> Point { Point { x, y } }
 

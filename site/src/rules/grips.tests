@@ -1,9 +1,9 @@
 import json
 import ./coverage
+import ./delivery { Delivery }
 import ./fixtures { small_orchard, straight }
 import ./plan { Refusal }
 import ./rain
-import ./route { Route }
 import ./sample
 import ./saved { SavedPlan }
 import ./suggest
@@ -65,15 +65,15 @@ test "after any sketching, a plan can be saved, rescued from rain and driven" (
   expect rain.stranded(filled) == rain.stranded(plan)
 
   // The truck keeps to the tracks, and pulls up beside each drop.
-  route = Route(plan)
+  delivery = Delivery(plan)
   var truck_at: Point? = none
-  for i, drive in route.drives {
+  for i, drive in delivery.drives {
     for step in drive.steps() {
       expect plan.orchard.tracks.any(track => track.is_within(5, step.point_at(0.5)))
     }
 
     if drive.runs.last() is some(run) { truck_at = run.last() }
-    if route.stops.get(i) is some(stop) {
+    if delivery.stops.get(i) is some(stop) {
       expect truck_at is some(at) and at.is_within(21, stop.at)
     }
   }

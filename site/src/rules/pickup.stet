@@ -5,7 +5,8 @@ import ./geometry { Point }
 import ./orchard { Weather }
 import ./plan { Plan, max_load }
 import ./rain
-import ./route { Drive, Round, keeps_off_wet_dirt, needs_no_key }
+import ./round { Round }
+import ./route { Drive, keeps_off_wet_dirt, needs_no_key }
 import ./trips { Lift, collected_from, is_trip, keeps_order, total }
 
 // There's a drive to each lift, and then one to the way out.

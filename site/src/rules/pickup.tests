@@ -1,9 +1,9 @@
+import ./delivery { Delivery }
 import ./drawn { drawn_plan, locked_plan }
 import ./fixtures { gravel_only }
 import ./plan { TripLimit }
-import ./route { Route }
 
-fn expect_same_round(pickup: Pickup, delivery: Route) {
+fn expect_same_round(pickup: Pickup, delivery: Delivery) {
   expect pickup.stops == delivery.stops.map(stop => stop.at)
   expect pickup.trips.size == min(delivery.stops.size, 1)
   expect pickup.trips.all(trip => trip.drives == delivery.drives)
@@ -16,7 +16,7 @@ test "the drawn orchards often have some drops that are stranded, and some that 
 
 test "a dry pickup goes the way that the delivery did" (seed: u32) {
   plan = drawn_plan(seed)
-  expect_same_round(Pickup(plan, :dry), Route(plan))
+  expect_same_round(Pickup(plan, :dry), Delivery(plan))
 }
 
 test "a wet pickup goes the way that a delivery would, if the dirt tracks weren't there" (
@@ -27,7 +27,7 @@ test "a wet pickup goes the way that a delivery would, if the dirt tracks weren'
   // This sends the drops that only dirt served back to the truck.
   var without_dirt = copy plan
   without_dirt.redraw(gravel_only(plan.orchard))
-  expect_same_round(Pickup(plan, :rain), Route(without_dirt))
+  expect_same_round(Pickup(plan, :rain), Delivery(without_dirt))
 }
 
 test "what's left behind is in the order of the rain report's letters" (seed: u32) {
@@ -47,7 +47,7 @@ fn unlocked(take plan: Plan) -> Plan {
 
 test "the drawn locks often change the round, and sometimes strand a drop in the rain" {
   plans = List.filled_by(100, seed => locked_plan(u32(seed)))
-  expect plans.count(it => Route(it) != Route(unlocked(it))) >= 35
+  expect plans.count(it => Delivery(it) != Delivery(unlocked(it))) >= 35
   expect plans.count(it => rain.stranded(it) != rain.stranded(unlocked(it))) >= 3
 }
 
@@ -59,7 +59,7 @@ test "both sheets go the way that they would if the locked gates weren't there" 
   plan.pallets_per_trip = TripLimit.of(seed % 6)
   var without = copy plan
   without.change_orchard(orchard => orchard.gates.retain(gate => not gate.is_locked))
-  expect Route(plan) == Route(without) and Pickup(plan, weather) == Pickup(without, weather)
+  expect Delivery(plan) == Delivery(without) and Pickup(plan, weather) == Pickup(without, weather)
 }
 
 test "the limit changes neither the order of the stops nor the delivery" (
@@ -70,7 +70,7 @@ test "the limit changes neither the order of the stops nor the delivery" (
   var limited = copy plan
   limited.pallets_per_trip = TripLimit(1 + seed % 5)
   expect Pickup(limited, weather).stops == Pickup(plan, weather).stops
-  expect Route(limited) == Route(plan)
+  expect Delivery(limited) == Delivery(plan)
 }
 
 test "the largest load is one trip with no limit, and 200 trips of one pallet" {

@@ -6,6 +6,10 @@ import ./orchard { Orchard, Weather, joining_distance }
 // The graph's first node stands for the public road, which leads to every unlocked gate.
 pub const public_road = 0
 
+// A step that's no longer than this may be a sideways hop between two tracks that nearly touch, so
+// it says nothing about which way the truck is facing.
+pub const longest_hop = F64(joining_distance + 1)
+
 // Going through a gate costs more than any drive inside, so the truck only goes round by the public
 // road when the tracks don't join.
 const gate_cost = 1_000_000.0

@@ -1,18 +1,30 @@
+import ./delivery { Delivery }
 import ./fixtures { small_orchard, straight }
 import ./orchard { Gate, Track }
+import ./plan { Plan }
+
+// The side that each of the delivery's drops is on.
+fn sides(plan: Plan) -> List<Side?> {
+  delivery = Delivery(plan)
+  List.filled_by(
+    delivery.stops.size,
+    i => side_after(delivery.drives[..i + 1], delivery.stops[i].at),
+  )
+}
 
 test "the truck works outward, counts down its load, and comes back" {
   var plan = Plan(small_orchard(), 7)
   plan.set_down(Point(700, 284), 3)
   plan.set_down(Point(150, 284), 2)
   plan.set_down(Point(450, 316), 1)
-  route = Route(plan)
-  expect route.stops.map(it => (Int(it.at.x), it.left_aboard)) == [(150, 5), (450, 4), (700, 1)]
-  expect [0, 1, 2].map(stop => route.side(stop)) == [some(:left), some(:right), some(:left)]
-  expect route.drives[0].directions == [:enter("West gate"), :follow("Front", :east, 150.0, none)]
-  expect route.drives[2].directions
+  delivery = Delivery(plan)
+  expect delivery.stops.map(it => (Int(it.at.x), it.left_aboard)) == [(150, 5), (450, 4), (700, 1)]
+  expect sides(plan) == [some(:left), some(:right), some(:left)]
+  expect delivery.drives[0].directions
+    == [:enter("West gate"), :follow("Front", :east, 150.0, none)]
+  expect delivery.drives[2].directions
     == [:follow("Middle", :east, 150.0, none), :follow("Back", :east, 100.0, none)]
-  expect route.meters() == 1400.0
+  expect length(delivery.drives) == 1400.0
 }
 
 test "the truck goes round by the public road when two tracks don't join" {
@@ -22,7 +34,7 @@ test "the truck goes round by the public road when two tracks don't join" {
   var plan = Plan(orchard, 2)
   plan.set_down(Point(150, 284))
   plan.set_down(Point(300, 66))
-  expect Route(plan).drives[1] == Drive {
+  expect Delivery(plan).drives[1] == Drive {
     directions: [
       :follow("Front", :west, 150.0, none), :leave("West gate"), :enter("Top gate"),
       :follow("Apart", :east, 300.0, none),
@@ -33,8 +45,8 @@ test "the truck goes round by the public road when two tracks don't join" {
 }
 
 test "a plan with no drops has no stops" {
-  route = Route(Plan(each(small_orchard(), Orchard {}), 5))
-  expect route.stops.is_empty() and route.meters() == 0.0
+  delivery = Delivery(Plan(each(small_orchard(), Orchard {}), 5))
+  expect delivery.stops.is_empty() and length(delivery.drives) == 0.0
 }
 
 test "a drop that's just inside a gate has no side, whichever way the truck left the last one" {
@@ -45,7 +57,7 @@ test "a drop that's just inside a gate has no side, whichever way the truck left
   plan.set_down(Point(0, 284))
   plan.set_down(Point(150, 284))
   plan.set_down(Point(503, 66))
-  expect [0, 1, 2].map(stop => Route(plan).side(stop)) == [none, some(:left), none]
+  expect sides(plan) == [none, some(:left), none]
 }
 
 test "the hop onto a track that stops just short isn't taken for its bearing" {
@@ -53,8 +65,8 @@ test "the hop onto a track that stops just short isn't taken for its bearing" {
   orchard.tracks.push(straight("End", :dirt, Point(805, 100), Point(805, 500)))
   var plan = Plan(orchard, 1)
   plan.set_down(Point(821, 200))
-  expect Route(plan).drives[0].directions.last() == :follow("End", :north, 105.0, none)
-  expect Route(plan).drives[1].directions.first() == :follow("End", :south, 100.0, none)
+  expect Delivery(plan).drives[0].directions.last() == :follow("End", :north, 105.0, none)
+  expect Delivery(plan).drives[1].directions.first() == :follow("End", :south, 100.0, none)
 }
 
 test "nor is a second hop, across a hairpin" {
@@ -63,7 +75,7 @@ test "nor is a second hop, across a hairpin" {
   orchard.tracks.push(Track { name: "Hook", surface: :dirt, points })
   var plan = Plan(orchard, 1)
   plan.set_down(Point(826, 200))
-  expect Route(plan).drives[0].directions.last() == :follow("Hook", :north, 110.0, none)
+  expect Delivery(plan).drives[0].directions.last() == :follow("Hook", :north, 110.0, none)
 }
 
 test "the driver is told of a turn where a track crosses itself" {
@@ -71,7 +83,7 @@ test "the driver is told of a turn where a track crosses itself" {
   orchard.tracks[2].points.extend([Point(800, 100), Point(700, 100), Point(700, 500)])
   var plan = Plan(orchard, 1)
   plan.set_down(Point(716, 450))
-  expect Route(plan).drives[0].directions[3..]
+  expect Delivery(plan).drives[0].directions[3..]
     == [:follow("Back", :east, 100.0, none), :follow("Back", :south, 150.0, none)]
 }
 
@@ -80,7 +92,7 @@ test "the driver is told of a turn onto another track of the same name" {
   orchard.tracks.push(straight("Front", :dirt, Point(250, 300), Point(250, 100)))
   var plan = Plan(orchard, 1)
   plan.set_down(Point(266, 150))
-  expect Route(plan).drives[0].directions[1..]
+  expect Delivery(plan).drives[0].directions[1..]
     == [:follow("Front", :east, 250.0, none), :follow("Front", :north, 150.0, none)]
 }
 
@@ -89,7 +101,7 @@ fn side_at_a_bend(end: Point, drop: Point) -> Side? {
   orchard.tracks[2].points.push(end)
   var plan = Plan(orchard, 1)
   plan.set_down(drop)
-  Route(plan).side(0)
+  sides(plan)[0]
 }
 
 test "a drop that's just round a bend is on the side that it's on after the bend" {
@@ -99,24 +111,4 @@ test "a drop that's just round a bend is on the side that it's on after the bend
 
 test "a drop that's straight ahead has no side" {
   expect side_at_a_bend(each(Point(800, 500), Point(800, 100)), Point(816, 300)) is none
-}
-
-test "in the rain, the truck pulls up on gravel even where dirt is nearer" {
-  var orchard = small_orchard()
-  orchard.tracks.push(straight("Cut", :dirt, Point(200, 300), Point(200, 100)))
-  (weather, last) = each(
-    (Weather.dry, Direction.follow("Cut", :north, 18.0, none)),
-    (Weather.rain, Direction.follow("Front", :east, 209.0, none)),
-  )
-  round = Round(orchard, weather, [Point(209, 282)])
-  expect round.drives([0])[0].directions.last() == last
-}
-
-test "a drive to just some of the stops starts and ends at a gate" {
-  round = Round(small_orchard(), :dry, [Point(250, 284), Point(50, 284), Point(150, 284)])
-  expect round.drives([1, 2]).map(drive => drive.directions) == [
-    [:enter("West gate"), :follow("Front", :east, 150.0, none)],
-    [:follow("Front", :east, 100.0, none)],
-    [:follow("Front", :west, 250.0, none), :leave("West gate")],
-  ]
 }

@@ -3,12 +3,13 @@ import icons { Icon }
 import page
 import ../map/truck { Berth, Truck }
 import ../panel/rain_switch { RainSwitch }
+import ../rules/delivery { Delivery }
 import ../rules/geometry { Point }
 import ../rules/orchard { Weather }
 import ../rules/pickup { Pickup }
 import ../rules/plan { Plan }
 import ../rules/rain
-import ../rules/route { Drive, Route }
+import ../rules/route { Drive }
 import ../rules/tally
 import ../rules/words
 import ../state/document
@@ -100,37 +101,41 @@ view WayOut(drive: Drive, aboard: Int, ...p) {
 }
 
 view DeliveryPlate(plan: Plan) {
-  live route = Route(plan)
+  live delivery = Delivery(plan)
   live stranded = rain.stranded(plan)
 
   <Plate number={1} title={plan.orchard.name}>
-    <KeyedFigure drives={@route.drives} marks={delivery_marks(@route, @stranded)} job="delivery"/>
+    <KeyedFigure
+      drives={@delivery.drives}
+      marks={delivery_marks(@delivery, @stranded)}
+      job="delivery"
+    />
     <div class="details" class.large-load={plan.load > largest_small_load}>
       <figure>
-        <Truck berths={berths(plan, @route)} label="The load, with each pallet's stop"/>
+        <Truck berths={berths(plan, @delivery)} label="The load, with each pallet's stop"/>
         <figcaption><b>"Fig. 2. "</b>"The load, marked by stop."</figcaption>
       </figure>
       <Notes has_stranded={not @stranded.is_empty()}/>
-      <TitleBlock plan={plan} route={@route}/>
+      <TitleBlock plan={plan} delivery={@delivery}/>
     </div>
-    <Schedule route={@route} blocks={plan.orchard.blocks} stranded={@stranded}/>
-    if not @route.stops.is_empty() and @route.drives.last() is some(way_out) {
+    <Schedule delivery={@delivery} blocks={plan.orchard.blocks} stranded={@stranded}/>
+    if not @delivery.stops.is_empty() and @delivery.drives.last() is some(way_out) {
       <WayOut id="way-out" drive={way_out} aboard={plan.aboard}/>
     }
   </Plate>
 }
 
-fn delivery_marks(route: Route, stranded: [Point]) -> List<Mark> {
-  List.filled_by(route.stops.size, i => {
-    at = route.stops[i].at
+fn delivery_marks(delivery: Delivery, stranded: [Point]) -> List<Mark> {
+  List.filled_by(delivery.stops.size, i => {
+    at = delivery.stops[i].at
     Mark { at, text: "{i + 1}", balloon: if stranded.has(at) { :double_ring } else { :ring } }
   })
 }
 
 // The spares ride next to the cab, and the first stop's pallets at the tail.
-fn berths(plan: Plan, route: Route) -> List<Berth> {
+fn berths(plan: Plan, delivery: Delivery) -> List<Berth> {
   var deck = List.filled(plan.aboard, Berth.hives)
-  for i, stop in reverse route.stops { deck.grow_by(stop.pallets, :numbered(i + 1)) }
+  for i, stop in reverse delivery.stops { deck.grow_by(stop.pallets, :numbered(i + 1)) }
 
   deck
 }
@@ -145,12 +150,12 @@ view Notes(has_stranded: Bool) {
   </div>
 }
 
-view TitleBlock(plan: Plan, route: Route) {
+view TitleBlock(plan: Plan, delivery: Delivery) {
   <dl>
     <dt>"Load"</dt>
     <dd>"{words.pallets(plan.load)}, {words.hives(plan.load * plan.hives_per_pallet)}"</dd>
-    <dt>"Stops"</dt><dd>"{route.stops.size}"</dd>
-    <dt>"Round"</dt><dd>{words.km_of_track(route.meters())}</dd>
+    <dt>"Stops"</dt><dd>"{delivery.stops.size}"</dd>
+    <dt>"Round"</dt><dd>{words.km_of_track(route.length(delivery.drives))}</dd>
     <Blanks/>
   </dl>
 }

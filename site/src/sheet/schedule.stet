@@ -1,11 +1,12 @@
 // The tables of stops, for the delivery and for each trip of the pickup.
 import fields
 import extra/data_table
-import ../rules/geometry { Point }
+import ../rules/delivery { Delivery }
+import ../rules/geometry { Point, Side }
 import ../rules/orchard { Block }
 import ../rules/pickup { Trip }
 import ../rules/plan { max_load }
-import ../rules/route { Route, Side }
+import ../rules/route
 import ../rules/tally
 import ../rules/words
 
@@ -25,13 +26,13 @@ fn place(blocks: [Block], drop: Point, side: Side?) -> Text {
   if side is some(known) { "{block}, on the {known.name}" } else { block }
 }
 
-fn lines(route: Route, blocks: [Block], stranded: [Point]) -> List<Line> {
-  List.filled_by(route.stops.size, i => {
-    stop = route.stops[i]
+fn lines(delivery: Delivery, blocks: [Block], stranded: [Point]) -> List<Line> {
+  List.filled_by(delivery.stops.size, i => {
+    stop = delivery.stops[i]
     Line {
       stop: i + 1,
-      drive: words.directions(route.drives[i]),
-      place: place(blocks, stop.at, route.side(i)),
+      drive: words.directions(delivery.drives[i]),
+      place: place(blocks, stop.at, route.side_after(delivery.drives[..i + 1], stop.at)),
       set_down: stop.pallets,
       left_aboard: stop.left_aboard,
       is_stranded: stranded.has(stop.at),
@@ -40,7 +41,7 @@ fn lines(route: Route, blocks: [Block], stranded: [Point]) -> List<Line> {
 }
 
 // No column can be sorted, since the count of what's left aboard only makes sense in this order.
-pub view Schedule(route: Route, blocks: List<Block>, stranded: List<Point>) {
+pub view Schedule(delivery: Delivery, blocks: List<Block>, stranded: List<Point>) {
   live columns = [
     data_table.column("stop", "Stop", sortable: false, width: 48),
     data_table.column("drive", "Drive", sortable: false),
@@ -50,7 +51,7 @@ pub view Schedule(route: Route, blocks: List<Block>, stranded: List<Point>) {
     data_table.column("done", "Done", sortable: false, width: 48, has_data: false),
   ]
   live table = data_table.table(
-    lines(route, blocks, stranded),
+    lines(delivery, blocks, stranded),
     line => "{line.stop}",
     @columns,
     data_table.Query { page_size: max_load },

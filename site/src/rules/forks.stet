@@ -6,62 +6,79 @@ import ./roads { Roads, longest_hop, public_road }
 // Ways that keep this close are one, as where a track has been drawn back over itself.
 const least_gap = 2.0
 
-// A way along a track. `sense` is 1 if its mileposts go up from this one, and -1 if they go down.
-pub data Arm { milepost: F64, sense: F64 }
+// A direction starts at the node `start`. The truck takes its arm in going from `from` to `to`,
+// when it has already driven this far along the track.
+pub data Departure { start: Size, from: Size, to: Size, driven: F64 }
 
-// The node where a direction starts, and the arm of which track it takes.
-pub data Departure { node: Size, track: Size, arm: Arm }
+// A node by the start of a direction, and how far the truck has driven along its track to get
+// there.
+data Approach { node: Size, driven: F64 = 0.0 }
+
+// A way along a track. `sense` is 1 if its mileposts go up from this one, and -1 if they go down.
+data Arm { milepost: F64, sense: F64 }
+
+// An arm is measured from where the truck joined the track.
+fn Arm.new(roads: Roads, approach: Approach, sense: F64) -> Arm {
+  Arm { milepost: roads.milepost(roads.nodes[approach.node]) - sense * approach.driven, sense }
+}
 
 // It's none if there's no other arm with this bearing, or if there's one on each side.
 pub fn Departure.fork(self, roads: Roads, bearing: Bearing, meters: F64) -> Side? {
-  straights = roads.orchard.tracks[@track].segments()
-  others = arms_at(roads, @node, @track).filter(other => {
-    not other.is_same_as(@arm)
+  (from, to) = (roads.nodes[@from], roads.nodes[@to])
+  sense = if roads.milepost(to) > roads.milepost(from) { 1.0 } else { -1.0 }
+  taken = Arm(roads, Approach { node: @from, driven: @driven }, sense)
+  straights = roads.orchard.tracks[to.track].segments()
+  others = arms_at(roads, @start, to.track).filter(other => {
+    not other.is_same_as(taken)
       and other.after(straights, longest_hop)?.straight.bearing() == bearing
   })
 
-  sides = others.filter_map(other => @arm.side_of(other, straights, meters))
+  sides = others.filter_map(other => taken.side_of(other, straights, meters))
   if sides.has(:left) == sides.has(:right) { return none }
   if sides.has(:right) { :left } else { :right }
 }
 
-// Both ways along each pass that a track makes by a place. The place is all that the truck can
-// reach from a node, or from its gate, by the hops that the driver isn't told of.
+// Both ways along each pass that a track makes by the start.
 fn arms_at(roads: Roads, start: Size, track: Size) -> List<Arm> {
-  var passes: List<(Size, F64)> = [(start, 0.0)]
-  for node, gate in roads.gates {
-    if node != start and roads.gates.get(start) == gate { passes.push((node, 0.0)) }
-  }
+  passes_by(roads, start)
+    .filter(pass => roads.nodes[pass.node].track == track)
+    .flat_map(pass => [1.0, -1.0].map(sense => Arm(roads, pass, sense)))
+}
 
-  // With each node goes how far the truck has driven along its track to get there.
-  var unvisited = copy passes, seen = Set.of(passes.map(pass => pass.0))
-  while unvisited.pop() is some((node, driven)) {
-    for next in roads.neighbors(node) {
-      if next == public_road or seen.has(next) { continue }
-      (from, to) = (roads.nodes[node], roads.nodes[next])
-      along = (roads.milepost(to) - roads.milepost(from)).abs()
-      is_turning = to.track != from.track or along - from.at.distance(to.at) > longest_hop
-      further = if to.track != from.track {
-        0.0
-      } else if is_turning {
-        driven
-      } else {
-        driven + along
+// Where the truck first meets each pass of any track, as it searches out from the start by the hops
+// that the driver isn't told of.
+fn passes_by(roads: Roads, start: Size) -> List<Approach> {
+  var passes = with_its_gate(roads, start).map(node => Approach { node })
+  var unvisited = copy passes, seen = Set.of(passes.map(pass => pass.node))
+  while unvisited.pop() is some(here) {
+    for node in roads.neighbors(here.node) {
+      if node == public_road or seen.has(node) { continue }
+      (from, to) = (roads.nodes[here.node], roads.nodes[node])
+      passage = roads.passage(from, to)
+      driven = match passage {
+        :keeps_to_track => here.driven + roads.meters_along(from, to)
+        :cuts_across => here.driven
+        :changes_track => 0.0
       }
 
-      if further > longest_hop { continue }
-      seen.add(next)
-      unvisited.push((next, further))
-      if is_turning { passes.push((next, further)) }
+      if driven > longest_hop { continue }
+      seen.add(node)
+      unvisited.push(Approach { node, driven })
+      if passage != :keeps_to_track { passes.push(Approach { node, driven }) }
     }
   }
 
-  passes.filter(pass => roads.nodes[pass.0].track == track).flat_map(((node, driven)) => {
-    [1.0, -1.0].map(sense => Arm {
-      milepost: roads.milepost(roads.nodes[node]) - sense * driven,
-      sense,
-    })
-  })
+  passes
+}
+
+// A node, and then any others that the same gate leads to.
+fn with_its_gate(roads: Roads, start: Size) -> List<Size> {
+  var nodes: List<Size> = [start]
+  for node, gate in roads.gates {
+    if node != start and roads.gates.get(start) == gate { nodes.push(node) }
+  }
+
+  nodes
 }
 
 // The truck can get onto the same arm a hop before the place, or a hop after it.

@@ -145,6 +145,21 @@ pub fn Roads.milepost(self, node: Node) -> F64 {
   stretch.milepost + stretch.segment.from.distance(node.at)
 }
 
+// How the truck gets from a node to another that's next to it. It cuts across where a track meets
+// itself, and so turns off without leaving that track.
+pub type Passage = keeps_to_track | cuts_across | changes_track
+
+pub fn Roads.passage(self, from: Node, to: Node) -> Passage {
+  if to.track != from.track { return :changes_track }
+  skipped = @meters_along(from, to) - from.at.distance(to.at)
+  if skipped > longest_hop { :cuts_across } else { :keeps_to_track }
+}
+
+// How far apart two nodes of one track are, by way of every bend.
+pub fn Roads.meters_along(self, from: Node, to: Node) -> F64 {
+  (@milepost(to) - @milepost(from)).abs()
+}
+
 // The straight that leads from a node to its neighbor, turned to point the way that it's driven.
 // It's none for a hop across a gap.
 pub fn Roads.straight(self, from: Node, to: Node) -> Segment? {

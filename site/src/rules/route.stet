@@ -1,8 +1,8 @@
 // The way from one stop to the next, as a line for the map and as directions for the driver.
-import ./forks { Arm, Departure }
 import ./geometry { Bearing, Point, Segment, Side }
+import ./legs { Leg }
 import ./orchard { Orchard, Weather }
-import ./roads { Node, Roads, longest_hop, public_road }
+import ./roads { Roads, longest_hop, public_road }
 
 // A track is followed from the bearing that the truck sets off on, and by `fork` if two of its ways
 // have that bearing.
@@ -40,77 +40,64 @@ pub spec fn needs_no_key(drive: Drive, orchard: Orchard) -> Bool {
   }
 }
 
-// Where the truck has got to with one direction. `on_track` is how far it has gone without counting
-// hops, since there can be several in a row at a junction.
-type Progress {
-  track: Size = 0,
-  milepost: F64 = 0.0,
-  on_track: F64 = 0.0,
-  start: Size = 0,
-  // How each direction so far set off, by its place in the drive.
-  departures: Map<Int, Departure> = Map(),
-}
-
+// `path` is the nodes that the truck goes through, of which any may be the public road.
 pub fn Drive.along(path: [Size], roads: Roads) -> Drive {
   claim keeps_off_wet_dirt(result, roads.orchard, roads.weather)
   claim needs_no_key(result, roads.orchard)
 
-  orchard = roads.orchard
-  var drive = Drive {}, progress = Progress {}
-  for i in 1..path.size {
-    (from, to) = (roads.nodes[path[i - 1]], roads.nodes[path[i]])
-    if path[i - 1] == public_road {
-      drive.directions.push(:enter(orchard.gates[roads.gates[path[i]]].name))
-      drive.runs.push([to.at])
+  var drive = Drive {}
+  visits = split_at_public_road(path)
+  for i, nodes in visits {
+    if nodes.is_empty() { continue }
+    (comes_in, goes_out) = (i > 0, i < visits.size - 1)
+    if comes_in {
+      drive.directions.push(:enter(gate_name(roads, nodes[0])))
       drive.facing = none
-    } else if path[i] == public_road {
-      drive.directions.push(:leave(orchard.gates[roads.gates[path[i - 1]]].name))
-    } else if from.at != to.at {
-      drive.follow(orchard.tracks[to.track].name, roads, path[i - 1], to, edit progress)
     }
-  }
 
-  for i, departure in progress.departures {
-    if drive.directions[i] is :follow(name, bearing, meters, _) {
-      drive.directions[i] = :follow(name, bearing, meters, departure.fork(roads, bearing, meters))
+    for leg in legs.along(nodes, roads) {
+      direction = follow(leg, roads)
+      if not direction.is_hop() { drive.facing = leg.last_straight() }
+      drive.directions.push(direction)
     }
+
+    if goes_out {
+      drive.directions.push(:leave(gate_name(roads, nodes[nodes.size - 1])))
+    }
+
+    run = line_through(nodes, roads)
+    if comes_in or run.size > 1 { drive.runs.push(run) }
   }
 
   drive
 }
 
-// Adds a step to the last direction, or starts another if the truck has to turn off.
-fn Drive.follow(edit self, name: Str, roads: Roads, node: Size, to: Node, edit progress: Progress) {
-  from = roads.nodes[node]
-  (step, way, milepost) = (Segment(from.at, to.at), roads.straight(from, to), roads.milepost(to))
-  if @runs.is_empty() { @runs.push([step.from]) }
-  @runs[@runs.size - 1].push(step.to)
-
-  // Where a track meets itself, the truck can turn off without leaving it.
-  has_set_off = progress.on_track > longest_hop
-  skipped = (milepost - progress.milepost).abs() - step.length()
-  turns_off = to.track != progress.track or (has_set_off and skipped > longest_hop)
-  if @directions.last() is some(:follow(_, bearing, so_far, _)) and not turns_off {
-    setting_off = if has_set_off { bearing } else { way.map(it => it.bearing()) else bearing }
-    @directions[@directions.size - 1] = :follow(name, setting_off, so_far + step.length(), none)
-  } else {
-    (progress.on_track, progress.start) = (0.0, node)
-    @directions.push(:follow(name, (way else step).bearing(), step.length(), none))
+// The nodes before, between and after the times that a path is on the public road.
+fn split_at_public_road(path: [Size]) -> List<List<Size>> {
+  var visits: List<List<Size>> = [[]]
+  for node in path {
+    if node == public_road { visits.push([]) } else { visits[visits.size - 1].push(node) }
   }
 
-  if way is not none and progress.on_track <= longest_hop {
-    sense = if milepost > roads.milepost(from) { 1.0 } else { -1.0 }
-    arm = Arm { milepost: roads.milepost(from) - sense * progress.on_track, sense }
-    progress.departures[@directions.size - 1] = Departure {
-      node: progress.start,
-      track: to.track,
-      arm,
-    }
+  visits
+}
+
+fn gate_name(roads: Roads, node: Size) -> Text { roads.orchard.gates[roads.gates[node]].name }
+
+fn follow(leg: Leg, roads: Roads) -> Direction {
+  (bearing, fork) = leg.setting_off(roads)
+  :follow(roads.orchard.tracks[leg.track].name, bearing, leg.meters(), fork)
+}
+
+// Where tracks meet, several nodes are at one point.
+fn line_through(nodes: [Size], roads: Roads) -> List<Point> {
+  var points = List<Point>()
+  for node in nodes {
+    at = roads.nodes[node].at
+    if points.last() != at { points.push(at) }
   }
 
-  (progress.track, progress.milepost) = (to.track, milepost)
-  if way is not none { progress.on_track += step.length() }
-  if not @directions[@directions.size - 1].is_hop() { @facing = way }
+  points
 }
 
 pub fn Drive.steps(self) -> List<Segment> { @runs.flat_map(run => geometry.segments(run)) }

@@ -1,5 +1,5 @@
-// What rain at pickup would do to a plan. The plan itself is only read, and the moves are made in a
-// copy.
+// What rain at pickup would do to a plan. Here `plan` is always as it stands before any move, and
+// is only read. The moves are made in a copy, `after`.
 import ./access { is_served }
 import ./geometry { Point }
 import ./orchard { Block }
@@ -23,6 +23,11 @@ pub fn stranded(plan: Plan) -> List<Point> {
 
   plan.drops.keys().filter(at => not access.can_reach(plan.orchard, :rain, at))
 }
+
+// The spec functions from here to `rescue` say what a move should be, apart from the code that
+// chooses one. So they have README.md's 20 m for themselves, and a slip in the code's
+// `verge.drop_room` fails the proof.
+const promised_gap = 20
 
 // What a place would have if each move's pallets were carried along its arrow.
 pub spec fn pallets_after(plan: Plan, moves: [Move], at: Point) -> Int {
@@ -50,7 +55,7 @@ spec fn leaves_safe(plan: Plan, moves: [Move], after: Plan) -> Bool {
 spec fn is_available(plan: Plan, gravel: [Point], moves: [Move], place: Point) -> Bool {
   has_safe_drop(plan, moves, place)
     or (gravel.has(place) and every at: Point {
-      not (has_safe_drop(plan, moves, at) and at.is_within(verge.drop_room, place))
+      not (has_safe_drop(plan, moves, at) and at.is_within(promised_gap, place))
     })
 }
 
@@ -70,13 +75,20 @@ spec fn is_as_good(blocks: [Block], from: Point, to: Point, other: Point) -> Boo
 
 // Whether a drop that moved here by itself would hide another, or be hidden by it.
 spec fn overlaps_a_drop(plan: Plan, from: Point, place: Point) -> Bool {
-  not plan.drops.has(place) and any at, _ in plan.drops { at != from and at.is_within(20, place) }
+  not plan.drops.has(place)
+    and any at, _ in plan.drops { at != from and at.is_within(promised_gap, place) }
 }
 
 // A place that overlaps a drop is a last resort, and then it's better to join than to crowd.
-spec fn crowding(plan: Plan, earlier: [Move], from: Point, place: Point) -> Int {
-  if not overlaps_a_drop(plan, from, place) { return 0 }
-  if has_safe_drop(plan, earlier, place) { 1 } else { 2 }
+table Crowding   | rank: Int {
+  has_room       | 0
+  joins_an_arrow | 1
+  crowded_spot   | 2
+}
+
+spec fn crowding(plan: Plan, earlier: [Move], from: Point, place: Point) -> Crowding {
+  if not overlaps_a_drop(plan, from, place) { return :has_room }
+  if has_safe_drop(plan, earlier, place) { :joins_an_arrow } else { :crowded_spot }
 }
 
 spec fn is_best(plan: Plan, gravel: [Point], earlier: [Move], move: Move) -> Bool {
@@ -86,7 +98,8 @@ spec fn is_best(plan: Plan, gravel: [Point], earlier: [Move], move: Move) -> Boo
     if is_available(plan, gravel, earlier, other) {
       (own, theirs) =
         (crowding(plan, earlier, move.from, to), crowding(plan, earlier, move.from, other))
-      own < theirs or (own == theirs and is_as_good(plan.orchard.blocks, move.from, to, other))
+      own.rank < theirs.rank
+        or (own == theirs and is_as_good(plan.orchard.blocks, move.from, to, other))
     }
   }
 }
@@ -96,17 +109,19 @@ spec fn has_no_room(plan: Plan, gravel: [Point], earlier: [Move], from: Point) -
   opaque
   (every at, _ in plan.drops { not is_served(plan.orchard, :rain, at) }) and every spot in gravel {
     overlaps_a_drop(plan, from, spot) or any move in earlier {
-      move.to is some(to) and to != spot and to.is_within(20, spot)
+      move.to is some(to) and to != spot and to.is_within(promised_gap, spot)
     }
   }
 }
 
-spec fn are_new_drops_apart(before: Plan, after: Plan) -> Bool {
+spec fn are_new_drops_apart(plan: Plan, after: Plan) -> Bool {
   opaque
   every at, _ in after.drops {
-    before.drops.has(at)
-      or (is_served(before.orchard, :rain, at) and every other, _ in after.drops {
-        other == at or not is_served(before.orchard, :rain, other) or not other.is_within(20, at)
+    plan.drops.has(at)
+      or (is_served(plan.orchard, :rain, at) and every other, _ in after.drops {
+        other == at
+          or not is_served(plan.orchard, :rain, other)
+          or not other.is_within(promised_gap, at)
       })
   }
 }
@@ -162,7 +177,8 @@ pub fn rescue(plan: Plan) -> Rescue {
   // No pallet is taken off the truck, or put back on it.
   claim result.after.aboard == plan.aboard and result.after.load == plan.load
 
-  // A drop that wasn't stranded loses nothing.
+  // A drop that wasn't stranded loses nothing. That follows from the claims above, but only if
+  // `pallets_after` is right, so it's said here without that.
   claim every at, pallets in plan.drops {
     if is_served(plan.orchard, :rain, at) { result.after.pallets_at(at) >= pallets }
   }
@@ -210,52 +226,54 @@ pub fn rescue(plan: Plan) -> Rescue {
   Rescue { moves, after }
 }
 
-// Returns where the drop went, if there was anywhere for it to go. `plan` is what the earlier moves
-// have made of `original`.
-fn move_to_gravel(edit plan: Plan, from: Point, gravel: [Point], original: Plan) -> Point? {
-  proved require every spot in gravel { is_served(plan.orchard, :rain, spot) }
-  proved require not is_served(plan.orchard, :rain, from)
-  proved require identical(plan.orchard, original.orchard)
-  claim identical(plan.orchard, old plan.orchard)
-  claim plan.aboard == old plan.aboard and has_same_settings(plan, old plan)
-  claim if result is none { identical(plan, old plan) }
+// Makes one more move in `after`. Returns where the drop went, if there was anywhere for it to go.
+fn move_to_gravel(edit after: Plan, from: Point, gravel: [Point], plan: Plan) -> Point? {
+  proved require every spot in gravel { is_served(after.orchard, :rain, spot) }
+  proved require not is_served(after.orchard, :rain, from)
+  proved require identical(after.orchard, plan.orchard)
+  claim identical(after.orchard, old after.orchard)
+  claim after.aboard == old after.aboard and has_same_settings(after, old after)
+  claim if result is none { identical(after, old after) }
   claim (result is none)
     == (gravel.is_empty()
-      and every at, _ in old plan.drops { not is_served(plan.orchard, :rain, at) })
+      and every at, _ in old after.drops { not is_served(after.orchard, :rain, at) })
   claim every earlier: List<Move> {
-    if leaves_safe(original, earlier, old plan) {
-      is_best(original, gravel, earlier, Move { from, to: result })
+    if leaves_safe(plan, earlier, old after) {
+      is_best(plan, gravel, earlier, Move { from, to: result })
     }
   }
 
-  claim if are_new_drops_apart(original, old plan) { are_new_drops_apart(original, plan) }
+  claim if are_new_drops_apart(plan, old after) { are_new_drops_apart(plan, after) }
   claim if result is some(to) {
-    is_served(plan.orchard, :rain, to)
-      and plan.pallets_at(from) == 0
-      and plan.pallets_at(to) == (old plan).pallets_at(to) + (old plan).pallets_at(from)
+    is_served(after.orchard, :rain, to)
+      and after.pallets_at(from) == 0
+      and after.pallets_at(to) == (old after).pallets_at(to) + (old after).pallets_at(from)
   }
 
   claim every at: Point {
-    at == from or result == at or plan.pallets_at(at) == (old plan).pallets_at(at)
+    at == from or result == at or after.pallets_at(at) == (old after).pallets_at(at)
   }
 
-  claim every at, pallets in old plan.drops { at == from or plan.pallets_at(at) >= pallets }
-  claim every at, _ in plan.drops {
-    is_served(plan.orchard, :rain, at)
-      or ((old plan.drops).has(at) and (at != from or result is none))
+  claim every at, pallets in old after.drops { at == from or after.pallets_at(at) >= pallets }
+  claim every at, _ in after.drops {
+    is_served(after.orchard, :rain, at)
+      or ((old after.drops).has(at) and (at != from or result is none))
   }
 
-  safe_drops = access.reachable(plan.orchard, :rain, plan.drops.keys())
-  to = try refuge(original, from, gravel, safe_drops)
-  prove plan.drops.has(to) or every at in safe_drops { not at.is_within(20, to) }
-  plan.move_drop(from, to) catch _ { panic("a refuge is a place where a drop is allowed") }
-  proof stays_apart(original, old plan, plan, to)
+  safe_drops = access.reachable(after.orchard, :rain, after.drops.keys())
+  to = try refuge(plan, from, gravel, safe_drops)
+  prove after.drops.has(to) or every at in safe_drops { not at.is_within(promised_gap, to) }
+  after.move_drop(from, to) catch _ { panic("a refuge is a place where a drop is allowed") }
+  proof stays_apart(plan, old after, after, to)
   to
 }
 
-// The nearest place on gravel for a stranded drop, which may be another drop. A place that counts
-// toward the same block's order comes before any that doesn't. The plan is as it stands before any
-// move, and `safe_drops` includes the places that earlier arrows point to.
+// Where a stranded drop should go. `safe_drops` includes the places that earlier arrows point to.
+// It takes the best place of the first of these kinds that there is:
+//
+// 1. One with room: a safe drop, or a spot that's clear of every other drop.
+// 2. An earlier arrow's spot, though that overlaps a drop.
+// 3. A spot that overlaps a stranded drop.
 fn refuge(plan: Plan, from: Point, gravel: [Point], safe_drops: [Point]) -> Point? {
   claim (result is none) == (gravel.is_empty() and safe_drops.is_empty())
   claim if result is some(to) {
@@ -268,39 +286,42 @@ fn refuge(plan: Plan, from: Point, gravel: [Point], safe_drops: [Point]) -> Poin
     }
   }
 
-  var places = gravel.filter(spot => verge.is_free(safe_drops, spot))
-  places.extend(safe_drops)
-  prove every other: Point {
-    places.has(other)
-      == (safe_drops.has(other) or (gravel.has(other) and verge.is_free(safe_drops, other)))
-  }
-
-  // Any move may be made alone, with every other drop still where it is.
-  others = plan.drops.keys().filter(at => at != from)
-  prove every other: Point {
-    overlaps_a_drop(plan, from, other)
-      == not (plan.drops.has(other) or verge.is_free(others, other))
-  }
-
   blocks = plan.orchard.blocks
-  to = nearest(blocks, from, places, place => plan.drops.has(place) or verge.is_free(others, place))
-    else nearest(blocks, from, safe_drops, _ => true)
-    else nearest(blocks, from, places, _ => true)
-  prove every earlier: List<Move> {
-    if every at: Point { has_safe_drop(plan, earlier, at) == safe_drops.has(at) } {
-      is_best(plan, gravel, earlier, Move { from, to })
-    }
-  } by {
-    if every at: Point { has_safe_drop(plan, earlier, at) == safe_drops.has(at) } {
-      prove every other: Point {
-        is_available(plan, gravel, earlier, other) == places.has(other)
-      }
-    }
-  }
+  places = available(gravel, safe_drops)
+  proof are_available(plan, gravel, safe_drops, places)
 
-  to
+  if nearest_with_room(plan, from, places) is some(with_room) { return with_room }
+  if nearest(blocks, from, safe_drops, _ => true) is some(arrows_spot) { return arrows_spot }
+  nearest(blocks, from, places, _ => true)
 }
 
+// The safe drops, and the spots that are clear of them.
+fn available(gravel: [Point], safe_drops: [Point]) -> List<Point> {
+  claim every place: Point {
+    result.has(place)
+      == (safe_drops.has(place) or (gravel.has(place) and verge.is_free(safe_drops, place)))
+  }
+
+  var places = gravel.filter(spot => verge.is_free(safe_drops, spot))
+  places.extend(safe_drops)
+  places
+}
+
+// Any move may be made alone, so a place needs room with every other drop still where it is.
+fn nearest_with_room(plan: Plan, from: Point, places: [Point]) -> Point? {
+  claim (result is none) == every place in places { overlaps_a_drop(plan, from, place) }
+  claim if result is some(to) {
+    places.has(to) and not overlaps_a_drop(plan, from, to) and every other in places {
+      overlaps_a_drop(plan, from, other) or is_as_good(plan.orchard.blocks, from, to, other)
+    }
+  }
+
+  others = plan.drops.keys().filter(at => at != from)
+  blocks = plan.orchard.blocks
+  nearest(blocks, from, places, place => plan.drops.has(place) or verge.is_free(others, place))
+}
+
+// A place that counts toward the same block's order comes before any that doesn't.
 // `will_do` may be slow, so it's only asked until a place is found.
 fn nearest(
   blocks: [Block],

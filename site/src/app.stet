@@ -10,11 +10,11 @@ import ./masthead { Masthead }
 import ./panel/forage { Forage }
 import ./panel/load { Load }
 import ./panel/orders { Orders }
-import ./panel/pickup { Pickup }
+import ./panel/rain_report { RainReport }
 import ./rules/plan { Plan }
 import ./rules/sample
 import ./rules/saved { SavedPlan }
-import ./sheet/plate { DriversSheet, PickupSheet }
+import ./sheet/plate { DeliverySheet, PickupSheet }
 import ./state/screens
 import ./toolbar { Toolbar }
 
@@ -27,7 +27,7 @@ view Page() {
     <tabs.Panel id="screens" class="screen">
       match screens.current {
         :map => <Planner/>
-        :sheet => <DriversSheet/>
+        :delivery => <DeliverySheet/>
         :pickup => <PickupSheet/>
       }
     </tabs.Panel>
@@ -47,7 +47,7 @@ view Planner() {
     </div>
     <aside class="panel">
       <Load/>
-      <Pickup/>
+      <RainReport/>
       <Forage/>
       <Orders/>
     </aside>

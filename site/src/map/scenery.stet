@@ -1,4 +1,4 @@
-// The orchard's drawing. Its colors are variables, so that the driver's sheet can draw it in ink.
+// The orchard's drawing. Its colors are variables, so that the sheets can draw it in ink.
 import ../rules/access
 import ../rules/coverage { Tree }
 import ../rules/geometry { map_height, map_width }

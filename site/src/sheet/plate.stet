@@ -21,7 +21,7 @@ import ./schedule { Schedule, TripSchedule }
 // A larger load is stacked over four high, and needs the plate's whole width for its numbers.
 const largest_small_load = 48
 
-pub view DriversSheet() {
+pub view DeliverySheet() {
   <main class="drawing-board">
     <div class="controls"><PrintButton/></div>
     <DeliveryPlate plan={survey.plan}/>

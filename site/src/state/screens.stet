@@ -4,7 +4,7 @@ import ./typing
 
 pub table Screen | label: Str {
   map            | "Map"
-  sheet          | "Driver's sheet"
+  delivery       | "Driver's sheet"
   pickup         | "Pickup sheet"
 }
 
@@ -21,6 +21,6 @@ task show_sheet_to_print {
     await Window.wait_for(["beforeprint"])
     typing.finish()
     await next_draw()
-    if @current == :map { show(:sheet) }
+    if @current == :map { show(:delivery) }
   }
 }

@@ -11,7 +11,7 @@ import ../state/tools
 import ../state/weather
 import ./rain_switch { RainSwitch }
 
-pub view Pickup() {
+pub view RainReport() {
   live is_raining = weather.sky == :rain
 
   <section aria-label="Pickup" class.raining={@is_raining} tabindex="-1">

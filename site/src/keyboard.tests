@@ -59,7 +59,7 @@ test "the map's keys do nothing behind the sheet, where the list of them still o
 
   expect tab.has_text(role(:dialog), "Switch the rain")
   tab.click("Close")
-  expect tab.texts(css(".left-aboard")) == ["5"]
+  expect tab.texts(css(".aboard")) == ["5"]
 }
 
 test "a drop can be nudged while the map is zoomed in" {

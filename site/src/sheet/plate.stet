@@ -16,7 +16,7 @@ import ../state/document
 import ../state/survey
 import ../state/weather
 import ./figure { Figure, Key, Mark }
-import ./schedule { Schedule, TripSchedule }
+import ./schedule { Schedule }
 
 // A larger load is stacked over four high, and needs the plate's whole width for its numbers.
 const largest_small_load = 48
@@ -118,7 +118,11 @@ view DeliveryPlate(plan: Plan) {
       <Notes has_stranded={not @stranded.is_empty()}/>
       <TitleBlock plan={plan} delivery={@delivery}/>
     </div>
-    <Schedule delivery={@delivery} blocks={plan.orchard.blocks} stranded={@stranded}/>
+    <Schedule
+      job={:delivery}
+      lines={schedule.delivery_lines(@delivery, plan.orchard.blocks, @stranded)}
+      label="Stops"
+    />
     if not @delivery.stops.is_empty() and @delivery.drives.last() is some(way_out) {
       <WayOut id="way-out" drive={way_out} aboard={plan.aboard}/>
     }
@@ -203,10 +207,9 @@ view PickupPlate(plan: Plan, sky: Weather) {
       heading = "Trip {i + 1} of {@round.trips.size}"
       <section class="trip">
         <h3>{heading}</h3>
-        <TripSchedule
-          trip={trip}
-          stops={@round.stops}
-          blocks={plan.orchard.blocks}
+        <Schedule
+          job={:pickup}
+          lines={schedule.trip_lines(trip, plan.orchard.blocks, @round.stops)}
           label={heading}
         />
         <WayOut drive={trip.drives[trip.lifts.size]} aboard={trip.pallets()}/>

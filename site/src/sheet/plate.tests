@@ -98,7 +98,7 @@ test "printing gives the sheet alone, even from the map" {
   tab = open_small(drops)
   expect tab.is_visible("Undo")
   tab.set_printing(true)
-  expect tab.texts(css(".left-aboard")) == ["4", "3", "2"]
+  expect tab.texts(css(".aboard")) == ["4", "3", "2"]
   expect not tab.is_visible("Undo") and not tab.is_visible("Print")
 }
 
@@ -109,7 +109,7 @@ test "the largest load has every one of its stops on the sheet" {
 
   tab = steps.open_plan(plan)
   tab.click("Driver's sheet")
-  expect tab.texts(css(".left-aboard")) == List.filled_by(200, i => "{199 - i}")
+  expect tab.texts(css(".aboard")) == List.filled_by(200, i => "{199 - i}")
 }
 
 test "a buffer that has just been typed is on the sheet that's printed" {
@@ -118,7 +118,7 @@ test "a buffer that has just been typed is on the sheet that's printed" {
   tab.type("Buffer in meters", "150")
   tab.set_printing(true)
   expect tab.texts(css(".buffer-size")) == ["150 m"]
-  expect tab.texts(css(".left-aboard")) == ["5", "4"]
+  expect tab.texts(css(".aboard")) == ["5", "4"]
 }
 
 test "a gate whose name was cleared is still named in the directions" {

@@ -24,7 +24,7 @@
   text-align: center;
 }
 .balloon.wet { outline: 1px solid; outline-offset: 1px; }
-.left-aboard, .aboard { font-size: 14px; }
+.aboard { font-size: 14px; }
 .later { display: block; }
 .tick-box { display: block; width: 12px; height: 12px; margin: auto; border: 1px solid; }
 

@@ -5,8 +5,8 @@ import ../map/truck { Berth, Truck }
 import ../panel/rain_switch { RainSwitch }
 import ../rules/delivery { Delivery }
 import ../rules/geometry { Point }
-import ../rules/orchard { Weather }
-import ../rules/pickup { Pickup }
+import ../rules/orchard { Block, Weather }
+import ../rules/pickup { LeftBehind, Pickup }
 import ../rules/plan { Plan }
 import ../rules/rain
 import ../rules/route { Drive }
@@ -16,7 +16,7 @@ import ../state/document
 import ../state/survey
 import ../state/weather
 import ./figure { Figure, Key, Mark }
-import ./schedule { Schedule }
+import ./schedule { Job, Schedule }
 
 // A larger load is stacked over four high, and needs the plate's whole width for its numbers.
 const largest_small_load = 48
@@ -84,14 +84,33 @@ view Plate(number: Int, title: Str, children: view()) {
   </article>
 }
 
-view KeyedFigure(drives: List<Drive>, marks: List<Mark>, job: Str) {
+view KeyedFigure(drives: List<Drive>, marks: List<Mark>, job: Job) {
   <figure>
     <Figure drives={drives} marks={marks}/>
     <figcaption class="keyed">
-      <p><b>"Fig. 1. "</b>"Location of hive drops, numbered in order of {job}."</p>
+      <p><b>"Fig. 1. "</b>"Location of hive drops, numbered in order of {job.name}."</p>
       <Key/>
     </figcaption>
   </figure>
+}
+
+view Notes(advice: Str, caution: Str, needs_caution: Bool) {
+  <div class="notes">
+    <h3>"Notes"</h3>
+    <p>"Counts are in pallets. {advice}"</p>
+    if needs_caution {
+      <p><b>"Caution. "</b>{caution}</p>
+    }
+  </div>
+}
+
+// The last two lines are filled in by hand.
+view TitleBlock(children: view()) {
+  <dl>
+    children()
+    <dt>"Night of"</dt><dd></dd>
+    <dt>"Driver"</dt><dd></dd>
+  </dl>
 }
 
 view WayOut(drive: Drive, aboard: Int, ...p) {
@@ -108,15 +127,24 @@ view DeliveryPlate(plan: Plan) {
     <KeyedFigure
       drives={@delivery.drives}
       marks={delivery_marks(@delivery, @stranded)}
-      job="delivery"
+      job={:delivery}
     />
     <div class="details" class.large-load={plan.load > largest_small_load}>
       <figure>
         <Truck berths={berths(plan, @delivery)} label="The load, with each pallet's stop"/>
         <figcaption><b>"Fig. 2. "</b>"The load, marked by stop."</figcaption>
       </figure>
-      <Notes has_stranded={not @stranded.is_empty()}/>
-      <TitleBlock plan={plan} delivery={@delivery}/>
+      <Notes
+        advice="Unload from the tail. Any with no number stay aboard."
+        caution="A stop with a double ring can't be reached after rain."
+        needs_caution={not @stranded.is_empty()}
+      />
+      <TitleBlock>
+        <dt>"Load"</dt>
+        <dd>"{words.pallets(plan.load)}, {words.hives(plan.load * plan.hives_per_pallet)}"</dd>
+        <dt>"Stops"</dt><dd>"{@delivery.stops.size}"</dd>
+        <dt>"Round"</dt><dd>{words.km_of_track(route.length(@delivery.drives))}</dd>
+      </TitleBlock>
     </div>
     <Schedule
       job={:delivery}
@@ -144,101 +172,89 @@ fn berths(plan: Plan, delivery: Delivery) -> List<Berth> {
   deck
 }
 
-view Notes(has_stranded: Bool) {
-  <div class="notes">
-    <h3>"Notes"</h3>
-    <p>"Counts are in pallets. Unload from the tail. Any with no number stay aboard."</p>
-    if has_stranded {
-      <p><b>"Caution. "</b>"A stop with a double ring can't be reached after rain."</p>
-    }
-  </div>
-}
-
-view TitleBlock(plan: Plan, delivery: Delivery) {
-  <dl>
-    <dt>"Load"</dt>
-    <dd>"{words.pallets(plan.load)}, {words.hives(plan.load * plan.hives_per_pallet)}"</dd>
-    <dt>"Stops"</dt><dd>"{delivery.stops.size}"</dd>
-    <dt>"Round"</dt><dd>{words.km_of_track(route.length(delivery.drives))}</dd>
-    <Blanks/>
-  </dl>
-}
-
-// These are filled in by hand.
-view Blanks() {
-  <dt>"Night of"</dt><dd></dd>
-  <dt>"Driver"</dt><dd></dd>
-}
-
 view PickupPlate(plan: Plan, sky: Weather) {
-  live round = Pickup(plan, sky)
+  live pickup = Pickup(plan, sky)
+  live drives = @pickup.drives()
 
   <Plate number={2} title={plan.orchard.name}>
-    <KeyedFigure drives={@round.drives()} marks={pickup_marks(@round)} job="pickup"/>
+    <KeyedFigure drives={@drives} marks={pickup_marks(@pickup)} job={:pickup}/>
     <div class="details">
-      <div class="summary">
-        <h3>
-          if sky == :rain { "Wet pickup, gravel only" } else { "Dry pickup" }
-        </h3>
-        <p id="pickup-balance">
-          "{@round.collected()} collected + {@round.uncollected()} left behind = {plan.placed()} placed"
-        </p>
-      </div>
-      <div class="notes">
-        <h3>"Notes"</h3>
-        <p>"Counts are in pallets. Start each trip empty."</p>
-        if not @round.left_behind.is_empty() {
-          <p><b>"Caution. "</b>"A drop with a letter can't be reached in the rain."</p>
-        }
-      </div>
-      <dl>
-        <dt>"Stops"</dt><dd>"{@round.stops.size}"</dd>
-        <dt>"Trips"</dt><dd>"{@round.trips.size}"</dd>
-        <dt>"Distance"</dt><dd>{words.km_of_track(route.length(@round.drives()))}</dd>
-        <Blanks/>
-      </dl>
+      <Balance pickup={@pickup} placed={plan.placed()} sky={sky}/>
+      <Notes
+        advice="Start each trip empty."
+        caution="A drop with a letter can't be reached in the rain."
+        needs_caution={not @pickup.left_behind.is_empty()}
+      />
+      <TitleBlock>
+        <dt>"Stops"</dt><dd>"{@pickup.stops.size}"</dd>
+        <dt>"Trips"</dt><dd>"{@pickup.trips.size}"</dd>
+        <dt>"Distance"</dt><dd>{words.km_of_track(route.length(@drives))}</dd>
+      </TitleBlock>
     </div>
-    if plan.drops.is_empty() {
-      <p id="no-trips">"There's nothing to collect."</p>
-    } else if @round.stops.is_empty() {
-      <p id="no-trips">"Nothing can be reached in the rain."</p>
-    }
-    for i, trip in @round.trips key i {
-      heading = "Trip {i + 1} of {@round.trips.size}"
-      <section class="trip">
-        <h3>{heading}</h3>
-        <Schedule
-          job={:pickup}
-          lines={schedule.trip_lines(trip, plan.orchard.blocks, @round.stops)}
-          label={heading}
-        />
-        <WayOut drive={trip.drives[trip.lifts.size]} aboard={trip.pallets()}/>
-      </section>
-    }
-    if not @round.left_behind.is_empty() {
-      <section id="left-behind">
-        <h3>"Left behind"</h3>
-        <ul>
-          for i, drop in @round.left_behind key drop.at {
-            <li>
-              <b class="letter">{words.letter(i)}</b>
-              " {tally.name_of_block_served(plan.orchard.blocks, drop.at)}, {words.pallets(drop.pallets)}"
-            </li>
-          }
-        </ul>
-      </section>
+    <Trips pickup={@pickup} blocks={plan.orchard.blocks}/>
+    if not @pickup.left_behind.is_empty() {
+      <LeftBehindList drops={@pickup.left_behind} blocks={plan.orchard.blocks}/>
     }
   </Plate>
 }
 
-fn pickup_marks(round: Pickup) -> List<Mark> {
-  stops = List.filled_by(round.stops.size, i => Mark {
-    at: round.stops[i],
+fn pickup_marks(pickup: Pickup) -> List<Mark> {
+  stops = List.filled_by(pickup.stops.size, i => Mark {
+    at: pickup.stops[i],
     text: "{i + 1}",
     balloon: :ring,
   })
 
-  stops + List.filled_by(round.left_behind.size, i => {
-    Mark { at: round.left_behind[i].at, text: words.letter(i), balloon: :square }
+  stops + List.filled_by(pickup.left_behind.size, i => {
+    Mark { at: pickup.left_behind[i].at, text: words.letter(i), balloon: :square }
   })
+}
+
+view Balance(pickup: Pickup, placed: Int, sky: Weather) {
+  <div class="summary">
+    <h3>
+      if sky == :rain { "Wet pickup, gravel only" } else { "Dry pickup" }
+    </h3>
+    <p id="pickup-balance">
+      "{pickup.collected()} collected + {pickup.uncollected()} left behind = {placed} placed"
+    </p>
+  </div>
+}
+
+view Trips(pickup: Pickup, blocks: List<Block>) {
+  if pickup.stops.is_empty() {
+    <p id="no-trips">
+      if pickup.left_behind.is_empty() {
+        "There's nothing to collect."
+      } else {
+        "Nothing can be reached in the rain."
+      }
+    </p>
+  }
+  for i, trip in pickup.trips key i {
+    heading = "Trip {i + 1} of {pickup.trips.size}"
+    <section class="trip">
+      <h3>{heading}</h3>
+      <Schedule
+        job={:pickup}
+        lines={schedule.trip_lines(trip, blocks, pickup.stops)}
+        label={heading}
+      />
+      <WayOut drive={trip.drives[trip.lifts.size]} aboard={trip.pallets()}/>
+    </section>
+  }
+}
+
+view LeftBehindList(drops: List<LeftBehind>, blocks: List<Block>) {
+  <section id="left-behind">
+    <h3>"Left behind"</h3>
+    <ul>
+      for i, drop in drops key drop.at {
+        <li>
+          <b class="letter">{words.letter(i)}</b>
+          " {tally.name_of_block_served(blocks, drop.at)}, {words.pallets(drop.pallets)}"
+        </li>
+      }
+    </ul>
+  </section>
 }

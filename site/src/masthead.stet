@@ -66,7 +66,7 @@ view PlanMenu() {
     view label() { "Plan" <Icon name={icons.chevron_down}/> }
     <menus.MenuItem on.click={files.start_empty()}>"Start an empty map"</menus.MenuItem>
     <menus.MenuItem on.click={files.start_sample()}>"Open the sample orchard"</menus.MenuItem>
-    if files.can_reopen {
+    if document.has_last_plan {
       <menus.MenuItem on.click={files.reopen_last()}>"Reopen the last plan"</menus.MenuItem>
     }
     <menus.MenuItem on.click={@is_opening = true}>"Open a file…"</menus.MenuItem>

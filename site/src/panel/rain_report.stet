@@ -54,13 +54,17 @@ view Stranded() {
     }
     <Cost/>
     // While something is held, the figures are for a plan that doesn't exist yet.
-    <button
-      disabled={survey.plan != document.current}
-      on.click={document.replace_with(rain.rescue(document.current).after)}
-    >
+    <button disabled={survey.plan != document.current} on.click={move_all()}>
       "Move all to gravel"
     </button>
   }
+}
+
+// The drop that's selected may be one of those that move.
+fn move_all() {
+  rescued = rain.rescue(document.current)
+  document.change(it => it = rescued.after)
+  tools.deselect()
 }
 
 view StrandedDrop(letter: Str, move: Move, gain: Int) {

@@ -53,6 +53,17 @@ test "moving to gravel gives the coverage that was foretold" {
   expect has_drop(tab, Point(300, 284)) and balance(tab) == "4 placed + 2 aboard = 6"
 }
 
+test "moving them all lets go of the selection, and is one step to undo" {
+  tab = open_small(drops)
+  for key in ["r", "n", "n"] { tab.press(key) }
+
+  expect tab.is_visible("Back on the truck")
+  tab.click("Move all to gravel")
+  expect not tab.is_visible("Back on the truck")
+  tab.click("Undo")
+  expect drops.all(at => has_drop(tab, at)) and tab.is_disabled("Undo")
+}
+
 test "an orchard whose gate is on dirt has nowhere to move to" {
   var plan = steps.small_plan(drops), orchard = copy plan.orchard
   orchard.tracks[0].surface = :dirt

@@ -1,4 +1,8 @@
 // The browser's two plans, and their history. Every change to either goes through here.
+//
+// - `change` edits the open plan, and `adjust` does so a little at a time.
+// - `open` puts another plan in its place.
+// - `step_back` and `step_forward` are Undo and Redo.
 import page
 import storage
 import extra/undo
@@ -25,10 +29,11 @@ live last_slot = storage.slot(
   on.outside_change: read_last_again(),
 )
 
-pub var current = stored_plan()
+pub var current = restored(@slot.value)
 
 // The plan that was last replaced.
-pub var set_aside = @last_slot.found
+var set_aside = @last_slot.found
+pub live has_last_plan = @set_aside is not none
 
 // A step to undo has both plans, since a change of plan lets go of the one that was set aside.
 data Plans { current: Plan, set_aside: SavedPlan? }
@@ -77,20 +82,17 @@ pub fn change(make_change: fn(edit Plan) fails Refusal) -> ignorable Bool {
     )
   }
 
-  commit(next)
+  finish_adjusting()
+  if next != @current {
+    record_step(@current)
+    write_current(next)
+  }
+
   true
 }
 
 pub fn change_orchard(make_change: fn(edit Orchard)) {
   change(it => it.change_orchard(make_change))
-}
-
-fn commit(take next: Plan) {
-  finish_adjusting()
-  if next == @current { return }
-  record_step(@current)
-  @current = next
-  save()
 }
 
 // Makes one of a run of small changes, which lasts until `finish_adjusting`.
@@ -108,52 +110,60 @@ fn record_step(before: Plan) {
   @history.record(Plans { current: before, set_aside: @set_aside })
 }
 
-pub fn replace_with(next: Plan) {
-  commit(next)
-  note_jump()
-}
-
-// Opens another plan and sets this one aside, as one step.
-pub fn set_aside_for(next: Plan) {
+// Opens another plan as one step, and sets this one aside if she has worked on it. Returns false,
+// and does nothing, if that plan is already open.
+pub fn open(next: Plan) -> Bool {
+  if next == @current { return false }
   finish_adjusting()
   record_step(@current)
-  keep(Plans { current: next, set_aside: SavedPlan(@current) })
+  if has_work(@current) { write_set_aside(SavedPlan(@current)) }
+  write_current(next)
   note_jump()
+  true
 }
 
-pub fn step_back() {
+fn has_work(open_plan: Plan) -> Bool {
+  open_plan.orchard != Orchard {} and open_plan != sample.sample_plan()
+}
+
+pub fn last_plan() -> Plan? { restored(try @set_aside) }
+
+pub fn step_back() { retrace(plans => @history.undo(edit plans)) }
+pub fn step_forward() { retrace(plans => @history.redo(edit plans)) }
+
+// `take_step` returns false if the history has no step that way.
+fn retrace(take_step: fn(edit Plans) -> Bool) {
   finish_adjusting()
   var plans = Plans { current: @current, set_aside: @set_aside }
-  if @history.undo(edit plans) { keep(plans) }
-  note_jump()
-}
-
-pub fn step_forward() {
-  finish_adjusting()
-  var plans = Plans { current: @current, set_aside: @set_aside }
-  if @history.redo(edit plans) { keep(plans) }
-  note_jump()
-}
-
-fn keep(plans: Plans) {
-  if plans.set_aside != @set_aside {
-    @set_aside = plans.set_aside
-    match plans.set_aside {
-      some(last) => @last_slot.set(last)
-      none => _ = page.Storage.set(:local, last_key, none)
-    }
+  if take_step(edit plans) {
+    write_set_aside(plans.set_aside)
+    write_current(plans.current)
   }
 
-  @current = plans.current
+  note_jump()
+}
+
+// These two each write a var and its slot, and leave the history to their callers.
+fn write_current(take next: Plan) {
+  @current = next
   save()
+}
+
+fn write_set_aside(last: SavedPlan?) {
+  if last == @set_aside { return }
+  @set_aside = last
+  match last {
+    some(kept) => @last_slot.set(kept)
+    none => _ = page.Storage.set(:local, last_key, none)
+  }
 }
 
 fn note_jump() { @jumps += 1 }
 
 fn save() { @slot.set(SavedPlan(@current)) }
 
-fn stored_plan() -> Plan {
-  @slot.value.restore() catch _ { panic("the slot only holds a plan that can be restored") }
+fn restored(stored: SavedPlan) -> Plan {
+  stored.restore() catch _ { panic("a slot only holds a plan that can be restored") }
 }
 
 // Another tab has saved. The history goes, or Undo would erase that tab's work.
@@ -161,11 +171,11 @@ fn read_again() {
   note_jump()
   @before_adjusting = none
   @history.clear()
-  @current = stored_plan()
+  @current = restored(@slot.value)
   explain_stored_plan()
 }
 
-// The slot also reports it when `keep` has emptied it, which is no other tab's work.
+// The slot also reports it when `write_set_aside` has emptied it, which is no other tab's work.
 fn read_last_again() {
   if @last_slot.found == @set_aside { return }
   @set_aside = @last_slot.found

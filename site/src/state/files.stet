@@ -9,25 +9,17 @@ import ../rules/saved { SavedPlan }
 import ./document
 import ./tools
 
-pub live can_reopen = document.set_aside is not none
-
-pub fn reopen_last() {
-  last = (document.set_aside else return).restore() catch _ {
-    panic("the slot only holds a plan that can be restored")
-  }
-
-  replace_plan(last, "Reopened it.")
-}
+pub fn reopen_last() { switch_to(document.last_plan() else return, "Reopened it.") }
 
 pub fn start_empty() {
   var emptied = copy document.current
   emptied.redraw(Orchard {})
   emptied.pallets_per_trip = none
-  replace_plan(emptied, "Started an empty map.")
+  switch_to(emptied, "Started an empty map.")
 }
 
 pub fn start_sample() {
-  replace_plan(sample.sample_plan(), "Opened the sample orchard.")
+  switch_to(sample.sample_plan(), "Opened the sample orchard.")
 }
 
 pub fn download() {
@@ -43,22 +35,12 @@ pub action open(file: File) {
     return toasts.show("That plan has a drop that isn't allowed, so it wasn't opened.")
   }
 
-  replace_plan(opened, "Opened {Files.name(file)}.")
+  switch_to(opened, "Opened {Files.name(file)}.")
   document.report_pallets_on_tracks(saved)
 }
 
-fn replace_plan(next: Plan, news: Str) {
-  if next == document.current { return toasts.show("That plan is already open.") }
-  if has_work(document.current) {
-    document.set_aside_for(next)
-  } else {
-    document.replace_with(next)
-  }
-
+fn switch_to(next: Plan, news: Str) {
+  if not document.open(next) { return toasts.show("That plan is already open.") }
   tools.choose(tools.tool)
   toasts.show("{news} Undo brings back your last plan.")
-}
-
-fn has_work(open_plan: Plan) -> Bool {
-  open_plan.orchard != Orchard {} and open_plan != sample.sample_plan()
 }

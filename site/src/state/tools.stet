@@ -31,8 +31,10 @@ pub live can_finish = @tool.shape is some(shape) and @draft.size >= shape.least_
 task forget_selection {
   restart on document.jumps
 
-  @selection = none
+  deselect()
 }
+
+pub fn deselect() { @selection = none }
 
 pub fn choose(chosen: Tool) { (@tool, @selection, @draft) = (chosen, none, []) }
 
@@ -87,7 +89,7 @@ fn add(add_feature: fn(edit Orchard) -> Feature?) {
 pub fn remove_selection() { remove(@selection else return) }
 
 pub fn remove(piece: Piece) {
-  @selection = none
+  deselect()
   document.change(it => pieces.remove(edit it, piece))
 }
 

@@ -23,9 +23,9 @@ pub view Board() {
         viewBox="0 0 {map_width} {map_height}"
         role="presentation"
         class.drawing={tools.tool != :select}
-        on.pointerdown={hand.press_map(event)}
+        on.pointerdown={press(event)}
         on.pointermove={hand.hover(event)}
-        on.pointerup={hand.lift_from_map(event)}
+        on.pointerup={fingers.lift_from_map(event)}
         on.pointerleave={hand.leave()}
         on.click={hand.click(event.client_x, event.client_y)}
       >
@@ -48,4 +48,8 @@ pub view Board() {
     </Zoomable>
     if weather.sky == :rain { <wet.Shower/> }
   </div>
+}
+
+fn press(event: PointerEvent) {
+  if hand.make_way_for(event) and not fingers.holds_back(event) { hand.press_map(event) }
 }

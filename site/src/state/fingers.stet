@@ -1,5 +1,6 @@
 // The fingers on the screen. One is for the tool in hand, and two on the map are for zooming it.
 import browser
+import page
 import ./hand
 import ./tools
 
@@ -11,13 +12,35 @@ var down = Map<Int, Finger>()
 // How the tools were before the first finger landed.
 var setup_before = tools.setup
 
+// The finger that will finish the half-drawn shape when it lifts.
+var finishing: Int? = none
+
+// Where a finger differs from a mouse. Returns true for a press that the tool mustn't act on.
+pub fn holds_back(event: PointerEvent) -> Bool {
+  // A finger's press comes before a field's change, so selecting something now would lose the
+  // entry. The first tap just leaves the field.
+  if (event.touch or event.pen) and page.exists("#inspector input:focus:not([type=checkbox])") {
+    return true
+  }
+
+  // A finger may be the start of a pinch, so it changes nothing in the plan until it lifts.
+  is_finishing = event.touch and hand.would_finish_shape(event)
+  @finishing = if is_finishing { event.id } else { none }
+  if is_finishing { event.stop_propagation() }
+  is_finishing
+}
+
+pub fn lift_from_map(event: PointerEvent) {
+  if @finishing.take() == event.id { tools.finish_draft() }
+}
+
 // These listeners capture, so that they hear of a finger before the tool does.
 pub fn watch(board: HTMLElement) {
   frame = board.query_selector(".zoomable-frame") else panic("the board has the map's frame")
-  document.on_pointerdown(event => note_landing(event, board, frame), capture: true)
-  document.on_pointermove(event => note_move(event), capture: true)
-  document.on_pointerup(event => _ = @down.swap_remove(event.pointer_id), capture: true)
-  document.on_pointercancel(event => _ = @down.swap_remove(event.pointer_id), capture: true)
+  browser.document.on_pointerdown(event => note_landing(event, board, frame), capture: true)
+  browser.document.on_pointermove(event => note_move(event), capture: true)
+  browser.document.on_pointerup(event => _ = @down.swap_remove(event.pointer_id), capture: true)
+  browser.document.on_pointercancel(event => _ = @down.swap_remove(event.pointer_id), capture: true)
   frame.on_pointerdown(event => {
     if edit @down.get(event.pointer_id) is some(finger) { finger.is_in_frame = true }
   })
@@ -40,10 +63,16 @@ fn note_landing(event: browser.PointerEvent, board: HTMLElement, frame: Element)
     @setup_before = tools.setup
   } else if is_on_map {
     event.stop_propagation()
-    hand.abandon()
-    tools.go_back_to(@setup_before)
+    abandon_press()
     hand_over(frame)
   }
+}
+
+// Gives up all that the first finger began, or would have done once it lifted.
+fn abandon_press() {
+  @finishing = none
+  hand.cancel()
+  tools.go_back_to(@setup_before)
 }
 
 // A finger can come from the truck.

@@ -21,9 +21,6 @@ pub var grip: Grip? = none
 pub var is_over_truck = false
 var began_at_truck = false
 
-// The finger that will finish the half-drawn shape when it lifts.
-var finishing_finger: Int? = none
-
 // Whether the keys were the last to move the pointer.
 pub var is_steered = false
 
@@ -62,46 +59,32 @@ fn end_hold() {
   if not @drag.is_pressed { cancel() }
 }
 
-pub fn press_truck(event: PointerEvent) {
-  if event.button != 0 or @drag.is_pressed or document.current.aboard == 0 { return }
+// Ends a hold by the keys, to make way for a press. Returns false if the press is to be ignored.
+pub fn make_way_for(event: PointerEvent) -> Bool {
+  if event.button != 0 or @drag.is_pressed { return false }
   end_hold()
+  true
+}
+
+pub fn press_truck(event: PointerEvent) {
+  if document.current.aboard == 0 or not make_way_for(event) { return }
   typing.finish()
   @began_at_truck = true
   @drag.begin(:from_truck, event.handle, on_handle: true)
 }
 
-// A press that isn't used here goes on to pan the map.
+// This comes after `make_way_for`. A press that isn't used here goes on to pan the map.
 pub fn press_map(event: PointerEvent) {
-  if event.button != 0 or @drag.is_pressed { return }
-  end_hold()
-
-  // A finger's press comes before a field's change, so selecting something now would lose the
-  // entry. The first tap just leaves the field.
-  if (event.touch or event.pen) and page.exists("#inspector input:focus:not([type=checkbox])") {
-    return
-  }
-
-  at = locate(event.client_x, event.client_y)
   if tools.tool != :select { event.stop_propagation() }
-
-  // A finger may be the start of a pinch, so it changes nothing in the plan until it lifts.
-  is_finishing = event.touch and tools.can_finish and tools.ends_draft(at, reach())
-  @finishing_finger = if is_finishing { event.id } else { none }
-  if not is_finishing and press(at) is some(held) {
+  if press(locate(event.client_x, event.client_y)) is some(held) {
     event.stop_propagation()
     @began_at_truck = false
     @drag.begin(held, event.handle, on_handle: true)
   }
 }
 
-pub fn lift_from_map(event: PointerEvent) {
-  if @finishing_finger.take() == event.id { tools.finish_draft() }
-}
-
-// Gives up whatever a press would have done once it was let go.
-pub fn abandon() {
-  @finishing_finger = none
-  cancel()
+pub fn would_finish_shape(event: PointerEvent) -> Bool {
+  tools.can_finish and tools.ends_draft(locate(event.client_x, event.client_y), reach())
 }
 
 // Does what a press does with the tool in hand, and returns what a drag from there would hold.

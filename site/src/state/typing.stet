@@ -2,5 +2,5 @@
 import browser
 
 pub fn finish() {
-  if document.active_element?.as<HTMLInputElement>() is some(field) { field.blur() }
+  if browser.document.active_element?.as<HTMLInputElement>() is some(field) { field.blur() }
 }
